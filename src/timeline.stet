@@ -1,0 +1,54 @@
+// One series' samples in order of time, and the rules for which of them a query sees.
+
+pub type Finite = F64 where it.is_finite()
+pub data Sample { time: Moment, value: Finite }
+
+pub type Timeline { pub readonly samples: List<Sample> }
+  claim is_in_order(@samples)
+
+pub spec fn is_in_order(samples: [Sample]) -> Bool {
+  every later in 0..samples.size {
+    every earlier in 0..later { samples[earlier].time < samples[later].time }
+  }
+}
+
+// Two samples that give different values for the same time.
+pub data Conflict { first: Sample, second: Sample }
+
+// Takes samples in any order. One that's repeated, as when two exports overlap, counts once.
+pub fn Timeline.of(take samples: List<Sample>) -> Timeline {
+  samples.sort_by(sample => sample.time)
+
+  var kept = List<Sample>()
+  for sample in samples {
+    if kept.last() is some(last) and last.time >= sample.time {
+      if last.value != sample.value { fail Conflict { first: last, second: sample } }
+      continue
+    }
+
+    kept.push(sample)
+  }
+
+  Timeline { samples: kept }
+}
+
+// Returns the samples from `start` to `end`, including both edges.
+pub fn Timeline.between(self, start: Moment, end: Moment) -> [Sample] {
+  require start <= end
+
+  claim is_in_order(result)
+  claim every sample in result { start <= sample.time <= end }
+  claim every sample in result {
+    any known in @samples { identical(known, sample) }
+  }
+
+  claim every sample in @samples {
+    if start <= sample.time <= end {
+      any found in result { identical(found, sample) }
+    }
+  }
+
+  first = @samples.partition_point(sample => sample.time < start)
+  past_last = @samples.partition_point(sample => sample.time <= end)
+  @samples[first..past_last]
+}
