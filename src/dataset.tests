@@ -1,0 +1,45 @@
+fn load(files: [Str]) -> Dataset {
+  var loader = Loader.new()
+  for file in files {
+    loader.start_file()
+    for line in file.lines() { loader.add_line(line) }
+  }
+
+  loader.finish()
+}
+
+fn refusal(files: [Str]) -> Text {
+  _ = load(files) catch e { return e.message }
+  "accepted"
+}
+
+test "a series is put together from its pieces, in any order" {
+  first = "# saved\ncounter up\{b=\"2\", a=\"1\"} # web\n  20 2.5 # late\n\ngauge heat\n30\t-4"
+  second = "counter up \{ a = \"1\", b = \"2\", }\n1970-01-01T00:00:10Z 1\n20 2.5\ncounter up"
+  measurements = load([first, second])
+  expect measurements == load([second, first])
+  expect measurements.span() == (Moment.from_seconds(10), Moment.from_seconds(30))
+
+  up = measurements.metrics["up"]
+  expect up.series.map(series => series.labels.written()) == ["\{}", `{a="1", b="2"}`]
+  expect up.series[1].timeline.samples.map(sample => sample.value) == [1.0, 2.5]
+}
+
+test "a series needn't have samples" { expect load(["gauge up"]).span() is none }
+
+test "damaged files are refused" {
+  expect refusal(["gauge a", "1 1"]) == "this sample comes before any `counter` or `gauge` line"
+  expect refusal(["gauge a", "counter a"]) == "a was a gauge before"
+  expect refusal(["meter a"]) == "expected `counter`, `gauge` or a sample"
+  expect refusal(["gauge 9"]) == "expected a metric's name"
+  expect refusal([`gauge a{x="1", x="2"}`]) == "the label x is given twice"
+  expect refusal([`gauge a{x="1" y="2"}`]) == "expected `,` or `}`"
+  expect refusal([`gauge a{x="1}`]) == "this quote is never closed"
+  expect refusal(["counter a\n1 -1"]) == "a counter can't be negative"
+  expect refusal([each("gauge a\n1", "gauge a\n1 2 3")]) == "expected a time and a value"
+  expect refusal(["gauge a\n10:00 1"]).starts_with("expected a time such as")
+  expect refusal(["gauge a\n1 " + each("NaN", "inf", "1e999", "-")])
+    .starts_with("expected a number")
+  expect refusal(["gauge a\n1 1", "gauge a\n1 2"])
+    == "a\{} has two values at 1970-01-01T00:00:01Z: 1 and 2"
+}
