@@ -52,3 +52,17 @@ pub fn Timeline.between(self, start: Moment, end: Moment) -> [Sample] {
   past_last = @samples.partition_point(sample => sample.time <= end)
   @samples[first..past_last]
 }
+
+// Returns the newest sample from `start` to `end`, including both edges.
+pub fn Timeline.newest_between(self, start: Moment, end: Moment) -> Sample? {
+  require start <= end
+
+  claim (result is not none) == any sample in @samples { start <= sample.time <= end }
+  claim if result is some(newest) {
+    start <= newest.time <= end
+      and (any sample in @samples { identical(sample, newest) })
+      and every sample in @samples { not (newest.time < sample.time <= end) }
+  }
+
+  @between(start, end).last()
+}

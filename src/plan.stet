@@ -1,0 +1,106 @@
+// Runs a query in two stages. Planning works out from labels alone which series the result has and
+// where each comes from, and is the only stage that can fail. The plan then gives their values at
+// any moment.
+import glob
+import ./dataset { Dataset, Metric }
+import ./diagnostic { Diagnostic }
+import ./labels { Labels, names_in }
+import ./query { Expression, Filter, Name, Selector }
+import ./value { Value }
+
+pub type Plan { pub readonly labels: List<Labels>, source: Source }
+
+type Source = newest(Selection)
+
+// Positions in a metric's list of series.
+data Selection { metric: Text, positions: List<Size> }
+
+// Adds to `warnings` whatever may make the result smaller than its author expects.
+pub fn Plan.of(
+  expression: Expression,
+  measurements: Dataset,
+  edit warnings: List<Diagnostic>,
+) -> Plan {
+  match expression {
+    :select(selector) => {
+      (labels, selection) =
+        select(selector, find_metric(selector.metric, measurements), edit warnings)
+      Plan { labels, source: :newest(selection) }
+    }
+  }
+}
+
+fn find_metric(name: Name, measurements: Dataset) -> read Metric {
+  from measurements
+
+  measurements.metrics.get(name.text) else fail Diagnostic {
+    span: name.span,
+    message: "there's no metric called {name.text}",
+    details: ["the metrics are: {listed(measurements.metrics.keys().sorted())}"],
+  }
+}
+
+fn select(
+  selector: Selector,
+  metric: Metric,
+  edit warnings: List<Diagnostic>,
+) -> (List<Labels>, Selection) {
+  known = names_in(metric.series.map(series => series.labels))
+  check_names(selector.filters.map(filter => filter.label), known, "of {selector.metric.text}")
+
+  var labels = List<Labels>(), positions = List<Size>()
+  for position, series in metric.series {
+    if selector.filters.all(filter => passes(series.labels, filter)) {
+      labels.push(series.labels)
+      positions.push(position)
+    }
+  }
+
+  if positions.is_empty() {
+    warnings.push(Diagnostic {
+      span: selector.metric.span,
+      message: "no series of {selector.metric.text} has these labels",
+    })
+  }
+
+  (labels, Selection { metric: selector.metric.text, positions })
+}
+
+fn passes(labels: Labels, filter: Filter) -> Bool {
+  actual = labels.value(filter.label.text)
+  match filter.comparison {
+    :equal => actual == filter.operand
+    :not_equal => actual != filter.operand
+    :like => glob.matches_wildcard(filter.operand, actual)
+    :not_like => not glob.matches_wildcard(filter.operand, actual)
+  }
+}
+
+// A misspelled label would otherwise give an answer that looks right.
+fn check_names(names: [Name], known: [Text], place: Str) {
+  unknown = names.first_where(name => not known.has(name.text)) else return
+  fail Diagnostic {
+    span: unknown.span,
+    message: "no series {place} has the label {unknown.text}",
+    details: ["the labels are: {listed(known)}"],
+  }
+}
+
+fn listed(names: [Text]) -> Text {
+  if names.is_empty() { "(none)" } else { names.join(", ") }
+}
+
+// Returns a value for each of `labels`. A sample stands for its series until it's older than
+// `lookback`. The measurements must be those that the plan was made for.
+pub fn Plan.values_at(self, measurements: Dataset, now: Moment, lookback: Duration) -> List<Value> {
+  match @source {
+    :newest(selection) => {
+      series = measurements.metrics[selection.metric].series
+      selection.positions.map(position => {
+        sample =
+          series[position].timeline.newest_between(now - lookback, now) else return Value.missing
+        Value.known(sample.value)
+      })
+    }
+  }
+}

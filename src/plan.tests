@@ -1,0 +1,65 @@
+import ./dataset { Loader }
+import ./query
+
+const file = """
+  counter requests\{host="a", region="eu"}
+    0 0
+    10 100
+    20 200
+  counter requests\{host="b", region="eu"}
+    0 500
+    10 550
+    20 10
+  counter requests\{host="c1", region="us", canary="yes"}
+    0 40
+  """
+
+// Returns the answer in one line: any warnings and then each series, or else the error.
+fn ask(text: Str, second: Int = 20) -> Text {
+  var loader = Loader.new(), warnings = List<Diagnostic>()
+  for line in file.lines() { loader.add_line(line) }
+  measurements = loader.finish()
+
+  plan = Plan.of(query.parse(text), measurements, edit warnings) catch e {
+    return "error at {e.span.start}: {e.message}"
+  }
+
+  values = plan.values_at(measurements, Moment.from_seconds(second), 15s)
+
+  var parts = warnings.map(warning => "warning at {warning.span.start}: {warning.message}")
+  for at, labels in plan.labels {
+    name = names_in([labels]).map(label => labels.value(label)).join("/")
+    parts.push("{name}={shown(values[at])}")
+  }
+
+  parts.join(" ")
+}
+
+fn shown(value: Value) -> Text {
+  match value {
+    :known(number) => "{number}"
+    :missing => "missing"
+  }
+}
+
+test "a selector gives the newest sample, until that's too old" {
+  expect ask("requests", 15) == "yes/c1/us=40 a/eu=100 b/eu=550"
+  expect ask("requests", 16) == "yes/c1/us=missing a/eu=100 b/eu=550"
+  expect ask("requests", -1) == "yes/c1/us=missing a/eu=missing b/eu=missing"
+}
+
+test "filters choose series by their labels" {
+  expect ask(`requests{region="eu", host!="a"}`) == "b/eu=10"
+  expect ask(`requests{host~"c*"}`) == "yes/c1/us=missing"
+  expect ask(`requests{host!~"??"}`) == "a/eu=200 b/eu=10"
+  expect ask(each(`requests{canary=""}`, `requests{canary!="yes"}`)) == "a/eu=200 b/eu=10"
+  expect ask(`requests{host="z"}`) == "warning at 0: no series of requests has these labels"
+}
+
+test "a mistake in a selector is pointed at" {
+  expect ask(" request") == "error at 1: there's no metric called request"
+  expect ask(`requests{hots="a"}`) == "error at 9: no series of requests has the label hots"
+  expect ask(`requests{host=a}`) == "error at 14: expected a value in double quotes"
+  expect ask(`requests{host}`) == "error at 13: expected `=`, `!=`, `~` or `!~`"
+  expect ask(`requests{host=~"a"}`).starts_with("error at 13: there are no regular expressions")
+}
