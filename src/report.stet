@@ -1,0 +1,38 @@
+// Lays out results as text.
+import printf
+import unicode { Align }
+import ./labels { Labels, names_in }
+import ./syntax
+import ./timeline { Finite }
+import ./value { Value }
+
+// A row for each series, and a column for each label.
+pub fn moment_table(labels: [Labels], now: Moment, values: [Value]) -> Text {
+  require labels.size == values.size
+
+  names = names_in(labels)
+  var rows: List<List<Text>> = [names + [syntax.format_time(now)]]
+  for at, series in labels { rows.push(label_values(series, names) + [cell(values[at])]) }
+  unicode.format_table(rows, List.filled(names.size, Align.left) + [Align.right])
+}
+
+fn label_values(labels: Labels, names: [Text]) -> List<Text> {
+  names.map(name => copy labels.value(name))
+}
+
+fn cell(value: Value) -> Text {
+  match value {
+    :known(number) => rounded(number)
+    :missing => "no data"
+  }
+}
+
+// Keeps six significant digits, or more if the whole part has more.
+fn rounded(number: Finite) -> Text {
+  if number == 0.0 { return "0" }  // It may be -0.
+  if 1e5 <= number.abs() < 1e15 { return number.to_fixed(0) }
+  printf.format_double(number, 'g', 6)
+}
+
+expect [0.1 + 0.2, -0.0, 2.0 / 3.0, 999_999.7, 123_456_789_012.0, 1e-9, -2e20].map(x => rounded(x))
+  == ["0.3", "0", "0.666667", "1000000", "123456789012", "1e-09", "-2e+20"]
