@@ -2,15 +2,17 @@
 // where each comes from, and is the only stage that can fail. The plan then gives their values at
 // any moment.
 import glob
+import ./counter { Measure }
 import ./dataset { Dataset, Metric }
 import ./diagnostic { Diagnostic }
 import ./labels { Labels, names_in }
-import ./query { Expression, Filter, Name, Selector }
+import ./query { Expression, Filter, Name, Selector, Window }
+import ./timeline { Timeline }
 import ./value { Value }
 
 pub type Plan { pub readonly labels: List<Labels>, source: Source }
 
-type Source = newest(Selection)
+type Source = newest(Selection) | measure(Measure, Selection, Window)
 
 // Positions in a metric's list of series.
 data Selection { metric: Text, positions: List<Size> }
@@ -26,6 +28,19 @@ pub fn Plan.of(
       (labels, selection) =
         select(selector, find_metric(selector.metric, measurements), edit warnings)
       Plan { labels, source: :newest(selection) }
+    }
+    :measure(measure, selector, window) => {
+      metric = find_metric(selector.metric, measurements)
+      if metric.kind != :counter {
+        fail Diagnostic {
+          span: selector.metric.span,
+          message: "`{measure.name}` needs a counter, but {selector.metric.text} is a gauge",
+          details: ["a gauge may fall at any time, and each fall would be read as a reset"],
+        }
+      }
+
+      (labels, selection) = select(selector, metric, edit warnings)
+      Plan { labels, source: :measure(measure, selection, window) }
     }
   }
 }
@@ -94,13 +109,16 @@ fn listed(names: [Text]) -> Text {
 // `lookback`. The measurements must be those that the plan was made for.
 pub fn Plan.values_at(self, measurements: Dataset, now: Moment, lookback: Duration) -> List<Value> {
   match @source {
-    :newest(selection) => {
-      series = measurements.metrics[selection.metric].series
-      selection.positions.map(position => {
-        sample =
-          series[position].timeline.newest_between(now - lookback, now) else return Value.missing
-        Value.known(sample.value)
-      })
-    }
+    :newest(selection) => selection.map(measurements, timeline => {
+      sample = timeline.newest_between(now - lookback, now) else return Value.missing
+      Value.of(sample.value)
+    })
+    :measure(measure, selection, window) =>
+      selection.map(measurements, timeline => measure.over(timeline.between(now - window, now)))
   }
+}
+
+fn Selection.map(self, measurements: Dataset, value_of: fn(Timeline) -> Value) -> List<Value> {
+  series = measurements.metrics[@metric].series
+  @positions.map(position => value_of(series[position].timeline))
 }

@@ -12,6 +12,8 @@ const file = """
     20 10
   counter requests\{host="c1", region="us", canary="yes"}
     0 40
+  gauge rate
+    20 -3
   """
 
 // Returns the answer in one line: any warnings and then each series, or else the error.
@@ -39,6 +41,7 @@ fn shown(value: Value) -> Text {
   match value {
     :known(number) => "{number}"
     :missing => "missing"
+    :undefined => "undefined"
   }
 }
 
@@ -62,4 +65,23 @@ test "a mistake in a selector is pointed at" {
   expect ask(`requests{host=a}`) == "error at 14: expected a value in double quotes"
   expect ask(`requests{host}`) == "error at 13: expected `=`, `!=`, `~` or `!~`"
   expect ask(`requests{host=~"a"}`).starts_with("error at 13: there are no regular expressions")
+}
+
+test "a rate uses the samples in its window" {
+  expect ask("rate(requests[20s])") == "yes/c1/us=missing a/eu=10 b/eu=3"
+  expect ask("rate(requests[1h])") == "yes/c1/us=missing a/eu=10 b/eu=3"
+  expect ask("increase(requests[19s])") == "yes/c1/us=missing a/eu=100 b/eu=10"
+  expect ask("resets(requests[1m])", 19) == "yes/c1/us=missing a/eu=0 b/eu=0"
+  expect ask("rate(requests[9s])") == "yes/c1/us=missing a/eu=missing b/eu=missing"
+}
+
+test "a metric may have a function's name" { expect ask("rate") == "=-3" }
+
+test "a mistake in a rate is pointed at" {
+  expect ask("rate(rate[5m])") == "error at 5: `rate` needs a counter, but rate is a gauge"
+  expect ask("rat(requests[5m])") == "error at 0: there's no function called rat"
+  expect ask("rate(requests)").starts_with("error at 13: expected a counter with a window")
+  expect ask("requests[5m]").starts_with("error at 8: a window can only go inside")
+  expect ask("rate(requests[" + each("0s", "5", "-5m", "") + "])")
+    == "error at 14: expected a duration above zero, such as 5m"
 }

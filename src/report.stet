@@ -24,6 +24,7 @@ fn cell(value: Value) -> Text {
   match value {
     :known(number) => rounded(number)
     :missing => "no data"
+    :undefined => "undefined"
   }
 }
 

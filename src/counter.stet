@@ -1,0 +1,65 @@
+// What a counter's samples in one window say about its growth.
+import ./timeline { Finite, Sample, is_in_order }
+import ./value { Value }
+
+pub type Measure = rate | increase | resets
+
+// Nothing is extrapolated to the window's edges: a rate is the growth between the first and last
+// samples, over the time between them.
+pub fn Measure.over(self, window: [Sample]) -> Value {
+  proved require is_in_order(window)
+
+  // One sample says nothing about growth, so that isn't a rate of zero.
+  claim (result is :missing) == (window.size < 2)
+  claim if has_no_negatives(window) and result is :known(number) { number >= 0.0 }
+
+  if window.size < 2 { return :missing }
+
+  elapsed = window[window.size - 1].time - window[0].time
+  Value.of(match self {
+    :rate => per_second(increase(window), elapsed)
+    :increase => increase(window)
+    :resets => F64(resets(window))
+  })
+}
+
+spec fn has_no_negatives(window: [Sample]) -> Bool {
+  every sample in window { sample.value >= 0.0 }
+}
+
+fn per_second(amount: F64, elapsed: Duration) -> F64 {
+  proved require elapsed > 0s
+
+  claim if amount >= 0.0 { result >= 0.0 }
+
+  amount / elapsed.float_seconds()
+}
+
+fn increase(window: [Sample]) -> F64 {
+  claim if has_no_negatives(window) { result >= 0.0 }
+
+  var total = 0.0
+  for at in 1..window.size {
+    invariant if has_no_negatives(window) { total >= 0.0 }
+
+    total += growth(window[at - 1].value, window[at].value)
+  }
+
+  total
+}
+
+// After a drop, all that the counter holds was counted since it restarted from zero.
+fn growth(before: Finite, after: Finite) -> F64 {
+  claim if before >= 0.0 and after >= 0.0 { 0.0 <= result <= after }
+
+  if after < before { after } else { after - before }
+}
+
+fn resets(window: [Sample]) -> Size {
+  var count = 0
+  for at in 1..window.size {
+    if window[at].value < window[at - 1].value { count += 1 }
+  }
+
+  count
+}
