@@ -11,7 +11,7 @@ pub fn Measure.over(self, window: [Sample]) -> Value {
 
   // One sample says nothing about growth, so that isn't a rate of zero.
   claim (result is :missing) == (window.size < 2)
-  claim if has_no_negatives(window) and result is :known(number) { number >= 0.0 }
+  claim if has_no_negatives(window) and result is :known(number, _) { number >= 0.0 }
 
   if window.size < 2 { return :missing }
 

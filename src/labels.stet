@@ -22,6 +22,10 @@ pub fn Labels.value(self, name: Str) -> Str {
   ""
 }
 
+pub fn Labels.only(self, names: [Text]) -> Labels {
+  Labels { pairs: @pairs.filter(pair => names.has(pair.0)) }
+}
+
 // Writes the labels as a file or a query would.
 pub fn Labels.written(self) -> Text {
   "\{" + @pairs.map(((name, value)) => "{name}={quoted(value)}").join(", ") + "}"
@@ -46,5 +50,6 @@ test "order and empty values don't matter" {
   expect labels == Labels.of(Map.of_pairs([("host", `a"b`), ("region", "eu")]))
   expect labels.written() == `{host="a\"b", region="eu"}`
   expect labels.value("region") == "eu" and labels.value("zone") == ""
+  expect labels.only(["region", "zone"]).written() == `{region="eu"}`
   expect names_in([labels, Labels.empty(), labels]) == ["host", "region"]
 }

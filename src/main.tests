@@ -46,6 +46,16 @@ test "a query is about the last sample's moment, unless it's given another" with
   })
 }
 
+test "a sum that leaves out a series is marked" with scenarios {
+  with_tool(() => {
+    expect run_command("web -q 'sum by (host) (rate(requests[1m]))'") == prints([
+      "host  1970-01-01T00:02:00Z",
+      "a                       *1",
+      "* partial: leaves out series that had no value",
+    ])
+  })
+}
+
 test "a bad query exits with 1, and an empty answer with 0" with scenarios {
   with_tool(() => {
     expect run_command("web -q request") == refuses(1, [

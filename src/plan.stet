@@ -6,13 +6,16 @@ import ./counter { Measure }
 import ./dataset { Dataset, Metric }
 import ./diagnostic { Diagnostic }
 import ./labels { Labels, names_in }
-import ./query { Expression, Filter, Name, Selector, Window }
+import ./query { Expression, Filter, LabelChoice, Name, Selector, Window }
 import ./timeline { Timeline }
-import ./value { Value }
+import ./value { Aggregate, Value }
 
 pub type Plan { pub readonly labels: List<Labels>, source: Source }
 
-type Source = newest(Selection) | measure(Measure, Selection, Window)
+type Source =
+  | newest(Selection)
+  | measure(Measure, Selection, Window)
+  | aggregate(Aggregate, groups: List<List<Size>>, Source)
 
 // Positions in a metric's list of series.
 data Selection { metric: Text, positions: List<Size> }
@@ -42,7 +45,26 @@ pub fn Plan.of(
       (labels, selection) = select(selector, metric, edit warnings)
       Plan { labels, source: :measure(measure, selection, window) }
     }
+    :aggregate(aggregate, choice, operand) =>
+      plan_aggregate(aggregate, choice, Plan.of(operand, measurements, edit warnings))
   }
+}
+
+fn plan_aggregate(aggregate: Aggregate, choice: LabelChoice, take operand: Plan) -> Plan {
+  known = names_in(operand.labels)
+  if not operand.labels.is_empty() {
+    check_names(choice.names(), known, "inside this `{aggregate.name}`")
+  }
+
+  kept = choice.among(known)
+  var groups = Map<Labels, List<Size>>()
+  for position, labels in operand.labels {
+    groups.get_or_insert(labels.only(kept), []).push(position)
+  }
+
+  labels = groups.keys().sorted()
+  members = labels.map(group => groups[group])
+  Plan { labels, source: :aggregate(aggregate, members, take operand.source) }
 }
 
 fn find_metric(name: Name, measurements: Dataset) -> read Metric {
@@ -108,13 +130,21 @@ fn listed(names: [Text]) -> Text {
 // Returns a value for each of `labels`. A sample stands for its series until it's older than
 // `lookback`. The measurements must be those that the plan was made for.
 pub fn Plan.values_at(self, measurements: Dataset, now: Moment, lookback: Duration) -> List<Value> {
-  match @source {
+  @source.values_at(measurements, now, lookback)
+}
+
+fn Source.values_at(self, measurements: Dataset, now: Moment, lookback: Duration) -> List<Value> {
+  match self {
     :newest(selection) => selection.map(measurements, timeline => {
       sample = timeline.newest_between(now - lookback, now) else return Value.missing
       Value.of(sample.value)
     })
     :measure(measure, selection, window) =>
       selection.map(measurements, timeline => measure.over(timeline.between(now - window, now)))
+    :aggregate(aggregate, groups, operand) => {
+      values = operand.values_at(measurements, now, lookback)
+      groups.map(members => aggregate.over(members.map(position => values[position])))
+    }
   }
 }
 

@@ -39,7 +39,8 @@ fn ask(text: Str, second: Int = 20) -> Text {
 
 fn shown(value: Value) -> Text {
   match value {
-    :known(number) => "{number}"
+    :known(number, :complete) => "{number}"
+    :known(number, :partial) => "*{number}"
     :missing => "missing"
     :undefined => "undefined"
   }
@@ -84,4 +85,34 @@ test "a mistake in a rate is pointed at" {
   expect ask("requests[5m]").starts_with("error at 8: a window can only go inside")
   expect ask("rate(requests[" + each("0s", "5", "-5m", "") + "])")
     == "error at 14: expected a duration above zero, such as 5m"
+}
+
+test "an aggregate groups by the chosen labels" {
+  expect ask("sum(requests)", 10) == "=690"
+  expect ask(
+    each(
+      "sum by (region) (requests)",
+      "sum(requests) by (region)",
+      "sum without (host, canary) (requests)",
+    )
+  ) == "eu=210 us=missing"
+  expect ask("max by (canary) (requests)", 10) == "=550 yes=40"
+}
+
+test "a host with no data doesn't drag an average down" {
+  expect ask("avg(rate(requests[20s]))") == "=*6.5"
+  expect ask("min(sum(requests))") == "=*210"
+}
+
+test "an aggregate of no series has no series" {
+  expect ask(`sum by (host) (requests{host="z"})`)
+    == "warning at 15: no series of requests has these labels"
+}
+
+test "a mistake in an aggregate is pointed at" {
+  expect ask("sum by (regoin) (requests)")
+    == "error at 8: no series inside this `sum` has the label regoin"
+  expect ask("sum by (host) (requests) by (host)") == "error at 25: expected the end of the query"
+  expect ask("sum(".repeat(199) + "rate" + ")".repeat(199)) == "=-3"
+  expect ask("sum(".repeat(999)).ends_with("the query is nested more than 200 deep")
 }

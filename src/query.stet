@@ -4,10 +4,28 @@ import time
 import ./counter { Measure }
 import ./diagnostic { Diagnostic, Span }
 import ./syntax
+import ./value { Aggregate }
 
-pub type Expression = select(Selector) | measure(Measure, Selector, Window)
+pub type Expression =
+  | select(Selector)
+  | measure(Measure, Selector, Window)
+  | aggregate(Aggregate, LabelChoice, Expression)
 
 pub type Window = Duration where it > 0s
+
+// `by` and `without` choose the labels that an aggregate keeps.
+pub type LabelChoice = only(List<Name>) | all_but(List<Name>)
+
+pub fn LabelChoice.names(self) -> [Name] {
+  match self {
+    :only(names) | :all_but(names) => names
+  }
+}
+
+// Returns the candidates that are chosen.
+pub fn LabelChoice.among(self, candidates: [Text]) -> List<Text> {
+  candidates.filter(candidate => @names().any(name => name.text == candidate) == (self is :only(_)))
+}
 
 pub data Name { text: Text, span: Span }
 pub data Selector { metric: Name, filters: List<Filter> }
@@ -20,6 +38,9 @@ pub table Comparison | symbol: Str {
   not_like           | "!~"
 }
 
+// Keeps a query from overflowing the stack, here or when it's run.
+const max_nesting = 200
+
 pub fn parse(text: Str) -> Expression {
   var input = scan.new(text, syntax.comments)
   read_query(edit input) catch e {
@@ -28,14 +49,26 @@ pub fn parse(text: Str) -> Expression {
 }
 
 fn read_query(edit input: Scanner) -> Expression {
-  expression = read_operand(edit input)
+  expression = read_operand(edit input) catch TooDeep {} {
+    fail input.error("the query is nested more than {max_nesting} deep")
+  }
+
   if input.skip_to_token() is not none { fail input.error("expected the end of the query") }
   expression
 }
 
 // A name is only a function's if a call follows, so a metric may be called `rate`.
 fn read_operand(edit input: Scanner) -> Expression {
+  max_depth max_nesting
+
   name = read_name(edit input, "a metric or a function")
+  if Aggregate.from_name(name.text) is some(aggregate) {
+    leading = read_label_choice(edit input, "by", "without")
+    if leading is not none or input.skip_to_token() is some('(') {
+      return read_aggregate(edit input, aggregate, leading)
+    }
+  }
+
   if input.eat_token("(") {
     measure = Measure.from_name(name.text)
       else fail input.error_at(name.span.start, "there's no function called {name.text}")
@@ -48,6 +81,39 @@ fn read_operand(edit input: Scanner) -> Expression {
   }
 
   :select(selector)
+}
+
+// The labels may come before the operand or after it.
+fn read_aggregate(
+  edit input: Scanner,
+  aggregate: Aggregate,
+  take leading: LabelChoice?,
+) -> Expression {
+  input.expect_token("(")
+  operand = read_operand(edit input)
+  input.expect_token(")")
+  choice = leading else read_label_choice(edit input, "by", "without") else LabelChoice.only([])
+  :aggregate(aggregate, choice, operand)
+}
+
+// Reads a clause such as `by (host, region)`, if one comes next.
+fn read_label_choice(edit input: Scanner, only: Str, all_but: Str) -> LabelChoice? {
+  if eat_clause_start(edit input, only) { return :only(read_label_names(edit input)) }
+  if eat_clause_start(edit input, all_but) { return :all_but(read_label_names(edit input)) }
+  none
+}
+
+fn eat_clause_start(edit input: Scanner, keyword: Str) -> Bool {
+  var ahead = copy input
+  if not (ahead.eat_keyword(keyword, syntax.name_bytes) and ahead.eat_token("(")) { return false }
+  input = ahead
+  true
+}
+
+fn read_label_names(edit input: Scanner) -> List<Name> {
+  var names = List<Name>()
+  syntax.read_list(edit input, ")", rest => names.push(read_name(edit rest, "a label's name")))
+  names
 }
 
 fn read_measure(edit input: Scanner, measure: Measure) -> Expression {

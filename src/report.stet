@@ -6,6 +6,10 @@ import ./syntax
 import ./timeline { Finite }
 import ./value { Value }
 
+pub const partial_footnote = "* partial: leaves out series that had no value"
+
+pub fn has_partial(values: [Value]) -> Bool { values.any(value => value is :known(_, :partial)) }
+
 // A row for each series, and a column for each label.
 pub fn moment_table(labels: [Labels], now: Moment, values: [Value]) -> Text {
   require labels.size == values.size
@@ -22,7 +26,8 @@ fn label_values(labels: Labels, names: [Text]) -> List<Text> {
 
 fn cell(value: Value) -> Text {
   match value {
-    :known(number) => rounded(number)
+    :known(number, :complete) => rounded(number)
+    :known(number, :partial) => "*" + rounded(number)
     :missing => "no data"
     :undefined => "undefined"
   }

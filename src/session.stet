@@ -22,6 +22,7 @@ pub fn Session.answer(self, text: Str) -> Bool {
   } else {
     values = plan.values_at(@measurements, @now, @lookback)
     print(report.moment_table(plan.labels, @now, values))
+    if report.has_partial(values) { print(report.partial_footnote) }
   }
 
   true

@@ -1,0 +1,25 @@
+test "an aggregate leaves out what has no value, and says so" {
+  members: List<Value> = [Value.of(4.0), each(Value.missing, Value.undefined), Value.of(2.0)]
+  expect Aggregate.all.map(aggregate => aggregate.over(members))
+    == [6.0, 3.0, 2.0, 4.0, 2.0].map(number => Value.of(number, :partial))
+}
+
+test "an aggregate of no data isn't zero" {
+  aggregate = each(Aggregate.all)
+  expect aggregate.over([:missing, :missing]) == :missing
+  expect aggregate.over([:missing, :undefined]) == :undefined
+}
+
+test "a gap never moves an aggregate's number" (
+  aggregate: Aggregate,
+  before: List<Value>,
+  after: List<Value>,
+) {
+  expect aggregate.over(before + [Value.missing] + after).number()
+    == aggregate.over(before + after).number()
+}
+
+test "a sum is exact, or else undefined" {
+  expect Aggregate.sum.over([1e20, 1.0, -1e20].map(number => Value.of(number))) == Value.of(1.0)
+  expect Aggregate.sum.over([Value.of(1e308), Value.of(1e308)]) == :undefined
+}
