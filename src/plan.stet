@@ -6,6 +6,7 @@ import ./counter { Measure }
 import ./dataset { Dataset, Metric }
 import ./diagnostic { Diagnostic }
 import ./labels { Labels, names_in }
+import ./matching
 import ./query { Expression, Filter, LabelChoice, Name, Selector, Window }
 import ./timeline { Timeline }
 import ./value { Aggregate, Value }
@@ -57,11 +58,7 @@ fn plan_aggregate(aggregate: Aggregate, choice: LabelChoice, take operand: Plan)
   }
 
   kept = choice.among(known)
-  var groups = Map<Labels, List<Size>>()
-  for position, labels in operand.labels {
-    groups.get_or_insert(labels.only(kept), []).push(position)
-  }
-
+  groups = matching.positions_by_key(operand.labels.map(labels => labels.only(kept)))
   labels = groups.keys().sorted()
   members = labels.map(group => groups[group])
   Plan { labels, source: :aggregate(aggregate, members, take operand.source) }
