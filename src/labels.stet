@@ -26,6 +26,16 @@ pub fn Labels.only(self, names: [Text]) -> Labels {
   Labels { pairs: @pairs.filter(pair => names.has(pair.0)) }
 }
 
+pub fn Labels.without(self, names: [Text]) -> Labels {
+  Labels { pairs: @pairs.filter(pair => not names.has(pair.0)) }
+}
+
+pub fn Labels.plus(self, others: Labels) -> Labels {
+  require others.pairs.all(pair => @value(pair.0).is_empty())
+
+  Labels { pairs: (@pairs + others.pairs).sorted() }
+}
+
 // Writes the labels as a file or a query would.
 pub fn Labels.written(self) -> Text {
   "\{" + @pairs.map(((name, value)) => "{name}={quoted(value)}").join(", ") + "}"

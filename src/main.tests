@@ -56,6 +56,24 @@ test "a sum that leaves out a series is marked" with scenarios {
   })
 }
 
+test "an ambiguous match shows its operator and the labels that clash" with scenarios {
+  with_tool(() => {
+    expect run_command("web -q '1 / errors / requests / 2'") == refuses(1, [
+      "error at 1:12: `/` is ambiguous: 2 series on its left match 2 on its right",
+      "  | 1 / errors / requests / 2",
+      "  |            ^",
+      `  they match on {host="a"}`,
+      "  on the left, they differ in (code):",
+      `    {code="500", host="a"}`,
+      `    {code="503", host="a"}`,
+      "  on the right, they differ in (method):",
+      `    {host="a", method="GET"}`,
+      `    {host="a", method="PUT"}`,
+      "  to leave one series on a side, filter it or wrap it in `sum without (...)`",
+    ])
+  })
+}
+
 test "a bad query exits with 1, and an empty answer with 0" with scenarios {
   with_tool(() => {
     expect run_command("web -q request") == refuses(1, [

@@ -7,16 +7,24 @@ import ./dataset { Dataset, Metric }
 import ./diagnostic { Diagnostic }
 import ./labels { Labels, names_in }
 import ./matching
-import ./query { Expression, Filter, LabelChoice, Name, Selector, Window }
-import ./timeline { Timeline }
-import ./value { Aggregate, Value }
+import ./pairing
+import ./query {
+  Expression, Filter, LabelChoice, Name, Operation, Selector, Window, check_names, listed,
+}
+import ./timeline { Finite, Timeline }
+import ./value { Aggregate, Operator, Value }
 
 pub type Plan { pub readonly labels: List<Labels>, source: Source }
 
 type Source =
+  | number(Finite)
   | newest(Selection)
   | measure(Measure, Selection, Window)
   | aggregate(Aggregate, groups: List<List<Size>>, Source)
+  | chain(Source, List<Link>)
+
+// Each pair is a position in the chain's result so far, and one in the operand.
+data Link { operator: Operator, pairs: List<(Size, Size)>, operand: Source }
 
 // Positions in a metric's list of series.
 data Selection { metric: Text, positions: List<Size> }
@@ -28,6 +36,8 @@ pub fn Plan.of(
   edit warnings: List<Diagnostic>,
 ) -> Plan {
   match expression {
+    // A number is one series with no labels, so it matches every series.
+    :number(number) => Plan { labels: [Labels.empty()], source: :number(number) }
     :select(selector) => {
       (labels, selection) =
         select(selector, find_metric(selector.metric, measurements), edit warnings)
@@ -48,7 +58,30 @@ pub fn Plan.of(
     }
     :aggregate(aggregate, choice, operand) =>
       plan_aggregate(aggregate, choice, Plan.of(operand, measurements, edit warnings))
+    :chain(first, rest) => plan_chain(first, rest, measurements, edit warnings)
   }
+}
+
+fn plan_chain(
+  first: Expression,
+  rest: [(Operation, Expression)],
+  measurements: Dataset,
+  edit warnings: List<Diagnostic>,
+) -> Plan {
+  start = Plan.of(first, measurements, edit warnings)
+  var labels = take start.labels, links = List<Link>()
+  for (operation, expression) in rest {
+    operand = Plan.of(expression, measurements, edit warnings)
+    pairs = pairing.pair_up(operation, labels, operand.labels, edit warnings)
+    labels = pairs.map(pair => pair.labels)
+    links.push(Link {
+      operator: operation.operator,
+      pairs: pairs.map(pair => (pair.left, pair.right)),
+      operand: take operand.source,
+    })
+  }
+
+  Plan { labels, source: :chain(take start.source, links) }
 }
 
 fn plan_aggregate(aggregate: Aggregate, choice: LabelChoice, take operand: Plan) -> Plan {
@@ -110,20 +143,6 @@ fn passes(labels: Labels, filter: Filter) -> Bool {
   }
 }
 
-// A misspelled label would otherwise give an answer that looks right.
-fn check_names(names: [Name], known: [Text], place: Str) {
-  unknown = names.first_where(name => not known.has(name.text)) else return
-  fail Diagnostic {
-    span: unknown.span,
-    message: "no series {place} has the label {unknown.text}",
-    details: ["the labels are: {listed(known)}"],
-  }
-}
-
-fn listed(names: [Text]) -> Text {
-  if names.is_empty() { "(none)" } else { names.join(", ") }
-}
-
 // Returns a value for each of `labels`. A sample stands for its series until it's older than
 // `lookback`. The measurements must be those that the plan was made for.
 pub fn Plan.values_at(self, measurements: Dataset, now: Moment, lookback: Duration) -> List<Value> {
@@ -132,6 +151,7 @@ pub fn Plan.values_at(self, measurements: Dataset, now: Moment, lookback: Durati
 
 fn Source.values_at(self, measurements: Dataset, now: Moment, lookback: Duration) -> List<Value> {
   match self {
+    :number(number) => [Value.of(number)]
     :newest(selection) => selection.map(measurements, timeline => {
       sample = timeline.newest_between(now - lookback, now) else return Value.missing
       Value.of(sample.value)
@@ -141,6 +161,16 @@ fn Source.values_at(self, measurements: Dataset, now: Moment, lookback: Duration
     :aggregate(aggregate, groups, operand) => {
       values = operand.values_at(measurements, now, lookback)
       groups.map(members => aggregate.over(members.map(position => values[position])))
+    }
+    :chain(first, links) => {
+      var values = first.values_at(measurements, now, lookback)
+      for link in links {
+        operand = link.operand.values_at(measurements, now, lookback)
+        values =
+          link.pairs.map(((left, right)) => link.operator.apply(values[left], operand[right]))
+      }
+
+      values
     }
   }
 }

@@ -12,6 +12,11 @@ const file = """
     20 10
   counter requests\{host="c1", region="us", canary="yes"}
     0 40
+  gauge errors\{host="a", code="500"}
+    20 20
+  gauge errors\{host="a", code="503"}
+    20 0
+  gauge errors\{host="b", code="500"}
   gauge rate
     20 -3
   """
@@ -112,7 +117,56 @@ test "an aggregate of no series has no series" {
 test "a mistake in an aggregate is pointed at" {
   expect ask("sum by (regoin) (requests)")
     == "error at 8: no series inside this `sum` has the label regoin"
-  expect ask("sum by (host) (requests) by (host)") == "error at 25: expected the end of the query"
+  expect ask("sum by (host) (requests) by (host)")
+    == "error at 25: expected an operator or the end of the query"
   expect ask("sum(".repeat(199) + "rate" + ")".repeat(199)) == "=-3"
   expect ask("sum(".repeat(999)).ends_with("the query is nested more than 200 deep")
+}
+
+test "arithmetic has the usual precedence" {
+  expect ask("1 + 2 * 3 - 8 / 4 / 2") == "=6"
+  expect ask("-(1 + .5e1) * -2 - 1e-1") == "=11.9"
+  expect ask("1" + "+1".repeat(20_000)) == "=20001"
+}
+
+test "arithmetic compares the labels that are on both sides" {
+  expect ask(`errors / requests{region="eu"}`) == "500/a/eu=0.1 500/b/eu=missing 503/a/eu=0"
+  expect ask(`requests{region="eu"} / errors`) == "500/a/eu=10 500/b/eu=missing 503/a/eu=undefined"
+  expect ask("100 * errors / sum(errors)") == "500/a=*100 500/b=missing 503/a=*0"
+}
+
+test "`on` and `ignoring` choose the labels to compare" {
+  expect ask(
+    `requests{region="eu"} - ` + each("on (region)", "ignoring (host)") + ` requests{host="b"}`
+  ) == "a/eu=190 b/eu=0"
+  expect ask(`requests{host="b"} - on () errors`) == "500/a/eu=-10 500/b/eu=missing 503/a/eu=10"
+}
+
+test "a series with no partner is left out, with a warning" {
+  expect ask(`errors + requests{host!="a"}`)
+    == "warning at 7: `+` leaves out 2 series on its left with no partner on (host) "
+      + "warning at 7: `+` leaves out 1 series on its right with no partner on (host) "
+      + "500/b/eu=missing"
+}
+
+test "missing data stays missing, whatever it's combined with" {
+  symbol = each("+", "-", "*", "/")
+  expect ask(`errors{host="b"}` + symbol + "0") == "500/b=missing"
+  expect ask("0" + symbol + `errors{host="b"}`) == "500/b=missing"
+}
+
+test "an ambiguous match is blamed on its own operator, whatever the time" {
+  expect ask("1 / errors * (2 / errors / on (host) errors) / 3", each(-100, 20))
+    == "error at 25: `/` is ambiguous: 2 series on its left match 2 on its right"
+}
+
+test "a mistake in arithmetic is pointed at" {
+  expect ask("errors / on (code) requests")
+    == "error at 13: no series on the right of `/` has the label code"
+  expect ask("1 / on (code) errors")
+    == "error at 8: no series on the left of `/` has the label code"
+  expect ask("1 + ignoring (x) 2") == "error at 14: no series on either side of `+` has the label x"
+  expect ask("1 +") == "error at 3: expected a metric, a function or a number"
+  expect ask("1 + 5m") == "error at 4: this isn't a number"
+  expect ask(each("(", "-").repeat(999)).ends_with("the query is nested more than 200 deep")
 }

@@ -4,16 +4,23 @@ import time
 import ./counter { Measure }
 import ./diagnostic { Diagnostic, Span }
 import ./syntax
-import ./value { Aggregate }
+import ./timeline { Finite }
+import ./value { Aggregate, Operator }
 
 pub type Expression =
+  | number(Finite)
   | select(Selector)
   | measure(Measure, Selector, Window)
   | aggregate(Aggregate, LabelChoice, Expression)
+  | chain(Expression, List<(Operation, Expression)>)  // applied from left to right
+
+// One use of an operator. The span is that of its symbol.
+pub data Operation { operator: Operator, span: Span, compared: LabelChoice }
 
 pub type Window = Duration where it > 0s
 
-// `by` and `without` choose the labels that an aggregate keeps.
+// `by` and `without` choose the labels that an aggregate keeps, and `on` and `ignoring` those that
+// an operator compares.
 pub type LabelChoice = only(List<Name>) | all_but(List<Name>)
 
 pub fn LabelChoice.names(self) -> [Name] {
@@ -28,6 +35,21 @@ pub fn LabelChoice.among(self, candidates: [Text]) -> List<Text> {
 }
 
 pub data Name { text: Text, span: Span }
+
+// A misspelled label would otherwise give an answer that looks right.
+pub fn check_names(names: [Name], known: [Text], place: Str) {
+  unknown = names.first_where(name => not known.has(name.text)) else return
+  fail Diagnostic {
+    span: unknown.span,
+    message: "no series {place} has the label {unknown.text}",
+    details: ["the labels are: {listed(known)}"],
+  }
+}
+
+pub fn listed(names: [Text]) -> Text {
+  if names.is_empty() { "(none)" } else { names.join(", ") }
+}
+
 pub data Selector { metric: Name, filters: List<Filter> }
 pub data Filter { label: Name, comparison: Comparison, operand: Text }
 
@@ -49,19 +71,83 @@ pub fn parse(text: Str) -> Expression {
 }
 
 fn read_query(edit input: Scanner) -> Expression {
-  expression = read_operand(edit input) catch TooDeep {} {
+  expression = read_sum(edit input) catch TooDeep {} {
     fail input.error("the query is nested more than {max_nesting} deep")
   }
 
-  if input.skip_to_token() is not none { fail input.error("expected the end of the query") }
+  if input.skip_to_token() is not none {
+    fail input.error("expected an operator or the end of the query")
+  }
+
   expression
+}
+
+fn read_sum(edit input: Scanner) -> Expression {
+  read_chain(edit input, [:plus, :minus], rest => read_product(edit rest))
+}
+
+fn read_product(edit input: Scanner) -> Expression {
+  read_chain(edit input, [:times, :divide], rest => read_operand(edit rest))
+}
+
+// A chain is a list, so that a long one doesn't make a deep tree.
+fn read_chain(
+  edit input: Scanner,
+  operators: [Operator],
+  read_part: fn(edit Scanner) -> Expression fails scan.ParseError | TooDeep,
+) -> Expression {
+  first = read_part(edit input)
+  var links = List<(Operation, Expression)>()
+  while read_operation(edit input, operators) is some(operation) {
+    links.push((operation, read_part(edit input)))
+  }
+
+  if links.is_empty() { first } else { :chain(first, links) }
+}
+
+fn read_operation(edit input: Scanner, operators: [Operator]) -> Operation? {
+  for operator in operators {
+    if input.eat_token(operator.symbol) {
+      span = span_of_last(input, operator.symbol)
+      compared = read_label_choice(edit input, "on", "ignoring") else LabelChoice.all_but([])
+      return Operation { operator, span, compared }
+    }
+  }
+
+  none
+}
+
+fn read_number(edit input: Scanner) -> Finite {
+  start = input.offset()
+  digits = input.eat_while(syntax.name_bytes)
+  has_exponent = digits.ends_with("e") or digits.ends_with("E")
+  if has_exponent and (input.eat("-") or input.eat("+")) { input.skip_while(syntax.name_bytes) }
+  input.text_since(start).to_float() else fail input.error_at(start, "this isn't a number")
 }
 
 // A name is only a function's if a call follows, so a metric may be called `rate`.
 fn read_operand(edit input: Scanner) -> Expression {
   max_depth max_nesting
 
-  name = read_name(edit input, "a metric or a function")
+  if input.eat_token("(") {
+    inner = read_sum(edit input)
+    input.expect_token(")")
+    return inner
+  }
+
+  if input.eat_token("-") {
+    negation = Operation {
+      operator: :minus,
+      span: span_of_last(input, "-"),
+      compared: :all_but([]),
+    }
+
+    return :chain(:number(0.0), [(negation, read_operand(edit input))])
+  }
+
+  if input.skip_to_token() is some('0'..='9' | '.') { return :number(read_number(edit input)) }
+
+  name = read_name(edit input, "a metric, a function or a number")
   if Aggregate.from_name(name.text) is some(aggregate) {
     leading = read_label_choice(edit input, "by", "without")
     if leading is not none or input.skip_to_token() is some('(') {
@@ -90,7 +176,7 @@ fn read_aggregate(
   take leading: LabelChoice?,
 ) -> Expression {
   input.expect_token("(")
-  operand = read_operand(edit input)
+  operand = read_sum(edit input)
   input.expect_token(")")
   choice = leading else read_label_choice(edit input, "by", "without") else LabelChoice.only([])
   :aggregate(aggregate, choice, operand)

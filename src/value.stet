@@ -56,3 +56,33 @@ fn Aggregate.of_numbers(self, numbers: [F64]) -> F64 {
     :count => F64(numbers.size)
   }
 }
+
+pub table Operator | symbol: Str {
+  plus             | "+"
+  minus            | "-"
+  times            | "*"
+  divide           | "/"
+}
+
+// Dividing by zero is undefined, like anything else that has no finite result.
+pub fn Operator.apply(self, left: Value, right: Value) -> Value {
+  claim (result is :missing) == (left is :missing or right is :missing)
+  claim if result is :known(_, coverage) {
+    left is :known(_, _)
+      and right is :known(_, _)
+      and (coverage == :complete)
+        == (left is :known(_, :complete) and right is :known(_, :complete))
+  }
+
+  if left is :missing or right is :missing { return :missing }
+  (:known(a, _), :known(b, _)) = (left, right) else return :undefined
+
+  number = match self {
+    :plus => a + b
+    :minus => a - b
+    :times => a * b
+    :divide => a / b
+  }
+
+  Value.of(number, if left.is_complete() and right.is_complete() { :complete } else { :partial })
+}
