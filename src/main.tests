@@ -74,6 +74,43 @@ test "an ambiguous match shows its operator and the labels that clash" with scen
   })
 }
 
+test "a period has a row for each step, and covers all the samples by default" with scenarios {
+  with_tool(() => {
+    expect run_command("web -q 'rate(requests[1m])' --step 1m") == prints([
+      "host                        a        a",
+      "method                    GET      PUT",
+      "1970-01-01T00:00:00Z  no data  no data",
+      "1970-01-01T00:01:00Z       10        1",
+      "1970-01-01T00:02:00Z        1  no data",
+    ])
+    expect run_command("web -q 'count(errors)' --from 30 --to 100 --step 45s") == prints([
+      "1970-01-01T00:00:30Z  *1",
+      "1970-01-01T00:01:15Z   2",
+      "* partial: leaves out series that had no value",
+    ])
+  })
+}
+
+test "a long period is split into tables, with no step lost or repeated" with scenarios {
+  with_tool(() => {
+    tables = run_command("web -q 1 --to 200 --step 1s").stdout
+      .split_text("\n\n")
+      .map(part => part.lines().size)
+    expect tables == [100, 100, 1]
+  })
+}
+
+test "a period's options have to make sense" with scenarios {
+  with_tool(() => {
+    expect run_command("web -q 1 --from 121 --step 1s") == refuses(2, [
+      "lmq: the period ends (1970-01-01T00:02:00Z) before it starts (1970-01-01T00:02:01Z)",
+    ])
+    for options in ["--step 0s", "--from 0", "--to 0", "--at 0 --step 1s"] {
+      expect run_command("web -q 1 {options}").exit_code == 2
+    }
+  })
+}
+
 test "a bad query exits with 1, and an empty answer with 0" with scenarios {
   with_tool(() => {
     expect run_command("web -q request") == refuses(1, [

@@ -20,6 +20,23 @@ pub fn moment_table(labels: [Labels], now: Moment, values: [Value]) -> Text {
   unicode.format_table(rows, List.filled(names.size, Align.left) + [Align.right])
 }
 
+// The values of all the series at one step.
+pub data Row { now: Moment, values: List<Value> }
+
+// A row for each step, and a column for each series, under a heading row for each label.
+pub fn period_table(labels: [Labels], steps: [Row]) -> Text {
+  var rows = List<List<Text>>()
+  for name in names_in(labels) {
+    rows.push([name] + labels.map(series => copy series.value(name)))
+  }
+
+  for step in steps {
+    rows.push([syntax.format_time(step.now)] + step.values.map(value => cell(value)))
+  }
+
+  unicode.format_table(rows, [Align.left] + List.filled(labels.size, Align.right))
+}
+
 fn label_values(labels: Labels, names: [Text]) -> List<Text> {
   names.map(name => copy labels.value(name))
 }

@@ -1,0 +1,34 @@
+// The moments that a query is asked about.
+import ./syntax { format_time }
+
+pub type Step = Duration where it > 0s, "must be above zero"
+pub data Period { start: Moment, end: Moment, step: Step } where start <= end
+pub type When = moment(Moment) | period(Period)
+
+pub data EndsBeforeStart { start: Moment, end: Moment }
+
+pub fn EndsBeforeStart.message(self) -> Text {
+  "the period ends ({format_time(@end)}) before it starts ({format_time(@start)})"
+}
+
+pub fn Period.between(start: Moment, end: Moment, step: Step) -> Period {
+  if end < start { fail EndsBeforeStart { start, end } }
+  Period { start, end, step }
+}
+
+// Steps are counted from the start, so the end is only included if one lands on it.
+pub fn Period.step_count(self) -> Int {
+  claim result >= 1
+  claim @start.micros() + (result - 1) * @step.micros() <= @end.micros()
+  claim @start.micros() + result * @step.micros() > @end.micros()
+
+  (@end - @start) / @step + 1
+}
+
+pub fn Period.moment(self, index: Int) -> Moment { @start + @step * index }
+
+test "the last step never passes the end" {
+  period = Period.between(Moment.from_seconds(10), Moment.from_seconds(each(30, 39)), 10s)
+  expect List.filled_by(period.step_count(), index => period.moment(index).seconds())
+    == [10, 20, 30]
+}
