@@ -17,17 +17,15 @@ pub data Metric { kind: Kind, series: List<Series> }
 pub data Dataset { metrics: Map<Text, Metric> }
 
 // Returns the times of the first and last samples, or none if there are no samples.
-pub fn Dataset.span(self) -> (Moment, Moment)? {
-  var edges = List<Moment>()
-  for _, metric in @metrics {
-    for series in metric.series {
-      first = series.timeline.samples.first() else continue
-      last = series.timeline.samples.last() else continue
-      edges.extend([first.time, last.time])
-    }
-  }
+pub fn Metric.span(self) -> (Moment, Moment)? {
+  firsts = @series.filter_map(series => series.timeline.samples.first()?.time)
+  lasts = @series.filter_map(series => series.timeline.samples.last()?.time)
+  (try firsts.min(), try lasts.max())
+}
 
-  (try edges.min(), try edges.max())
+pub fn Dataset.span(self) -> (Moment, Moment)? {
+  spans = @metrics.filter_map((_, metric) => metric.span())
+  (try spans.map(span => span.0).min(), try spans.map(span => span.1).max())
 }
 
 pub data BadData { message: Text }

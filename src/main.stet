@@ -1,35 +1,38 @@
 // The command line: reads the options and the files, and starts a session.
 import cli
 import io
+import screen_io
 import system
+import terminal
+import extra/prompt
+import ./command { Lookback }
 import ./dataset { BadData, Dataset, Loader }
-import ./period { Period, Step, When }
+import ./period { Step }
 import ./session { Session }
 import ./syntax
 
 // Answers queries about saved server measurements.
 data Options {
   files: Files,
-  query: cli.AnyText,       // the query to answer
-  at: Text?,                // the moment to ask about (default: that of the last sample)
-  step: Step?,              // ask about a period, in steps of this length
-  start: Text?,             // the start of the period (default: the first sample)
-  end: Text?,               // the end of the period (default: the last sample)
-  lookback: Lookback = 5m,  // how long a sample stands for its series
+  queries: List<cli.AnyText>,  // a query or a command (default: read them from standard input)
+  at: Text?,                   // the moment to ask about (default: that of the last sample)
+  step: Step?,                 // ask about a period, in steps of this length
+  start: Text?,                // the start of the period (default: the first sample)
+  end: Text?,                  // the end of the period (default: the last sample)
+  lookback: Lookback = 5m,     // how long a sample stands for its series
 }
   where at is none or step is none, "give either --at or --step",
     step is not none or (start is none and end is none), "--from and --to need --step"
 
 Options is cli.Cli {
   files as "FILE",
-  query as "-q --query QUERY",
+  queries as "-q --query QUERY",
   at as "--at TIME",
   start as "--from TIME",
   end as "--to TIME"
 }
 
 type Files = List<cli.File> where it.size > 0
-type Lookback = Duration where it >= 0s, "can't be negative"
 
 type CannotStart { message: Text }
 
@@ -64,24 +67,67 @@ fn start_session(options: Options) -> Session {
   start = parse_time_option("--from", options.start)
   end = parse_time_option("--to", options.end)
 
-  measurements = load(options.files)
-  (first, last) = measurements.span() else fail CannotStart { message: "the files have no samples" }
-  when: When = if options.step is some(step) {
-    :period(Period.between(start else first, end else last, step) catch e {
-      fail CannotStart { message: e.message() }
-    })
+  var session = Session.of(load(options.files), options.lookback)
+    else fail CannotStart { message: "the files have no samples" }
+  if options.step is some(step) {
+    session.set_period(step, start, end) catch e { fail CannotStart { message: e.message() } }
   } else {
-    :moment(at else last)
+    session.set_moment(at)
   }
 
-  Session { measurements, when, lookback: options.lookback }
+  session
+}
+
+// Runs lines until they end, and returns 1 if any of them failed.
+fn run_lines<E>(edit session: Session, next_line: fn() -> Text? fails E) -> u8 {
+  var exit_code: u8 = 0
+  while next_line() is some(line) {
+    match session.run(line) {
+      :done => {}
+      :failed => exit_code = 1
+      :quit => break
+    }
+  }
+
+  exit_code
+}
+
+fn run_arguments(edit session: Session, queries: [cli.AnyText]) -> u8 {
+  var waiting = queries.map(query => query.text()).reversed()
+  run_lines(edit session, () => waiting.pop())
+}
+
+fn run_stdin(edit session: Session) -> u8 {
+  var input = io.stdin()
+  run_lines(edit session, () => input.read_line().map(line => line.utf8_lossy())) catch e {
+    io.report(2, "lmq: {e}")
+  }
+}
+
+// Someone who's typing has seen their mistakes already, so those don't affect the exit code.
+fn run_prompt(edit session: Session) -> u8 {
+  io.print_error("Type a query, :metrics, :help or :quit.")
+  var input = prompt.Input.new("lmq> ", [])
+  _ = run_lines(edit session, () => {
+    match terminal.prompt(screen => with screen_io.ScreenIo = screen { input.read() }) {
+      :text(line) => some(line)
+      :interrupted => some("")
+      :eof => none
+    }
+  }) catch e {
+    if e is terminal.NoTerminal(_) { return run_stdin(edit session) }
+    return io.report(2, "lmq: {e}")
+  }
+
+  0
 }
 
 fn main() -> u8 {
   options = cli.read<Options>("lmq") catch e { return cli.report(e) }
-  session = start_session(options) catch e {
+  var session = start_session(options) catch e {
     return io.report(2, "lmq: {system.unquoted_line(e.message)}")
   }
 
-  if session.answer(options.query.text()) { 0 } else { 1 }
+  if not options.queries.is_empty() { return run_arguments(edit session, options.queries) }
+  if Terminal.is_terminal(:input) { run_prompt(edit session) } else { run_stdin(edit session) }
 }

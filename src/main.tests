@@ -1,5 +1,5 @@
 // These tests run the real main on a simulated machine.
-import server/scenarios { CommandResult, run_command, start_command }
+import server/scenarios { CommandResult, becomes_true, run_command, start_command }
 
 const web = """
   counter requests\{host="a", method="GET"}
@@ -143,5 +143,60 @@ test "a reader that goes away ends the tool with 141" with scenarios {
     process = start_command("web -q requests")
     process.close_output()
     expect process.wait_for_exit(1m) == 141
+  })
+}
+
+test "a session keeps its settings, and goes on after a mistake" with scenarios {
+  script = """
+    # What happened?
+    :at 60
+    sum(errors)
+    :step 1m 999
+
+    :step 30s 60 90
+    :lookback 0s
+    sum(errors)
+    :at
+    sum(errors)
+    :quit
+    sum(errors)
+    """
+  with_tool(() => {
+    result = run_command("web", input: script)
+    expect result.exit_code == 1 and result.stderr.starts_with("error: the period ends")
+    expect result.stdout.lines() == [
+      "1970-01-01T00:01:00Z",
+      "                   6",
+      "1970-01-01T00:01:00Z        6",
+      "1970-01-01T00:01:30Z  no data",
+      "1970-01-01T00:02:00Z",
+      "                  12",
+    ]
+  })
+}
+
+test "commands can be given as arguments too" with scenarios {
+  with_tool(() => {
+    expect run_command("web -q :metrics -q -1") == prints([
+      "metric    kind     series  from                  to                    labels",
+      "errors    counter       2  1970-01-01T00:00:00Z  1970-01-01T00:02:00Z  code, host",
+      "requests  counter       2  1970-01-01T00:00:00Z  1970-01-01T00:02:00Z  host, method",
+      "1970-01-01T00:02:00Z",
+      "                  -1",
+    ])
+    expect run_command("web -q :help").stdout.contains(":step DURATION")
+  })
+}
+
+test "a terminal gets a prompt, which outlasts a mistake" with scenarios {
+  with_tool(() => {
+    process = start_command("web", has_terminal: true)
+    for (keys, expected) in [("", "lmq>"), ("1 +\r", "error at 1:4"), ("1111 * 7\r", "7777")] {
+      process.type_text(keys)
+      expect becomes_true(1s, () => process.terminal_output().contains(expected))
+    }
+
+    process.type_text(":quit\r")
+    expect process.wait_for_exit(1s) == 0
   })
 }

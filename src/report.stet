@@ -1,7 +1,9 @@
 // Lays out results as text.
 import printf
 import unicode { Align }
+import ./dataset { Dataset }
 import ./labels { Labels, names_in }
+import ./query { listed }
 import ./syntax
 import ./timeline { Finite }
 import ./value { Value }
@@ -35,6 +37,22 @@ pub fn period_table(labels: [Labels], steps: [Row]) -> Text {
   }
 
   unicode.format_table(rows, [Align.left] + List.filled(labels.size, Align.right))
+}
+
+pub fn metrics_table(measurements: Dataset) -> Text {
+  var rows: List<List<Text>> = [["metric", "kind", "series", "from", "to", "labels"]]
+  for name, metric in measurements.metrics {
+    (from_text, to_text) = if metric.span() is some((first, last)) {
+      (syntax.format_time(first), syntax.format_time(last))
+    } else {
+      (cell(:missing), cell(:missing))
+    }
+
+    names = names_in(metric.series.map(series => series.labels))
+    rows.push([name, metric.kind.name, "{metric.series.size}", from_text, to_text, listed(names)])
+  }
+
+  unicode.format_table(rows, [:left, :left, :right])
 }
 
 fn label_values(labels: Labels, names: [Text]) -> List<Text> {

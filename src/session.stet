@@ -1,34 +1,73 @@
 // Answers queries about one set of measurements.
 import io
+import ./command { BadCommand, Lookback }
 import ./dataset { Dataset }
 import ./diagnostic { Diagnostic }
-import ./period { Period, When }
+import ./period { EndsBeforeStart, Period, Step, When }
 import ./plan { Plan }
 import ./query
 import ./report { Row }
 
-pub data Session { measurements: Dataset, when: When, lookback: Duration }
+pub type Session {
+  measurements: Dataset,
+  first: Moment,  // the time of the earliest sample
+  last: Moment,   // the time of the latest sample
+  when: When,
+  lookback: Lookback,
+}
 
-// Prints the answer or the error, and returns false if it was an error.
-pub fn Session.answer(self, text: Str) -> Bool {
+pub type Outcome = done | failed | quit
+
+// Starts at the last sample's moment. Returns none if there are no samples.
+pub fn Session.of(take measurements: Dataset, lookback: Lookback) -> Session? {
+  (first, last) = try measurements.span()
+  Session { measurements, first, last, when: :moment(last), lookback }
+}
+
+pub fn Session.set_moment(edit self, now: Moment?) { @when = :moment(now else @last) }
+
+pub fn Session.set_period(edit self, step: Step, start: Moment?, end: Moment?) {
+  @when = :period(Period.between(start else @first, end else @last, step))
+}
+
+// Carries out a query or a command, and prints the answer or the error.
+pub fn Session.run(edit self, line: Str) -> Outcome {
+  @interpret(line) catch e {
+    io.print_error(match e {
+      Diagnostic(problem) => problem.render("error", line)
+      BadCommand(problem) => "error: {problem.message}"
+      EndsBeforeStart(problem) => "error: {problem.message()}"
+    })
+
+    :failed
+  }
+}
+
+fn Session.interpret(edit self, line: Str) -> Outcome {
+  match command.parse(line) {
+    :nothing => {}
+    :query => @answer(line)
+    :at(now) => @set_moment(now)
+    :step(step, start, end) => @set_period(step, start, end)
+    :lookback(length) => @lookback = length
+    :metrics => print(report.metrics_table(@measurements))
+    :help => print(command.help)
+    :quit => return :quit
+  }
+
+  :done
+}
+
+fn Session.answer(self, text: Str) {
   var warnings = List<Diagnostic>()
-  plan = Plan.of(query.parse(text), @measurements, edit warnings) catch e {
-    io.print_error(e.render("error", text))
-    return false
-  }
-
+  plan = Plan.of(query.parse(text), @measurements, edit warnings)
   for warning in warnings { io.print_error(warning.render("warning", text)) }
-  if plan.labels.is_empty() {
-    Console.print("no series")
-    return true
-  }
+  if plan.labels.is_empty() { return print("no series") }
 
   match @when {
     :moment(now) => @print_moment(plan, now)
     :period(period) => @print_period(plan, period)
   }
-
-  true
 }
 
 fn Session.row_at(self, plan: Plan, now: Moment) -> Row {
