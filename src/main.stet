@@ -8,6 +8,7 @@ import extra/prompt
 import ./command { Lookback }
 import ./dataset { BadData, Dataset, Loader }
 import ./period { Step }
+import ./report { Format }
 import ./session { Session }
 import ./syntax
 
@@ -20,6 +21,7 @@ data Options {
   start: Text?,                // the start of the period (default: the first sample)
   end: Text?,                  // the end of the period (default: the last sample)
   lookback: Lookback = 5m,     // how long a sample stands for its series
+  format: Format = :table,     // how to print answers
 }
   where at is none or step is none, "give either --at or --step",
     step is not none or (start is none and end is none), "--from and --to need --step"
@@ -29,7 +31,8 @@ Options is cli.Cli {
   queries as "-q --query QUERY",
   at as "--at TIME",
   start as "--from TIME",
-  end as "--to TIME"
+  end as "--to TIME",
+  format as "--format"
 }
 
 type Files = List<cli.File> where it.size > 0
@@ -67,7 +70,7 @@ fn start_session(options: Options) -> Session {
   start = parse_time_option("--from", options.start)
   end = parse_time_option("--to", options.end)
 
-  var session = Session.of(load(options.files), options.lookback)
+  var session = Session.of(load(options.files), options.lookback, options.format)
     else fail CannotStart { message: "the files have no samples" }
   if options.step is some(step) {
     session.set_period(step, start, end) catch e { fail CannotStart { message: e.message() } }

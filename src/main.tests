@@ -200,3 +200,17 @@ test "a terminal gets a prompt, which outlasts a mistake" with scenarios {
     expect process.wait_for_exit(1s) == 0
   })
 }
+
+test "CSV has every digit, and an empty cell where there's no number" with scenarios {
+  with_tool(() => {
+    expect run_command("web --format csv -q '1 / errors' --from 0 --to 60 --step 1m") == prints([
+      "time,labels,value,status",
+      `1970-01-01T00:00:00Z,"{code=""500"", host=""a""}",,undefined`,
+      `1970-01-01T00:00:00Z,"{code=""503"", host=""a""}",,missing`,
+      `1970-01-01T00:01:00Z,"{code=""500"", host=""a""}",0.16666666666666666,complete`,
+      `1970-01-01T00:01:00Z,"{code=""503"", host=""a""}",,undefined`,
+    ])
+    expect run_command("web --format csv -q 'sum(errors)' --at 0")
+      == prints(["time,labels,value,status", "1970-01-01T00:00:00Z,\{},0,partial"])
+  })
+}

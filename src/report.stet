@@ -1,4 +1,5 @@
 // Lays out results as text.
+import csv
 import printf
 import unicode { Align }
 import ./dataset { Dataset }
@@ -7,6 +8,8 @@ import ./query { listed }
 import ./syntax
 import ./timeline { Finite }
 import ./value { Value }
+
+pub type Format = table | csv
 
 pub const partial_footnote = "* partial: leaves out series that had no value"
 
@@ -53,6 +56,28 @@ pub fn metrics_table(measurements: Dataset) -> Text {
   }
 
   unicode.format_table(rows, [:left, :left, :right])
+}
+
+pub const csv_header = "time,labels,value,status"
+
+// A line for each series, with all of its number's digits. With no number, the cell is empty.
+pub fn csv_lines(labels: [Labels], step: Row) -> Text {
+  require labels.size == step.values.size
+
+  now = syntax.format_time(step.now)
+  var lines = ""
+  for at, series in labels {
+    (number, status): (Text, Text) = match step.values[at] {
+      :known(number, coverage) => ("{number}", coverage.name)
+      :missing => ("", "missing")
+      :undefined => ("", "undefined")
+    }
+
+    name = printf.replace_control_chars(series.written())
+    csv.add_exact_row(edit lines, [now, name, number, status], ',', line_ending: :lf)
+  }
+
+  lines
 }
 
 fn label_values(labels: Labels, names: [Text]) -> List<Text> {

@@ -6,7 +6,7 @@ import ./diagnostic { Diagnostic }
 import ./period { EndsBeforeStart, Period, Step, When }
 import ./plan { Plan }
 import ./query
-import ./report { Row }
+import ./report { Format, Row }
 
 pub type Session {
   measurements: Dataset,
@@ -14,14 +14,15 @@ pub type Session {
   last: Moment,   // the time of the latest sample
   when: When,
   lookback: Lookback,
+  format: Format,
 }
 
 pub type Outcome = done | failed | quit
 
 // Starts at the last sample's moment. Returns none if there are no samples.
-pub fn Session.of(take measurements: Dataset, lookback: Lookback) -> Session? {
+pub fn Session.of(take measurements: Dataset, lookback: Lookback, format: Format) -> Session? {
   (first, last) = try measurements.span()
-  Session { measurements, first, last, when: :moment(last), lookback }
+  Session { measurements, first, last, when: :moment(last), lookback, format }
 }
 
 pub fn Session.set_moment(edit self, now: Moment?) { @when = :moment(now else @last) }
@@ -62,6 +63,7 @@ fn Session.answer(self, text: Str) {
   var warnings = List<Diagnostic>()
   plan = Plan.of(query.parse(text), @measurements, edit warnings)
   for warning in warnings { io.print_error(warning.render("warning", text)) }
+  if @format == :csv { return @print_csv(plan) }
   if plan.labels.is_empty() { return print("no series") }
 
   match @when {
@@ -95,6 +97,18 @@ fn Session.print_period(self, plan: Plan, period: Period) {
   }
 
   if has_partial { print(report.partial_footnote) }
+}
+
+fn Session.print_csv(self, plan: Plan) {
+  print(report.csv_header)
+  if plan.labels.is_empty() { return }
+
+  match @when {
+    :moment(now) => print(report.csv_lines(plan.labels, @row_at(plan, now)))
+    :period(period) => for index in 0..period.step_count() {
+      print(report.csv_lines(plan.labels, @row_at(plan, period.moment(index))))
+    }
+  }
 }
 
 fn print(lines: Str) { Console.print(lines.trim_suffix("\n")) }
