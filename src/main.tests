@@ -1,5 +1,10 @@
 // These tests run the real main on a simulated machine.
+import csv
+import random
+import shlex
+import time
 import server/scenarios { CommandResult, becomes_true, run_command, start_command }
+import ./model
 
 const web = """
   counter requests\{host="a", method="GET"}
@@ -212,5 +217,78 @@ test "CSV has every digit, and an empty cell where there's no number" with scena
     ])
     expect run_command("web --format csv -q 'sum(errors)' --at 0")
       == prints(["time,labels,value,status", "1970-01-01T00:00:00Z,\{},0,partial"])
+  })
+}
+
+fn read_csv(output: Str) -> List<(Int, Text, model.Cell)> {
+  csv.rows(output, ',')[1..].map(row => {
+    now = time.parse(row[0]) else panic("the first column is a time")
+    (now.seconds(), row[1], model.Cell { number: row[2].to_float(), status: row[3] })
+  })
+}
+
+// Runs a made-up query across a period, where the model answers for each moment by itself. Returns
+// the kinds of answer that came up.
+fn compare_with_model(seed: u64) -> List<Text> {
+  var rng = random.new(seed), kinds = List<Text>()
+  counters = model.make_counters(edit rng)
+  tree = model.make_tree(edit rng, 3)
+  (one, two) = model.make_files(edit rng, counters)
+  options = "--format csv --lookback {model.lookback_seconds}s --from 0 --to 14 --step 3s"
+
+  scenarios.run(main, autostart: false, files: [("one", one.bytes), ("two", two.bytes)], () => {
+    result = run_command("one two {options} " + shlex.join(["-q", tree.text()]))
+    expected = model.answers(tree, counters, [0, 3, 6, 9, 12]) catch refusal {
+      expect result.exit_code == 1 and result.stdout == ""
+      match refusal {
+        :unknown_label => expect result.stderr.contains("has the label")
+        :ambiguous(column) => {
+          expect result.stderr.starts_with("error at 1:{column}: ")
+          expect result.stderr.contains("is ambiguous")
+          kinds.push("ambiguous")
+        }
+      }
+
+      return
+    }
+
+    expect result.exit_code == 0
+    expect read_csv(result.stdout).sorted_by(line => (line.0, line.1))
+      == expected.sorted_by(line => (line.0, line.1))
+    kinds = expected.map(line => line.2.status)
+  })
+
+  kinds
+}
+
+test "answers match the model's" (seed: u64) with scenarios { _ = compare_with_model(seed) }
+
+test "the made-up queries reach every kind of answer" with scenarios {
+  var kinds = Set<Text>()
+  for seed in 0..200 { kinds.extend(compare_with_model(u64(seed))) }
+  expect kinds.keys().sorted() == ["ambiguous", "complete", "missing", "partial", "undefined"]
+}
+
+// Changes one byte of the text, or cuts the text off there.
+fn damaged(text: Str, position: u16, new_byte: u8?) -> List<u8> {
+  var bytes = copy text.bytes
+  index = Int(position) % bytes.size
+  if new_byte is some(byte) { bytes[index] = byte } else { bytes.truncate(index) }
+  bytes
+}
+
+test "a damaged query is answered or refused" (position: u16, new_byte: u8?) with scenarios {
+  query = `-1.5e-1 * sum by (host) (rate(errors{code!~"é\"*"}[1m])) / on (host) requests # é`
+  with_tool(() => {
+    result = run_command("web", input: damaged(query, position, new_byte))
+    expect result.exit_code
+      == if result.stderr.contains("error at") or result.stderr.contains("error: ") { 1 } else { 0 }
+  })
+}
+
+test "a damaged file is read or refused" (position: u16, new_byte: u8?) with scenarios {
+  scenarios.run(main, autostart: false, files: [("web", damaged(web, position, new_byte))], () => {
+    result = run_command("web -q :metrics")
+    expect result.exit_code == if result.stderr.starts_with("lmq: ") { 2 } else { 0 }
   })
 }
