@@ -1,0 +1,32 @@
+#!/bin/sh
+# Runs the built program on a day of samples from 1,000 hosts, and on 100,000 series.
+set -eu
+
+expect_equal() {
+  [ "$1" = "$2" ] || { echo "expected '$2', but got '$1'"; exit 1; }
+}
+
+# Every host serves 2 requests a second, and restarts just after a sample every 100 minutes.
+awk 'BEGIN {
+  for (host = 0; host < 1000; host++) {
+    printf "counter requests{host=\"h%d\", region=\"r%d\"}\n", host, host % 4
+    for (minute = 0; minute <= 1440; minute++) print minute * 60, ((minute + host) % 100 + 1) * 120
+  }
+}' > day
+"$PROGRAM" day --format csv --from 60 --step 1m -q 'sum by (region) (rate(requests[1h]))' > out
+expect_equal "$(grep -c ',500,complete$' out)" 5760
+expect_equal "$(grep -c . out)" 5761
+
+awk 'BEGIN {
+  for (host = 0; host < 100000; host++) printf "gauge load{host=\"h%d\"}\n0 %d\n", host, host + 1
+}' > wide
+expect_equal "$("$PROGRAM" wide --format csv -q 'sum(load / load)' | tail -n 1)" \
+  '1970-01-01T00:00:00Z,{},100000,complete'
+
+code=0
+"$PROGRAM" wide -q 'load / on () load' 2> err || code=$?
+expect_equal "$code" 1
+expect_equal "$(grep -c 'and 99992 more' err)" 2
+
+# A period is printed as it's worked out, so even one of 86 billion steps starts at once.
+expect_equal "$("$PROGRAM" day --step 1us -q 1 | head -n 1)" '1970-01-01T00:00:00Z         1'
