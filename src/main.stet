@@ -30,8 +30,10 @@ Options is cli.Cli {
   files as "FILE",
   queries as "-q --query QUERY",
   at as "--at TIME",
+  step as "--step DURATION",
   start as "--from TIME",
   end as "--to TIME",
+  lookback as "--lookback DURATION",
   format as "--format"
 }
 

@@ -87,6 +87,8 @@ test "a mistake in a rate is pointed at" {
   expect ask("rate(rate[5m])") == "error at 5: `rate` needs a counter, but rate is a gauge"
   expect ask("rat(requests[5m])") == "error at 0: there's no function called rat"
   expect ask("rate(requests)").starts_with("error at 13: expected a counter with a window")
+  expect ask(each("rate(sum(requests)[5m])", "rate(sum by (host) (requests)[5m])"))
+    .starts_with("error at 5: resets only show in a counter itself")
   expect ask("requests[5m]").starts_with("error at 8: a window can only go inside")
   expect ask("rate(requests[" + each("0s", "5", "-5m", "") + "])")
     == "error at 14: expected a duration above zero, such as 5m"
@@ -119,6 +121,7 @@ test "a mistake in an aggregate is pointed at" {
     == "error at 8: no series inside this `sum` has the label regoin"
   expect ask("sum by (host) (requests) by (host)")
     == "error at 25: expected an operator or the end of the query"
+  expect ask("sum by host (requests)") == "error at 7: expected labels in parentheses, as in (host)"
   expect ask("sum(".repeat(199) + "rate" + ")".repeat(199)) == "=-3"
   expect ask("sum(".repeat(999)).ends_with("the query is nested more than 200 deep")
 }

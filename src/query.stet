@@ -184,19 +184,16 @@ fn read_aggregate(
 
 // Reads a clause such as `by (host, region)`, if one comes next.
 fn read_label_choice(edit input: Scanner, only: Str, all_but: Str) -> LabelChoice? {
-  if eat_clause_start(edit input, only) { return :only(read_label_names(edit input)) }
-  if eat_clause_start(edit input, all_but) { return :all_but(read_label_names(edit input)) }
+  if input.eat_keyword(only, syntax.name_bytes) { return :only(read_label_names(edit input)) }
+  if input.eat_keyword(all_but, syntax.name_bytes) { return :all_but(read_label_names(edit input)) }
   none
 }
 
-fn eat_clause_start(edit input: Scanner, keyword: Str) -> Bool {
-  var ahead = copy input
-  if not (ahead.eat_keyword(keyword, syntax.name_bytes) and ahead.eat_token("(")) { return false }
-  input = ahead
-  true
-}
-
 fn read_label_names(edit input: Scanner) -> List<Name> {
+  if not input.eat_token("(") {
+    fail input.error("expected labels in parentheses, as in (host)")
+  }
+
   var names = List<Name>()
   syntax.read_list(edit input, ")", rest => names.push(read_name(edit rest, "a label's name")))
   names
@@ -204,6 +201,14 @@ fn read_label_names(edit input: Scanner) -> List<Name> {
 
 fn read_measure(edit input: Scanner, measure: Measure) -> Expression {
   metric = read_name(edit input, "a counter's name")
+  if input.skip_to_token() is some('(') or input.eat_keyword("by", syntax.name_bytes) {
+    // A sum of counters falls when one of them restarts, but not to zero.
+    fail input.error_at(
+      metric.span.start,
+      "resets only show in a counter itself, so work from it: sum({measure.name}(requests[5m]))",
+    )
+  }
+
   selector = read_selector(edit input, metric)
   if not input.eat_token("[") {
     fail input.error("expected a counter with a window, as in {measure.name}(requests[5m])")
