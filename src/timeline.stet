@@ -12,24 +12,44 @@ pub spec fn is_in_order(samples: [Sample]) -> Bool {
   }
 }
 
+// This compares with `==`, so 0 and -0 are the same reading.
+spec fn has_reading(samples: [Sample], wanted: Sample) -> Bool {
+  any sample in samples { sample.time == wanted.time and sample.value == wanted.value }
+}
+
 // Two samples that give different values for the same time.
 pub data Conflict { first: Sample, second: Sample }
 
 // Takes samples in any order. One that's repeated, as when two exports overlap, counts once.
 pub fn Timeline.of(take samples: List<Sample>) -> Timeline {
+  claim if succeeds {
+    every given in old samples { has_reading(result.samples, given) }
+  }
+
+  claim if succeeds {
+    every kept in result.samples {
+      any given in old samples { identical(kept, given) }
+    }
+  }
+
   samples.sort_by(sample => sample.time)
 
-  var kept = List<Sample>()
-  for sample in samples {
-    if kept.last() is some(last) and last.time >= sample.time {
+  var ordered = List<Sample>()
+  for at, sample in samples {
+    invariant every done in 0..at { has_reading(ordered, samples[done]) }
+    invariant if ordered.last() is some(newest) {
+      every later in at..samples.size { newest.time <= samples[later].time }
+    }
+
+    if ordered.last() is some(last) and last.time == sample.time {
       if last.value != sample.value { fail Conflict { first: last, second: sample } }
       continue
     }
 
-    kept.push(sample)
+    ordered.push(sample)
   }
 
-  Timeline { samples: kept }
+  Timeline { samples: ordered }
 }
 
 // Returns the samples from `start` to `end`, including both edges.
