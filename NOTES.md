@@ -19,3 +19,26 @@
 5. An answer uses the samples in its window, and none from before or after it.
 6. Each step of a period has the answer that I'd get by asking about that moment alone.
 7. The order of my files, and of the samples in them, makes no difference to an answer.
+
+## Other rules
+- Values are 64-bit floats, so whole numbers are exact up to 2^53. A table shows six significant digits,
+  or all of the whole part below 10^15.
+- Times are kept to the microsecond, in the years 0 to 9999, and are printed in UTC. Finer digits are
+  dropped from RFC 3339 and refused in seconds since 1970.
+- A name starts with an ASCII letter or `_`, and may also have digits, `.` and `:`. A label's value may
+  escape `\"` and `\\`. `#` starts a comment in a file, a query or a command.
+- A metric has one kind across all the files. Files with no samples at all are refused.
+- A file's last line needs no line break, so one that was cut off in the middle of a number is read as a
+  smaller number.
+- An unknown metric is an error, and so is a rate of a gauge or of anything but a selector.
+- Naming a label that none of the series in question has is an error. Filters that leave no series only
+  give a warning.
+- The lookback includes both of its edges. A period's end is only included if a step lands on it.
+- `count` of a group with no data is `no data`, and not 0.
+- A series with no data keeps its row or column. Series are sorted by their labels.
+- An ambiguous match reports the first set of series that clash, with up to 8 from each side.
+- A query may be nested 200 deep, so that it can't overflow the stack.
+- After an operator, `on` and `ignoring` are keywords. A metric with such a name needs parentheses there.
+- A period's table starts again, with its headings, every 100 steps.
+- A session goes on after an error. Mistakes that are typed at the prompt don't change the exit code.
+- Ctrl-C clears the line at the prompt, but ends the program while a query is running.
