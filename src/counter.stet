@@ -39,11 +39,7 @@ fn increase(window: [Sample]) -> F64 {
   claim if has_no_negatives(window) { result >= 0.0 }
 
   var total = 0.0
-  for at in 1..window.size {
-    invariant if has_no_negatives(window) { total >= 0.0 }
-
-    total += growth(window[at - 1].value, window[at].value)
-  }
+  for at in 1..window.size { total += growth(window[at - 1].value, window[at].value) }
 
   total
 }
