@@ -231,17 +231,21 @@ fn read_csv(output: Str) -> List<(Int, Text, model.Cell)> {
 // the kinds of answer that came up.
 fn compare_with_model(seed: u64) -> List<Text> {
   var rng = random.new(seed), kinds = List<Text>()
-  counters = model.make_counters(edit rng)
+  series = model.make_series(edit rng)
   tree = model.make_tree(edit rng, 3)
-  (one, two) = model.make_files(edit rng, counters)
+  (one, two) = model.make_files(edit rng, series)
   options = "--format csv --lookback {model.lookback_seconds}s --from 0 --to 14 --step 3s"
 
   scenarios.run(main, autostart: false, files: [("one", one.bytes), ("two", two.bytes)], () => {
     result = run_command("one two {options} " + shlex.join(["-q", tree.text()]))
-    expected = model.answers(tree, counters, [0, 3, 6, 9, 12]) catch refusal {
+    expected = model.answers(tree, series, [0, 3, 6, 9, 12]) catch refusal {
       expect result.exit_code == 1 and result.stdout == ""
       match refusal {
         :unknown_label => expect result.stderr.contains("has the label")
+        :rate_of_gauge => {
+          expect result.stderr.contains("needs a counter, but g is a gauge")
+          kinds.push("gauge")
+        }
         :ambiguous(column) => {
           expect result.stderr.starts_with("error at 1:{column}: ")
           expect result.stderr.contains("is ambiguous")
@@ -266,7 +270,8 @@ test "answers match the model's" (seed: u64) with scenarios { _ = compare_with_m
 test "the made-up queries reach every kind of answer" with scenarios {
   var kinds = Set<Text>()
   for seed in 0..200 { kinds.extend(compare_with_model(u64(seed))) }
-  expect kinds.keys().sorted() == ["ambiguous", "complete", "missing", "partial", "undefined"]
+  expect kinds.keys().sorted()
+    == ["ambiguous", "complete", "gauge", "missing", "partial", "undefined"]
 }
 
 // Changes one byte of the text, or cuts the text off there.

@@ -9,46 +9,79 @@ type Tags = List<Int>
 const names: List<Text> = ["a", "b", "c"]
 
 // The samples are (second, value), in no order.
-pub data Counter { metric: Text, tags: Tags, samples: List<(Int, Int)> }
+pub data Series { metric: Text, tags: Tags, samples: List<(Int, Int)> }
 
+fn kind_of(metric: Str) -> Str {
+  if metric == "g" { "gauge" } else { "counter" }
+}
+
+pub data Filter { label: Int, symbol: Text, operand: Text }
+
+// A tree has parentheses only where it has a `grouped`.
 pub type Tree =
   | number(Int)
-  | select(metric: Text, measure: Text?, window: Int)
+  | select(metric: Text, filters: List<Filter>, measure: Text?, window: Int)
   | aggregate(name: Text, is_without: Bool, listed: List<Int>, Tree)
   | binary(symbol: Text, clause: Text?, listed: List<Int>, Tree, Tree)
+  | negated(Tree)
+  | grouped(Tree)
 
 fn pick(edit rng: Rng, choices: [Str]) -> Text { choices[rng.below(choices.size)] }
 
 fn some_labels(edit rng: Rng) -> List<Int> { [0, 1, 2].filter(_ => rng.below(3) == 0) }
 
-// Most of x's series have a and b, and most of y's have a and c.
-pub fn make_counters(edit rng: Rng) -> List<Counter> {
-  var counters = List<Counter>()
-  for (metric, own) in [("x", 1), ("y", 2)] {
+// Most of x's and g's series have a and b, and most of y's have a and c. The values 2 and 12 differ
+// in length, for wildcards, and sort differently as text and as numbers.
+pub fn make_series(edit rng: Rng) -> List<Series> {
+  var all = List<Series>()
+  for (metric, own) in [("x", 1), ("y", 2), ("g", 1)] {
     for _ in 0..=rng.below(5) {
       tags = List.filled_by(3, at => {
         is_usual = at == 0 or at == own
-        if is_usual == (rng.below(8) > 0) { 1 + rng.below(2) } else { 0 }
+        if is_usual == (rng.below(8) > 0) { 2 + 10 * rng.below(2) } else { 0 }
       })
 
-      if counters.any(other => other.metric == metric and other.tags == tags) { continue }
+      if all.any(other => other.metric == metric and other.tags == tags) { continue }
 
-      seconds =
-        List.filled_by(12, second => second).filter(second => second == 6 or rng.below(2) == 0)
-      samples = seconds.map(second => (second, rng.below(6)))
-      counters.push(Counter { metric, tags, samples })
+      is_silent = not all.is_empty() and rng.below(10) == 0
+      seconds = List
+        .filled_by(12, second => second)
+        .filter(second => not is_silent and (second == 6 or rng.below(2) == 0))
+      lowest = if kind_of(metric) == "gauge" { -3 } else { 0 }
+      samples = seconds.map(second => (second, lowest + rng.below(6)))
+      all.push(Series { metric, tags, samples })
     }
   }
 
-  counters
+  all
+}
+
+fn make_filters(edit rng: Rng) -> List<Filter> {
+  List.filled_by(max(rng.below(6) - 3, 0), _ => Filter {
+    label: if rng.below(2) == 0 { 0 } else { rng.below(3) },
+    symbol: pick(edit rng, ["=", "!=", "~", "!~"]),
+    operand: pick(edit rng, ["2", "12", "2", "12", "", "1", "*", "?", "1*", "*2"]),
+  })
+}
+
+fn precedence(symbol: Str) -> Int {
+  if symbol == "+" or symbol == "-" { 1 } else { 2 }
+}
+
+// Groups the operand if it binds less tightly than `least`, and now and then when it doesn't.
+fn make_operand(edit rng: Rng, depth: Int, least: Int) -> Tree {
+  tree = make_tree(edit rng, depth)
+  needs_grouping = tree is :binary(symbol, _, _, _, _) and precedence(symbol) < least
+  if needs_grouping or rng.below(6) == 0 { :grouped(tree) } else { tree }
 }
 
 pub fn make_tree(edit rng: Rng, depth: Int) -> Tree {
-  match if depth == 0 { rng.below(3) } else { rng.below(10) } {
+  match if depth == 0 { rng.below(3) } else { rng.below(11) } {
     0 if rng.below(2) == 0 => :number(rng.below(3))
-    0 | 1 => :select(pick(edit rng, ["x", "y"]), none, 0)
+    0 | 1 => :select(pick(edit rng, ["x", "y", "g"]), make_filters(edit rng), none, 0)
     2 => :select(
-      pick(edit rng, ["x", "y"]),
+      if rng.below(12) == 0 { "g" } else { pick(edit rng, ["x", "y"]) },
+      make_filters(edit rng),
       pick(edit rng, ["rate", "increase", "resets"]),
       1 + rng.below(6),
     )
@@ -56,6 +89,7 @@ pub fn make_tree(edit rng: Rng, depth: Int) -> Tree {
       name = pick(edit rng, ["sum", "avg", "min", "max", "count"])
       :aggregate(name, rng.below(2) == 0, some_labels(edit rng), make_tree(edit rng, depth - 1))
     }
+    6 => :negated(make_operand(edit rng, depth - 1, 3))
     else => {
       symbol = pick(edit rng, ["+", "-", "*", "/"])
       clause = if rng.below(4) == 0 { some(pick(edit rng, ["on", "ignoring"])) } else { none }
@@ -64,8 +98,8 @@ pub fn make_tree(edit rng: Rng, depth: Int) -> Tree {
         symbol,
         clause,
         listed,
-        make_tree(edit rng, depth - 1),
-        make_tree(edit rng, depth - 1),
+        make_operand(edit rng, depth - 1, precedence(symbol)),
+        make_operand(edit rng, depth - 1, precedence(symbol) + 1),
       )
     }
   }
@@ -78,12 +112,12 @@ fn tags_text(tags: Tags) -> Text {
 }
 
 // Deals the samples out to two files in a random order, each under a line of its own.
-pub fn make_files(edit rng: Rng, counters: [Counter]) -> (Text, Text) {
-  var pieces = counters.flat_map(
-    counter => counter.samples.map(
-      ((second, value)) => "counter {counter.metric}{tags_text(counter.tags)}\n{second} {value}\n"
-    )
-  )
+pub fn make_files(edit rng: Rng, all: [Series]) -> (Text, Text) {
+  var pieces = all.flat_map(series => {
+    header = "{kind_of(series.metric)} {series.metric}{tags_text(series.tags)}\n"
+    [header] + series.samples.map(((second, value)) => "{header}{second} {value}\n")
+  })
+
   rng.shuffle(edit pieces)
   cut = rng.below(pieces.size)
   (pieces[..cut].join(""), pieces[cut..].join(""))
@@ -91,17 +125,27 @@ pub fn make_files(edit rng: Rng, counters: [Counter]) -> (Text, Text) {
 
 fn list_text(listed: [Int]) -> Text { "(" + listed.map(at => names[at]).join(", ") + ")" }
 
+fn selector_text(metric: Str, filters: [Filter]) -> Text {
+  if filters.is_empty() { return metric }
+
+  parts = filters.map(filter => "{names[filter.label]}{filter.symbol}\"{filter.operand}\"")
+  "{metric}\{" + parts.join(", ") + "}"
+}
+
 pub fn Tree.text(self) -> Text {
   match self {
     :number(number) => "{number}"
-    :select(metric, none, _) => metric
-    :select(metric, some(measure), window) => "{measure}({metric}[{window}s])"
+    :select(metric, filters, none, _) => selector_text(metric, filters)
+    :select(metric, filters, some(measure), window) =>
+      "{measure}({selector_text(metric, filters)}[{window}s])"
     :aggregate(name, is_without, listed, inner) =>
       "{name} {if is_without { "without" } else { "by" }} {list_text(listed)} ({inner.text()})"
     :binary(symbol, clause, listed, left, right) => {
       matching = clause.map(word => "{word} {list_text(listed)}") else ""
-      "({left.text()} {symbol} {matching} {right.text()})"
+      "{left.text()} {symbol} {matching} {right.text()}"
     }
+    :negated(inner) => "-{inner.text()}"
+    :grouped(inner) => "({inner.text()})"
   }
 }
 
@@ -109,7 +153,7 @@ pub data Cell { number: F64?, status: Text }
 
 data Line { tags: Tags, cell: Cell }
 
-pub type Refusal = unknown_label | ambiguous(column: Int)
+pub type Refusal = unknown_label | rate_of_gauge | ambiguous(column: Int)
 
 pub const lookback_seconds = 1
 
@@ -120,9 +164,9 @@ fn cell_of(number: F64, is_complete: Bool = true) -> Cell {
 
 fn missing() -> Cell { Cell { number: none, status: "missing" } }
 
-fn read_counter(counter: Counter, measure: Text?, window: Int, now: Int) -> Cell {
+fn read_series(series: Series, measure: Text?, window: Int, now: Int) -> Cell {
   reach = if measure is none { lookback_seconds } else { window }
-  seen = counter.samples.filter(sample => now - reach <= sample.0 <= now).sorted()
+  seen = series.samples.filter(sample => now - reach <= sample.0 <= now).sorted()
   last = seen.last() else return missing()
   name = measure else return cell_of(F64(last.1))
   if seen.size == 1 { return missing() }
@@ -139,6 +183,29 @@ fn read_counter(counter: Counter, measure: Text?, window: Int, now: Int) -> Cell
     "increase" => grown
     else => grown / F64(last.0 - seen[0].0)
   })
+}
+
+fn fits_wildcard(pattern: Str, text: Str) -> Bool {
+  if pattern.is_empty() { return text.is_empty() }
+  if pattern[0] == '*' and fits_wildcard(pattern[1..], text) { return true }
+  if text.is_empty() { return false }
+  if pattern[0] == '*' { return fits_wildcard(pattern, text[1..]) }
+  (pattern[0] == '?' or pattern[0] == text[0]) and fits_wildcard(pattern[1..], text[1..])
+}
+
+fn tag_text(tag: Int) -> Text {
+  if tag == 0 { "" } else { "{tag}" }
+}
+
+fn passes(tags: Tags, filter: Filter) -> Bool {
+  text = tag_text(tags[filter.label])
+  is_alike = if filter.symbol.ends_with("~") {
+    fits_wildcard(filter.operand, text)
+  } else {
+    filter.operand == text
+  }
+
+  is_alike != filter.symbol.starts_with("!")
 }
 
 fn has_label(lines: [Line], at: Int) -> Bool { lines.any(line => line.tags[at] != 0) }
@@ -221,33 +288,40 @@ fn combine(symbol: Str, column: Int, compared: [Int], left: [Line], right: [Line
 }
 
 // `column` is where the tree's text starts in the query.
-fn evaluate(tree: Tree, column: Int, counters: [Counter], now: Int) -> List<Line> {
+fn evaluate(tree: Tree, column: Int, all: [Series], now: Int) -> List<Line> {
+  end = column + tree.text().size
   match tree {
     :number(number) => [Line { tags: [0, 0, 0], cell: cell_of(F64(number)) }]
-    :select(metric, measure, window) => counters
-      .filter(counter => counter.metric == metric)
-      .map(counter => Line {
-        tags: counter.tags,
-        cell: read_counter(counter, measure, window, now),
-      })
-    :aggregate(name, is_without, listed, inner) => {
-      start = column + tree.text().size - 1 - inner.text().size
-      aggregate(name, is_without, listed, evaluate(inner, start, counters, now))
+    :select(metric, filters, measure, window) => {
+      if measure is not none and kind_of(metric) == "gauge" { fail Refusal.rate_of_gauge }
+
+      lines = all
+        .filter(series => series.metric == metric)
+        .map(series => Line { tags: series.tags, cell: read_series(series, measure, window, now) })
+      if filters.any(filter => not has_label(lines, filter.label)) { fail Refusal.unknown_label }
+      lines.filter(line => filters.all(filter => passes(line.tags, filter)))
     }
+    :aggregate(name, is_without, listed, inner) =>
+      aggregate(name, is_without, listed, evaluate(inner, end - 1 - inner.text().size, all, now))
     :binary(symbol, clause, listed, left, right) => {
-      lefts = evaluate(left, column + 1, counters, now)
-      rights = evaluate(right, column + tree.text().size - 1 - right.text().size, counters, now)
+      lefts = evaluate(left, column, all, now)
+      rights = evaluate(right, end - right.text().size, all, now)
       if lefts.is_empty() or rights.is_empty() { return [] }
 
       compared = compared_labels(clause, listed, lefts, rights)
-      combine(symbol, column + left.text().size + 2, compared, lefts, rights)
+      combine(symbol, column + left.text().size + 1, compared, lefts, rights)
     }
+    :negated(inner) => evaluate(inner, column + 1, all, now).map(line => Line {
+      ..line,
+      cell: Cell { ..line.cell, number: line.cell.number.map(n => -n) },
+    })
+    :grouped(inner) => evaluate(inner, column + 1, all, now)
   }
 }
 
 // Returns (second, labels, cell) for each series at each of the seconds.
-pub fn answers(tree: Tree, counters: [Counter], seconds: [Int]) -> List<(Int, Text, Cell)> {
+pub fn answers(tree: Tree, all: [Series], seconds: [Int]) -> List<(Int, Text, Cell)> {
   seconds.flat_map(
-    now => evaluate(tree, 1, counters, now).map(line => (now, tags_text(line.tags), line.cell))
+    now => evaluate(tree, 1, all, now).map(line => (now, tags_text(line.tags), line.cell))
   )
 }
