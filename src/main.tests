@@ -238,7 +238,7 @@ fn compare_with_model(seed: u64) -> List<Text> {
 
   scenarios.run(main, autostart: false, files: [("one", one.bytes), ("two", two.bytes)], () => {
     result = run_command("one two {options} " + shlex.join(["-q", tree.text()]))
-    expected = model.answers(tree, series, [0, 3, 6, 9, 12]) catch refusal {
+    answers = [0, 3, 6, 9, 12].map(now => model.answer(tree, series, now)) catch refusal {
       expect result.exit_code == 1 and result.stdout == ""
       match refusal {
         :unknown_label => expect result.stderr.contains("has the label")
@@ -246,9 +246,8 @@ fn compare_with_model(seed: u64) -> List<Text> {
           expect result.stderr.contains("needs a counter, but g is a gauge")
           kinds.push("gauge")
         }
-        :ambiguous(column) => {
-          expect result.stderr.starts_with("error at 1:{column}: ")
-          expect result.stderr.contains("is ambiguous")
+        :ambiguous(clash) => {
+          expect result.stderr == clash.text("error", tree.text())
           kinds.push("ambiguous")
         }
       }
@@ -257,9 +256,14 @@ fn compare_with_model(seed: u64) -> List<Text> {
     }
 
     expect result.exit_code == 0
-    expect read_csv(result.stdout).sorted_by(line => (line.0, line.1))
-      == expected.sorted_by(line => (line.0, line.1))
-    kinds = expected.map(line => line.2.status)
+    expected = answers.flat_map(answer => answer.csv_rows())
+    expect read_csv(result.stdout) == expected
+    warnings = answers[0].warnings
+    expect result.stderr == warnings.map(warning => warning.text("warning", tree.text())).join("")
+    kinds = expected.map(row => row.2.status)
+    for warning in warnings {
+      kinds.push(if warning.details.is_empty() { "no series" } else { "no partner" })
+    }
   })
 
   kinds
@@ -270,8 +274,9 @@ test "answers match the model's" (seed: u64) with scenarios { _ = compare_with_m
 test "the made-up queries reach every kind of answer" with scenarios {
   var kinds = Set<Text>()
   for seed in 0..200 { kinds.extend(compare_with_model(u64(seed))) }
-  expect kinds.keys().sorted()
-    == ["ambiguous", "complete", "gauge", "missing", "partial", "undefined"]
+  expect kinds.keys().sorted() == [
+    "ambiguous", "complete", "gauge", "missing", "no partner", "no series", "partial", "undefined",
+  ]
 }
 
 // Changes one byte of the text, or cuts the text off there.

@@ -151,9 +151,12 @@ pub fn Tree.text(self) -> Text {
 
 pub data Cell { number: F64?, status: Text }
 
-data Line { tags: Tags, cell: Cell }
+pub data Line { tags: Tags, cell: Cell }
 
-pub type Refusal = unknown_label | rate_of_gauge | ambiguous(column: Int)
+// An error or a warning about one character of a query.
+pub data Remark { column: Int, message: Text, details: List<Text> }
+
+pub type Refusal = unknown_label | rate_of_gauge | ambiguous(Remark)
 
 pub const lookback_seconds = 1
 
@@ -264,6 +267,52 @@ fn compared_labels(clause: Text?, listed: [Int], left: [Line], right: [Line]) ->
   shared.filter(at => not listed.has(at))
 }
 
+fn examples(lines: [Line]) -> List<Text> {
+  shown = lines.first_items(8).map(line => "  {tags_text(line.tags)}")
+  if lines.size > 8 { shown + ["  and {lines.size - 8} more"] } else { shown }
+}
+
+fn clash_side(side: Str, lines: [Line]) -> List<Text> {
+  differing = [0, 1, 2].filter(at => Set.of(lines.map(line => line.tags[at])).size > 1)
+  ["on the {side}, they differ in {list_text(differing)}:"] + examples(lines)
+}
+
+fn clash(symbol: Str, column: Int, compared: [Int], left: [Line], right: [Line]) -> Remark {
+  key = List.filled_by(3, at => if compared.has(at) { left[0].tags[at] } else { 0 })
+  Remark {
+    column,
+    message: "`{symbol}` is ambiguous: {left.size} series on its left match {right.size} on its right",
+    details: ["they match on {tags_text(key)}"]
+      + clash_side("left", left)
+      + clash_side("right", right)
+      + ["to leave one series on a side, filter it or wrap it in `sum without (...)`"],
+  }
+}
+
+fn left_out(
+  symbol: Str,
+  column: Int,
+  compared: [Int],
+  left: [Line],
+  right: [Line],
+) -> List<Remark> {
+  var remarks = List<Remark>()
+  for (side, own, others) in [("left", left, right), ("right", right, left)] {
+    alone =
+      own.filter(line => others.all(other => compared.any(at => line.tags[at] != other.tags[at])))
+    if alone.is_empty() { continue }
+
+    remarks.push(Remark {
+      column,
+      message: "`{symbol}` leaves out {alone.size} series on its {side} with no partner on "
+        + list_text(compared),
+      details: examples(alone),
+    })
+  }
+
+  remarks
+}
+
 fn combine(symbol: Str, column: Int, compared: [Int], left: [Line], right: [Line]) -> List<Line> {
   var lines = List<Line>()
   for a in left {
@@ -272,7 +321,9 @@ fn combine(symbol: Str, column: Int, compared: [Int], left: [Line], right: [Line
 
       lefts = left.filter(other => compared.all(at => other.tags[at] == b.tags[at]))
       rights = right.filter(other => compared.all(at => other.tags[at] == a.tags[at]))
-      if lefts.size > 1 and rights.size > 1 { fail Refusal.ambiguous(column) }
+      if lefts.size > 1 and rights.size > 1 {
+        fail Refusal.ambiguous(clash(symbol, column, compared, lefts, rights))
+      }
 
       tags = List.filled_by(3, at => if rights.size > 1 {
         if has_label(rights, at) { b.tags[at] } else { a.tags[at] }
@@ -287,41 +338,76 @@ fn combine(symbol: Str, column: Int, compared: [Int], left: [Line], right: [Line
   lines
 }
 
+// Sorts by each label's name and then its value, as text.
+fn in_order(lines: [Line]) -> List<Line> {
+  lines.sorted_by(
+    line => [0, 1, 2].filter(at => line.tags[at] != 0).map(at => (at, tag_text(line.tags[at])))
+  )
+}
+
+// Works out a query at one moment, and collects its warnings.
+data Run { all: List<Series>, now: Int, warnings: List<Remark> = [] }
+
 // `column` is where the tree's text starts in the query.
-fn evaluate(tree: Tree, column: Int, all: [Series], now: Int) -> List<Line> {
+fn Run.evaluate(edit self, tree: Tree, column: Int) -> List<Line> {
   end = column + tree.text().size
-  match tree {
+  in_order(match tree {
     :number(number) => [Line { tags: [0, 0, 0], cell: cell_of(F64(number)) }]
     :select(metric, filters, measure, window) => {
       if measure is not none and kind_of(metric) == "gauge" { fail Refusal.rate_of_gauge }
 
-      lines = all
+      lines = @all
         .filter(series => series.metric == metric)
-        .map(series => Line { tags: series.tags, cell: read_series(series, measure, window, now) })
+        .map(series => Line { tags: series.tags, cell: read_series(series, measure, window, @now) })
       if filters.any(filter => not has_label(lines, filter.label)) { fail Refusal.unknown_label }
-      lines.filter(line => filters.all(filter => passes(line.tags, filter)))
+
+      chosen = lines.filter(line => filters.all(filter => passes(line.tags, filter)))
+      if chosen.is_empty() {
+        @warnings.push(Remark {
+          column: column + (measure.map(name => name.size + 1) else 0),
+          message: "no series of {metric} has these labels",
+          details: [],
+        })
+      }
+
+      chosen
     }
     :aggregate(name, is_without, listed, inner) =>
-      aggregate(name, is_without, listed, evaluate(inner, end - 1 - inner.text().size, all, now))
+      aggregate(name, is_without, listed, @evaluate(inner, end - 1 - inner.text().size))
     :binary(symbol, clause, listed, left, right) => {
-      lefts = evaluate(left, column, all, now)
-      rights = evaluate(right, end - right.text().size, all, now)
+      lefts = @evaluate(left, column)
+      rights = @evaluate(right, end - right.text().size)
       if lefts.is_empty() or rights.is_empty() { return [] }
 
       compared = compared_labels(clause, listed, lefts, rights)
-      combine(symbol, column + left.text().size + 1, compared, lefts, rights)
+      symbol_column = column + left.text().size + 1
+      @warnings.append(left_out(symbol, symbol_column, compared, lefts, rights))
+      combine(symbol, symbol_column, compared, lefts, rights)
     }
-    :negated(inner) => evaluate(inner, column + 1, all, now).map(line => Line {
+    :negated(inner) => @evaluate(inner, column + 1).map(line => Line {
       ..line,
-      cell: Cell { ..line.cell, number: line.cell.number.map(n => -n) },
+      cell: Cell { ..line.cell, number: line.cell.number.map(number => -number) },
     })
-    :grouped(inner) => evaluate(inner, column + 1, all, now)
-  }
+    :grouped(inner) => @evaluate(inner, column + 1)
+  })
 }
 
-// Returns (second, labels, cell) for each series at each of the seconds.
-pub fn answers(tree: Tree, all: [Series], seconds: [Int]) -> List<(Int, Text, Cell)> {
-  seconds.flat_map(
-    now => evaluate(tree, 1, all, now).map(line => (now, tags_text(line.tags), line.cell))
-  )
+pub data Answer { now: Int, lines: List<Line>, warnings: List<Remark> }
+
+pub fn answer(tree: Tree, all: [Series], now: Int) -> Answer {
+  var run = Run { all, now }
+  lines = run.evaluate(tree, 1)
+  Answer { now, lines, warnings: run.warnings }
+}
+
+// Returns (second, labels, cell) for each series.
+pub fn Answer.csv_rows(self) -> List<(Int, Text, Cell)> {
+  @lines.map(line => (@now, tags_text(line.tags), line.cell))
+}
+
+pub fn Remark.text(self, severity: Str, query: Str) -> Text {
+  "{severity} at 1:{@column}: {@message}\n"
+    + "  | {query}\n"
+    + "  | {" ".repeat(@column - 1)}^\n"
+    + @details.map(detail => "  {detail}\n").join("")
 }
