@@ -105,6 +105,14 @@ test "a long period is split into tables, with no step lost or repeated" with sc
   })
 }
 
+test "a mark in any of a long period's tables gets the footnote, once" with scenarios {
+  with_tool(() => {
+    lines = run_command("web -q 'count(errors)' --to 120 --step 1s").stdout.lines()
+    expect lines.count(line => line.ends_with(" *1")) == 60 and lines[120].ends_with(" 2")
+    expect lines.filter(line => line.starts_with("* partial")) == [lines[122]]
+  })
+}
+
 test "a period's options have to make sense" with scenarios {
   with_tool(() => {
     expect run_command("web -q 1 --from 121 --step 1s") == refuses(2, [
@@ -227,40 +235,48 @@ fn read_csv(output: Str) -> List<(Int, Text, model.Cell)> {
   })
 }
 
-// Runs a made-up query across a period, where the model answers for each moment by itself. Returns
-// the kinds of answer that came up.
+fn expect_refusal(result: CommandResult, refusal: model.Refusal, query: Str) {
+  expect result.exit_code == 1 and result.stdout == ""
+  match refusal {
+    :unknown_label => expect result.stderr.contains("has the label")
+    :rate_of_gauge => expect result.stderr.contains("needs a counter, but g is a gauge")
+    :ambiguous(clash) => expect result.stderr == clash.text("error", query)
+  }
+}
+
+// Runs a made-up query across a period, where the model answers for each moment by itself, and then
+// at one moment with the files swapped. Returns the kinds of answer that came up.
 fn compare_with_model(seed: u64) -> List<Text> {
   var rng = random.new(seed), kinds = List<Text>()
   series = model.make_series(edit rng)
   tree = model.make_tree(edit rng, 3)
   (one, two) = model.make_files(edit rng, series)
-  options = "--format csv --lookback {model.lookback_seconds}s --from 0 --to 14 --step 3s"
+  second = rng.below(14)
+  query = tree.text()
+  options = "--lookback {model.lookback_seconds}s " + shlex.join(["-q", query])
+  period = "one two --from 0 --to 14 --step 3s {options}"
 
   scenarios.run(main, autostart: false, files: [("one", one.bytes), ("two", two.bytes)], () => {
-    result = run_command("one two {options} " + shlex.join(["-q", tree.text()]))
+    as_csv = run_command("{period} --format csv")
+    as_table = run_command(period)
+    at_moment = run_command("two one --at {second} {options}")
     answers = [0, 3, 6, 9, 12].map(now => model.answer(tree, series, now)) catch refusal {
-      expect result.exit_code == 1 and result.stdout == ""
-      match refusal {
-        :unknown_label => expect result.stderr.contains("has the label")
-        :rate_of_gauge => {
-          expect result.stderr.contains("needs a counter, but g is a gauge")
-          kinds.push("gauge")
-        }
-        :ambiguous(clash) => {
-          expect result.stderr == clash.text("error", tree.text())
-          kinds.push("ambiguous")
-        }
-      }
-
+      for result in [as_csv, as_table, at_moment] { expect_refusal(result, refusal, query) }
+      if refusal is :rate_of_gauge { kinds.push("gauge") }
+      if refusal is :ambiguous(_) { kinds.push("ambiguous") }
       return
     }
 
-    expect result.exit_code == 0
-    expected = answers.flat_map(answer => answer.csv_rows())
-    expect read_csv(result.stdout) == expected
     warnings = answers[0].warnings
-    expect result.stderr == warnings.map(warning => warning.text("warning", tree.text())).join("")
-    kinds = expected.map(row => row.2.status)
+    stderr = warnings.map(warning => warning.text("warning", query)).join("")
+    rows = answers.flat_map(answer => answer.csv_rows())
+    expect as_csv.exit_code == 0 and as_csv.stderr == stderr
+    expect read_csv(as_csv.stdout) == rows
+    expect as_table == CommandResult { stdout: model.period_table(answers), stderr }
+    expect at_moment
+      == CommandResult { stdout: model.moment_table(model.answer(tree, series, second)), stderr }
+
+    kinds = rows.map(row => row.2.status)
     for warning in warnings {
       kinds.push(if warning.details.is_empty() { "no series" } else { "no partner" })
     }

@@ -1,6 +1,7 @@
 // A slow and obvious version of the language, written from README.md. It shares no code with the
 // program. It also makes up the measurements and the queries that main.tests compares them on.
 import math
+import printf
 import random { Rng }
 
 // The values of the labels a, b and c. 0 means that the series doesn't have that label.
@@ -403,6 +404,52 @@ pub fn answer(tree: Tree, all: [Series], now: Int) -> Answer {
 // Returns (second, labels, cell) for each series.
 pub fn Answer.csv_rows(self) -> List<(Int, Text, Cell)> {
   @lines.map(line => (@now, tags_text(line.tags), line.cell))
+}
+
+fn Cell.text(self) -> Text {
+  number = @number else return if @status == "missing" { "no data" } else { "undefined" }
+  mark = if @status == "partial" { "*" } else { "" }
+  if number == 0.0 { return mark + "0" }
+  mark + if number.abs() < 1e5 { printf.format_double(number, 'g', 6) } else { number.to_fixed(0) }
+}
+
+fn Answer.time_text(self) -> Text { "1970-01-01T00:00:{@now.zero_pad(2)}Z" }
+
+// The first `left_columns` columns are aligned left, and the rest right.
+fn table_text(rows: [List<Text>], left_columns: Int, answers: [Answer]) -> Text {
+  if answers[0].lines.is_empty() { return "no series\n" }
+
+  var text = ""
+  for row in rows {
+    cells = List.filled_by(row.size, at => {
+      width = rows.map(other => other[at].size).max() else 0
+      if at < left_columns { row[at].pad_end(width) } else { row[at].pad_start(width) }
+    })
+
+    text.add("{cells.join("  ").trim_end()}\n")
+  }
+
+  if answers.any(answer => answer.lines.any(line => line.cell.status == "partial")) {
+    text.add("* partial: leaves out series that had no value\n")
+  }
+
+  text
+}
+
+pub fn moment_table(answer: Answer) -> Text {
+  used = [0, 1, 2].filter(at => has_label(answer.lines, at))
+  heading = used.map(at => names[at]) + [answer.time_text()]
+  rows = answer.lines.map(line => used.map(at => tag_text(line.tags[at])) + [line.cell.text()])
+  table_text([heading] + rows, used.size, [answer])
+}
+
+pub fn period_table(answers: [Answer]) -> Text {
+  lines = answers[0].lines
+  headings = [0, 1, 2]
+    .filter(at => has_label(lines, at))
+    .map(at => [names[at]] + lines.map(line => tag_text(line.tags[at])))
+  rows = answers.map(answer => [answer.time_text()] + answer.lines.map(line => line.cell.text()))
+  table_text(headings + rows, 1, answers)
 }
 
 pub fn Remark.text(self, severity: Str, query: Str) -> Text {
