@@ -30,6 +30,12 @@ pub fn Aggregate.over(self, members: [Value]) -> Value {
       and (coverage == :complete) == every member in members { member is :known(_, :complete) }
   }
 
+  // The number comes from the members that have one, and only a sum that overflows withholds it.
+  claim if result is :known(number, _) { is_aggregate_of(self, numbers_in(members), number) }
+  claim if numbers_in(members).size > 0 and result is not :known(_, _) {
+    (self is :sum | :avg) and not math.exact_sum(numbers_in(members)).is_finite()
+  }
+
   if members.all(member => member is :missing) { return :missing }
 
   numbers = members.filter_map(member => member.number())
@@ -44,10 +50,38 @@ pub fn Aggregate.over(self, members: [Value]) -> Value {
   Value.of(@of_numbers(numbers), coverage)
 }
 
+spec fn numbers_in(members: [Value]) -> [F64] {
+  members.filter_map(member => if member is :known(number, _) { some(F64(number)) } else { none })
+}
+
+spec fn is_aggregate_of(aggregate: Aggregate, numbers: [F64], number: F64) -> Bool {
+  match aggregate {
+    :sum => number == math.exact_sum(numbers)
+    :avg => number == math.exact_sum(numbers) / F64(numbers.size)
+    :min => (any other in numbers { number == other })
+      and every other in numbers { number <= other }
+    :max => (any other in numbers { number == other })
+      and every other in numbers { number >= other }
+    :count => number == F64(numbers.size)
+  }
+}
+
+// A series with no number never moves an aggregate's number, wherever it is in the group.
+pub proof fn a_gap_is_not_zero(aggregate: Aggregate, before: [Value], gap: Value, after: [Value]) {
+  require gap is not :known(_, _), before.size + after.size < 1 << 48
+
+  claim aggregate.over(before + [gap] + after).number() == aggregate.over(before + after).number()
+}
+
 // Sums are exact, so that a small member isn't lost beside large ones.
 fn Aggregate.of_numbers(self, numbers: [F64]) -> F64 {
   require not numbers.is_empty()
+  proved require every number in numbers { number.is_finite() }
 
+  claim if result.is_finite() { is_aggregate_of(self, numbers, result) }
+  claim result.is_finite() or (self is :sum | :avg and not math.exact_sum(numbers).is_finite())
+
+  prove 1.0 <= F64(numbers.size) <= 1e18
   match self {
     :sum => math.exact_sum(numbers)
     :avg => math.exact_sum(numbers) / F64(numbers.size)
@@ -72,6 +106,17 @@ pub fn Operator.apply(self, left: Value, right: Value) -> Value {
       and right is :known(_, _)
       and (coverage == :complete)
         == (left is :known(_, :complete) and right is :known(_, :complete))
+  }
+
+  claim if left is :known(a, _) and right is :known(b, _) {
+    spec exact = match self {
+      :plus => a + b
+      :minus => a - b
+      :times => a * b
+      :divide => a / b
+    }
+
+    if result is :known(number, _) { number == exact } else { not exact.is_finite() }
   }
 
   if left is :missing or right is :missing { return :missing }
