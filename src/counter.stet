@@ -13,6 +13,15 @@ pub fn Measure.over(self, window: [Sample]) -> Value {
   claim (result is :missing) == (window.size < 2)
   claim if has_no_negatives(window) and result is :known(number, _) { number >= 0.0 }
 
+  claim if window.size >= 2 {
+    spec expected = measured(self, window)
+    if result is :known(number, coverage) {
+      number == expected and coverage == :complete
+    } else {
+      not expected.is_finite()
+    }
+  }
+
   if window.size < 2 { return :missing }
 
   elapsed = window[window.size - 1].time - window[0].time
@@ -21,6 +30,28 @@ pub fn Measure.over(self, window: [Sample]) -> Value {
     :increase => increase(window)
     :resets => F64(resets(window))
   })
+}
+
+spec fn measured(measure: Measure, window: [Sample]) -> F64 {
+  (some(first), some(last)) = (window.first(), window.last()) else return 0.0
+  match measure {
+    :rate => grown(window) / (last.time - first.time).float_seconds()
+    :increase => grown(window)
+    :resets => F64(drops(window))
+  }
+}
+
+// A counter that has dropped is compared with zero, and not with its earlier value.
+spec fn grown(window: [Sample]) -> F64 {
+  if window.size < 2 { return 0.0 }
+
+  before: F64 = window[window.size - 2].value
+  after: F64 = window[window.size - 1].value
+  grown(window[..window.size - 1]) + if after < before { after } else { after - before }
+}
+
+spec fn drops(window: [Sample]) -> Int {
+  range_list(1, window.size).count(at => window[at].value < window[at - 1].value)
 }
 
 spec fn has_no_negatives(window: [Sample]) -> Bool {
@@ -37,9 +68,14 @@ fn per_second(amount: F64, elapsed: Duration) -> F64 {
 
 fn increase(window: [Sample]) -> F64 {
   claim if has_no_negatives(window) { result >= 0.0 }
+  claim identical(result, grown(window))
 
   var total = 0.0
-  for at in 1..window.size { total += growth(window[at - 1].value, window[at].value) }
+  for at in 1..window.size {
+    invariant window.is_empty() or identical(total, grown(window[..at]))
+
+    total += growth(window[at - 1].value, window[at].value)
+  }
 
   total
 }
@@ -52,6 +88,8 @@ fn growth(before: Finite, after: Finite) -> F64 {
 }
 
 fn resets(window: [Sample]) -> Size {
+  claim result == drops(window)
+
   var count = 0
   for at in 1..window.size {
     if window[at].value < window[at - 1].value { count += 1 }
