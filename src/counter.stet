@@ -1,5 +1,5 @@
 // What a counter's samples in one window say about its growth.
-import ./timeline { Finite, Sample, is_in_order }
+import ./timeline { Finite, Sample, has_no_negatives, is_in_order }
 import ./value { Value }
 
 pub type Measure = rate | increase | resets
@@ -52,10 +52,6 @@ spec fn grown(window: [Sample]) -> F64 {
 
 spec fn drops(window: [Sample]) -> Int {
   range_list(1, window.size).count(at => window[at].value < window[at - 1].value)
-}
-
-spec fn has_no_negatives(window: [Sample]) -> Bool {
-  every sample in window { sample.value >= 0.0 }
 }
 
 fn per_second(amount: F64, elapsed: Duration) -> F64 {

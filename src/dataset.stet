@@ -6,13 +6,26 @@
 import scan
 import ./labels { Labels }
 import ./syntax
-import ./timeline { Finite, Sample, Timeline }
+import ./timeline { Finite, Sample, Timeline, has_no_negatives }
 
 pub type Kind = counter | gauge
 pub data Series { labels: Labels, timeline: Timeline }
 
-// The series are in the order of their labels, and no two have the same ones.
-pub data Metric { kind: Kind, series: List<Series> }
+// The series are in the order of their labels.
+pub type Metric { pub readonly kind: Kind, pub readonly series: List<Series> }
+  claim if @kind == :counter {
+    every series in @series { has_no_negatives(series.timeline.samples) }
+  }
+  claim @series.all_distinct(series => series.labels)
+
+fn Metric.add(edit self, take series: Series) {
+  proved require @kind == :gauge or has_no_negatives(series.timeline.samples)
+  proved require every known in @series { known.labels != series.labels }
+
+  claim @kind == old @kind and identical(@series, old @series + [old series])
+
+  @series.push(series)
+}
 
 pub data Dataset { metrics: Map<Text, Metric> }
 
@@ -39,8 +52,17 @@ pub type Loader {
   pending: List<PendingSeries> = [],
   current: Size? = none,  // the position in `pending` of the series that samples are added to
 }
+  claim every at, series in @pending {
+    @kinds.get(series.header.name) == series.header.kind
+      and @positions.get((series.header.name, series.header.labels)) == at
+  }
+  claim every series in @pending { series.is_allowed() }
 
 data PendingSeries { header: Header, samples: List<Sample> }
+
+spec fn PendingSeries.is_allowed(self) -> Bool {
+  @header.kind == :gauge or has_no_negatives(@samples)
+}
 
 pub fn Loader.new() -> Loader { Loader {} }
 
@@ -74,9 +96,26 @@ fn Loader.start_series(edit self, take header: Header) {
 }
 
 pub fn Loader.finish(take self) -> Dataset {
+  spec kinds = @kinds
+  prove @pending.all_distinct(series => (series.header.name, series.header.labels))
   var pending = take @pending, metrics = Map<Text, Metric>()
   pending.sort_by(series => (series.header.name, series.header.labels))
-  for series in take pending {
+  spec all = pending
+  prove all.all_distinct(series => (series.header.name, series.header.labels))
+  prove every series in all {
+    kinds.get(series.header.name) == series.header.kind and series.is_allowed()
+  }
+
+  for at, series in take pending {
+    invariant every name, metric in metrics { kinds.get(name) == metric.kind }
+    invariant every name, metric in metrics {
+      every known in metric.series {
+        every later in at..all.size {
+          all[later].header.name != name or all[later].header.labels != known.labels
+        }
+      }
+    }
+
     PendingSeries { header, samples } = take series
     timeline = Timeline.of(samples) catch conflict {
       fail BadData {
@@ -87,7 +126,7 @@ pub fn Loader.finish(take self) -> Dataset {
     }
 
     edit metric = metrics.get_or_insert(header.name, Metric { kind: header.kind, series: [] })
-    metric.series.push(Series { labels: header.labels, timeline })
+    metric.add(Series { labels: header.labels, timeline })
   }
 
   Dataset { metrics }
@@ -112,6 +151,8 @@ fn parse_header(line: Str) -> Header {
 }
 
 fn parse_sample(line: Str, kind: Kind) -> Sample {
+  claim if succeeds and kind == :counter { result.value >= 0.0 }
+
   var words = line.cut('#').0.words()
   (some(time_text), some(value_text), none) = (words.next(), words.next(), words.next())
     else fail BadData { message: "expected a time and a value" }

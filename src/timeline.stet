@@ -12,6 +12,10 @@ pub spec fn is_in_order(samples: [Sample]) -> Bool {
   }
 }
 
+pub spec fn has_no_negatives(samples: [Sample]) -> Bool {
+  every sample in samples { sample.value >= 0.0 }
+}
+
 // This compares with `==`, so 0 and -0 are the same reading.
 spec fn has_reading(samples: [Sample], wanted: Sample) -> Bool {
   any sample in samples { sample.time == wanted.time and sample.value == wanted.value }
