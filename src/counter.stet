@@ -7,11 +7,11 @@ pub type Measure = rate | increase | resets
 // Nothing is extrapolated to the window's edges: a rate is the growth between the first and last
 // samples, over the time between them.
 pub fn Measure.over(self, window: [Sample]) -> Value {
-  proved require is_in_order(window)
+  proved require is_in_order(window), has_no_negatives(window)
 
   // One sample says nothing about growth, so that isn't a rate of zero.
   claim (result is :missing) == (window.size < 2)
-  claim if has_no_negatives(window) and result is :known(number, _) { number >= 0.0 }
+  claim if result is :known(number, _) { number >= 0.0 }
 
   claim if window.size >= 2 {
     spec expected = measured(self, window)

@@ -14,12 +14,13 @@ import ./query {
 import ./timeline { Finite, Timeline }
 import ./value { Aggregate, Operator, Value }
 
+// A plan borrows the measurements that it was made for, so it can't be run on any others.
 pub type Plan { pub readonly labels: List<Labels>, source: Source }
 
 type Source =
   | number(Finite)
   | newest(Selection)
-  | measure(Measure, Selection, Window)
+  | measure(Measure, Counters, Window)
   | aggregate(Aggregate, groups: List<List<Size>>, Source)
   | chain(Source, List<Link>)
 
@@ -27,7 +28,10 @@ type Source =
 data Link { operator: Operator, pairs: List<(Size, Size)>, operand: Source }
 
 // Positions in a metric's list of series.
-data Selection { metric: Text, positions: List<Size> }
+data Selection { metric: read Metric, positions: List<Size> }
+
+type Counters { selection: Selection }
+  claim @selection.metric.kind == :counter
 
 // Adds to `warnings` whatever may make the result smaller than its author expects.
 pub fn Plan.of(
@@ -35,6 +39,8 @@ pub fn Plan.of(
   measurements: Dataset,
   edit warnings: List<Diagnostic>,
 ) -> Plan {
+  from measurements
+
   match expression {
     // A number is one series with no labels, so it matches every series.
     :number(number) => Plan { labels: [Labels.empty()], source: :number(number) }
@@ -54,7 +60,7 @@ pub fn Plan.of(
       }
 
       (labels, selection) = select(selector, metric, edit warnings)
-      Plan { labels, source: :measure(measure, selection, window) }
+      Plan { labels, source: :measure(measure, Counters { selection }, window) }
     }
     :aggregate(aggregate, choice, operand) =>
       plan_aggregate(aggregate, choice, Plan.of(operand, measurements, edit warnings))
@@ -68,6 +74,8 @@ fn plan_chain(
   measurements: Dataset,
   edit warnings: List<Diagnostic>,
 ) -> Plan {
+  from measurements
+
   start = Plan.of(first, measurements, edit warnings)
   var labels = take start.labels, links = List<Link>()
   for (operation, expression) in rest {
@@ -85,6 +93,8 @@ fn plan_chain(
 }
 
 fn plan_aggregate(aggregate: Aggregate, choice: LabelChoice, take operand: Plan) -> Plan {
+  from operand
+
   known = names_in(operand.labels)
   if not operand.labels.is_empty() {
     check_names(choice.names(), known, "inside this `{aggregate.name}`")
@@ -112,6 +122,8 @@ fn select(
   metric: Metric,
   edit warnings: List<Diagnostic>,
 ) -> (List<Labels>, Selection) {
+  from metric
+
   known = names_in(metric.series.map(series => series.labels))
   check_names(selector.filters.map(filter => filter.label), known, "of {selector.metric.text}")
 
@@ -130,7 +142,7 @@ fn select(
     })
   }
 
-  (labels, Selection { metric: selector.metric.text, positions })
+  (labels, Selection { metric, positions })
 }
 
 fn passes(labels: Labels, filter: Filter) -> Bool {
@@ -144,28 +156,28 @@ fn passes(labels: Labels, filter: Filter) -> Bool {
 }
 
 // Returns a value for each of `labels`. A sample stands for its series until it's older than
-// `lookback`. The measurements must be those that the plan was made for.
-pub fn Plan.values_at(self, measurements: Dataset, now: Moment, lookback: Duration) -> List<Value> {
-  @source.values_at(measurements, now, lookback)
+// `lookback`.
+pub fn Plan.values_at(self, now: Moment, lookback: Duration) -> List<Value> {
+  @source.values_at(now, lookback)
 }
 
-fn Source.values_at(self, measurements: Dataset, now: Moment, lookback: Duration) -> List<Value> {
+fn Source.values_at(self, now: Moment, lookback: Duration) -> List<Value> {
   match self {
     :number(number) => [Value.of(number)]
-    :newest(selection) => selection.map(measurements, timeline => {
+    :newest(selection) => selection.map(timeline => {
       sample = timeline.newest_between(now - lookback, now) else return Value.missing
       Value.of(sample.value)
     })
-    :measure(measure, selection, window) =>
-      selection.map(measurements, timeline => measure.over(timeline.between(now - window, now)))
+    :measure(measure, counters, window) =>
+      counters.selection.map(timeline => measure.over(timeline.between(now - window, now)))
     :aggregate(aggregate, groups, operand) => {
-      values = operand.values_at(measurements, now, lookback)
+      values = operand.values_at(now, lookback)
       groups.map(members => aggregate.over(members.map(position => values[position])))
     }
     :chain(first, links) => {
-      var values = first.values_at(measurements, now, lookback)
+      var values = first.values_at(now, lookback)
       for link in links {
-        operand = link.operand.values_at(measurements, now, lookback)
+        operand = link.operand.values_at(now, lookback)
         values =
           link.pairs.map(((left, right)) => link.operator.apply(values[left], operand[right]))
       }
@@ -175,7 +187,6 @@ fn Source.values_at(self, measurements: Dataset, now: Moment, lookback: Duration
   }
 }
 
-fn Selection.map(self, measurements: Dataset, value_of: fn(Timeline) -> Value) -> List<Value> {
-  series = measurements.metrics[@metric].series
-  @positions.map(position => value_of(series[position].timeline))
+fn Selection.map(self, value_of: fn(Timeline) -> Value) -> List<Value> {
+  @positions.map(position => value_of(@metric.series[position].timeline))
 }

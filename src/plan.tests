@@ -31,7 +31,7 @@ fn ask(text: Str, second: Int = 20) -> Text {
     return "error at {e.span.start}: {e.message}"
   }
 
-  values = plan.values_at(measurements, Moment.from_seconds(second), 15s)
+  values = plan.values_at(Moment.from_seconds(second), 15s)
 
   var parts = warnings.map(warning => "warning at {warning.span.start}: {warning.message}")
   for at, labels in plan.labels {

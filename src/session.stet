@@ -73,7 +73,7 @@ fn Session.answer(self, text: Str) {
 }
 
 fn Session.row_at(self, plan: Plan, now: Moment) -> Row {
-  Row { now, values: plan.values_at(@measurements, now, @lookback) }
+  Row { now, values: plan.values_at(now, @lookback) }
 }
 
 fn Session.print_moment(self, plan: Plan, now: Moment) {
