@@ -1,7 +1,10 @@
 // Runs a query in two stages. Planning works out from labels alone which series the result has and
 // where each comes from, and is the only stage that can fail. The plan then gives their values at
 // any moment.
+part plan_rules
+
 import glob
+import ./command { Lookback }
 import ./counter { Measure }
 import ./dataset { Dataset, Metric }
 import ./diagnostic { Diagnostic }
@@ -11,7 +14,7 @@ import ./pairing
 import ./query {
   Expression, Filter, LabelChoice, Name, Operation, Selector, Window, check_names, listed,
 }
-import ./timeline { Finite, Timeline }
+import ./timeline { Finite, Sample, Timeline }
 import ./value { Aggregate, Operator, Value }
 
 // A plan borrows the measurements that it was made for, so it can't be run on any others.
@@ -157,17 +160,18 @@ fn passes(labels: Labels, filter: Filter) -> Bool {
 
 // Returns a value for each of `labels`. A sample stands for its series until it's older than
 // `lookback`.
-pub fn Plan.values_at(self, now: Moment, lookback: Duration) -> List<Value> {
+pub fn Plan.values_at(self, now: Moment, lookback: Lookback) -> List<Value> {
+  claim identical(result, @source.values(now, lookback))
+
   @source.values_at(now, lookback)
 }
 
-fn Source.values_at(self, now: Moment, lookback: Duration) -> List<Value> {
+fn Source.values_at(self, now: Moment, lookback: Lookback) -> List<Value> {
+  claim identical(result, @values(now, lookback))
+
   match self {
     :number(number) => [Value.of(number)]
-    :newest(selection) => selection.map(timeline => {
-      sample = timeline.newest_between(now - lookback, now) else return Value.missing
-      Value.of(sample.value)
-    })
+    :newest(selection) => selection.map(timeline => newest_value(timeline, now, lookback))
     :measure(measure, counters, window) =>
       counters.selection.map(timeline => measure.over(timeline.between(now - window, now)))
     :aggregate(aggregate, groups, operand) => {
@@ -176,7 +180,12 @@ fn Source.values_at(self, now: Moment, lookback: Duration) -> List<Value> {
     }
     :chain(first, links) => {
       var values = first.values_at(now, lookback)
-      for link in links {
+      for done, link in links {
+        invariant identical(
+          values,
+          chained(first.values(now, lookback), links, done, now, lookback),
+        )
+
         operand = link.operand.values_at(now, lookback)
         values =
           link.pairs.map(((left, right)) => link.operator.apply(values[left], operand[right]))
@@ -185,6 +194,18 @@ fn Source.values_at(self, now: Moment, lookback: Duration) -> List<Value> {
       values
     }
   }
+}
+
+fn newest_value(timeline: Timeline, now: Moment, lookback: Lookback) -> Value {
+  claim identical(result, newest_of(seen(timeline, now, lookback)))
+
+  proof filter_same(
+    timeline.samples,
+    sample => now - lookback <= sample.time <= now,
+    sample => 0 <= now.micros() - sample.time.micros() <= lookback.micros(),
+  )
+  sample = timeline.newest_between(now - lookback, now) else return :missing
+  Value.of(sample.value)
 }
 
 fn Selection.map(self, value_of: fn(Timeline) -> Value) -> List<Value> {

@@ -81,6 +81,10 @@ test "a rate uses the samples in its window" {
   expect ask("rate(requests[9s])") == "yes/c1/us=missing a/eu=missing b/eu=missing"
 }
 
+test "a window that reaches back past the earliest possible time holds every sample" {
+  expect ask("increase(requests[300000000h])") == "yes/c1/us=missing a/eu=200 b/eu=60"
+}
+
 test "a metric may have a function's name" { expect ask("rate") == "=-3" }
 
 test "a mistake in a rate is pointed at" {
