@@ -25,7 +25,14 @@ pub fn Period.step_count(self) -> Int {
   (@end - @start) / @step + 1
 }
 
-pub fn Period.moment(self, index: Int) -> Moment { @start + @step * index }
+pub fn Period.moment(self, index: Int) -> Moment {
+  proved require 0 <= index < @step_count()
+
+  claim result.micros() == @start.micros() + index * @step.micros()
+  claim @start <= result <= @end
+
+  @start + @step * index
+}
 
 test "the last step never passes the end" {
   period = Period.between(Moment.from_seconds(10), Moment.from_seconds(each(30, 39)), 10s)

@@ -161,7 +161,7 @@ fn passes(labels: Labels, filter: Filter) -> Bool {
 // Returns a value for each of `labels`. A sample stands for its series until it's older than
 // `lookback`.
 pub fn Plan.values_at(self, now: Moment, lookback: Lookback) -> List<Value> {
-  claim identical(result, @source.values(now, lookback))
+  claim @has_values(now, lookback, result)
 
   @source.values_at(now, lookback)
 }

@@ -18,6 +18,10 @@ spec fn Selection.timelines(self) -> [Timeline] {
 // The code never reads past the end, but a spec needs a value for every position.
 spec fn value_in(values: [Value], at: Size) -> Value { values.get(at) else Value.missing }
 
+pub spec fn Plan.has_values(self, now: Moment, lookback: Duration, values: [Value]) -> Bool {
+  identical(values, @source.values(now, lookback))
+}
+
 // `measure.over`, `aggregate.over` and `operator.apply` have claims of their own.
 spec fn Source.values(self, now: Moment, lookback: Duration) -> [Value] {
   match self {

@@ -60,6 +60,9 @@ fn Session.interpret(edit self, line: Str) -> Outcome {
 }
 
 fn Session.answer(self, text: Str) {
+  claim before Session.print_moment(_, _, now) { @when == :moment(now) }
+  claim before Session.print_period(_, _, period) { @when == :period(period) }
+
   var warnings = List<Diagnostic>()
   plan = Plan.of(query.parse(text), @measurements, edit warnings)
   for warning in warnings { io.print_error(warning.render("warning", text)) }
@@ -72,11 +75,27 @@ fn Session.answer(self, text: Str) {
   }
 }
 
+// Whether the row has the time of a moment, and the answer for that moment alone.
+spec fn Session.is_row_at(self, row: Row, plan: Plan, micros: Int) -> Bool {
+  row.now.micros() == micros and plan.has_values(row.now, @lookback, row.values)
+}
+
+spec fn Session.is_step(self, row: Row, plan: Plan, period: Period, index: Int) -> Bool {
+  @is_row_at(row, plan, period.start.micros() + index * period.step.micros())
+}
+
 fn Session.row_at(self, plan: Plan, now: Moment) -> Row {
+  claim @is_row_at(result, plan, now.micros())
+
   Row { now, values: plan.values_at(now, @lookback) }
 }
 
 fn Session.print_moment(self, plan: Plan, now: Moment) {
+  claim report.moment_table.calls.size == 1
+  claim before report.moment_table(labels, shown, values) {
+    labels == plan.labels and shown == now and plan.has_values(now, @lookback, values)
+  }
+
   row = @row_at(plan, now)
   print(report.moment_table(plan.labels, now, row.values))
   if report.has_partial(row.values) { print(report.partial_footnote) }
@@ -86,9 +105,20 @@ fn Session.print_moment(self, plan: Plan, now: Moment) {
 const steps_per_table = 100
 
 fn Session.print_period(self, plan: Plan, period: Period) {
+  // The tables have every step, once and in order.
+  claim report.period_table.calls.size == period.step_count().ceil_div(steps_per_table)
+  claim before report.period_table(labels, rows) {
+    spec done = report.period_table.calls.size * steps_per_table
+    labels == plan.labels
+      and rows.size == min(steps_per_table, period.step_count() - done)
+      and every at, row in rows { @is_step(row, plan, period, done + at) }
+  }
+
   count = period.step_count()
   var has_partial = false
   for first in 0..count by steps_per_table {
+    invariant first == report.period_table.calls.size * steps_per_table
+
     size = min(steps_per_table, count - first)
     rows = List.filled_by(size, index => @row_at(plan, period.moment(first + index)))
     if first > 0 { print("") }
@@ -100,6 +130,17 @@ fn Session.print_period(self, plan: Plan, period: Period) {
 }
 
 fn Session.print_csv(self, plan: Plan) {
+  claim if not plan.labels.is_empty() {
+    report.csv_lines.calls.size == if @when is :period(period) { period.step_count() } else { 1 }
+  }
+
+  claim before report.csv_lines(labels, row) {
+    labels == plan.labels and match @when {
+      :moment(now) => @is_row_at(row, plan, now.micros())
+      :period(period) => @is_step(row, plan, period, report.csv_lines.calls.size)
+    }
+  }
+
   print(report.csv_header)
   if plan.labels.is_empty() { return }
 
