@@ -19,13 +19,14 @@ pub fn positions_by_key(keys: [Labels]) -> Map<Labels, List<Size>> {
 
 spec fn occurrences(key: Labels, keys: [Labels]) -> Int { keys.count(other => other == key) }
 
-spec fn are_positions_of(key: Labels, keys: [Labels], positions: [Size]) -> Bool {
+pub spec fn are_positions_of(key: Labels, keys: [Labels], positions: [Size]) -> Bool {
   positions.size == occurrences(key, keys)
     and positions.size > 0
     and (every at, other in keys {
       if other == key { positions.has(at) }
     })
-    and every at in positions { at < keys.size and keys[at] == key }
+    and (every at in positions { at < keys.size and keys[at] == key })
+    and positions.all_distinct(at => at)
 }
 
 // The series on each side of an operator that have one key.
@@ -51,6 +52,11 @@ pub fn match_up(left: [Labels], right: [Labels]) -> List<Match> {
     }
   }
 
+  claim if succeeds { result.all_distinct(found => found.key) }
+  claim if fails Clash { found } {
+    is_match_of(found, left, right) and found.left.size > 1 and found.right.size > 1
+  }
+
   on_left = positions_by_key(left)
   on_right = positions_by_key(right)
   var matches = List<Match>()
@@ -61,6 +67,8 @@ pub fn match_up(left: [Labels], right: [Labels]) -> List<Match> {
       }
     }
 
+    invariant every found in matches { not _rest.has(found.key) }
+
     partners = on_right.get(key) else continue
     found = Match { key, left: positions, right: partners }
     if positions.size > 1 and partners.size > 1 { fail Clash { found } }
@@ -70,6 +78,6 @@ pub fn match_up(left: [Labels], right: [Labels]) -> List<Match> {
   matches
 }
 
-spec fn is_match_of(found: Match, left: [Labels], right: [Labels]) -> Bool {
+pub spec fn is_match_of(found: Match, left: [Labels], right: [Labels]) -> Bool {
   are_positions_of(found.key, left, found.left) and are_positions_of(found.key, right, found.right)
 }

@@ -29,8 +29,19 @@ pub fn LabelChoice.names(self) -> [Name] {
   }
 }
 
+pub spec fn LabelChoice.chooses(self, label: Text) -> Bool {
+  match self {
+    :only(names) => any name in names { name.text == label }
+    :all_but(names) => every name in names { name.text != label }
+  }
+}
+
 // Returns the candidates that are chosen.
 pub fn LabelChoice.among(self, candidates: [Text]) -> List<Text> {
+  claim every name: Text {
+    result.has(name) == (candidates.has(name) and @chooses(name))
+  }
+
   candidates.filter(candidate => @names().any(name => name.text == candidate) == (self is :only(_)))
 }
 
@@ -38,6 +49,8 @@ pub data Name { text: Text, span: Span }
 
 // A misspelled label would otherwise give an answer that looks right.
 pub fn check_names(names: [Name], known: [Text], place: Str) {
+  claim fails == any name in names { not known.has(name.text) }
+
   unknown = names.first_where(name => not known.has(name.text)) else return
   fail Diagnostic {
     span: unknown.span,
