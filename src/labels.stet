@@ -82,6 +82,8 @@ fn quoted(value: Str) -> Text {
   "\"" + value.replace("\\", "\\\\").replace("\"", "\\\"") + "\""
 }
 
+pub spec fn are_distinct(sets: [Labels]) -> Bool { sets.all_distinct(labels => labels) }
+
 pub spec fn occurs_in(name: Text, sets: [Labels]) -> Bool {
   any labels in sets { not labels.value(name).is_empty() }
 }

@@ -1,30 +1,34 @@
 // Decides which series an operator combines, and what its results are labeled.
+part pairing_rules, pairing_proofs
+
 import ./diagnostic { Diagnostic }
-import ./labels { Labels, names_in }
-import ./matching { Match }
+import ./labels { Labels, are_distinct, equal_by_values, names_in, occurs_in }
+import ./matching { Match, is_match_of }
 import ./query { Operation, check_names }
 
 // `left` and `right` are positions in the operands.
 pub data Pair { labels: Labels, left: Size, right: Size }
 
+// One use of an operator, with the labels of its operands' series.
+pub data Sides { operation: Operation, left: [Labels], right: [Labels] }
+
 // Returns the pairs in the order of their labels, which are all different.
-pub fn pair_up(
-  operation: Operation,
-  left: [Labels],
-  right: [Labels],
-  edit warnings: List<Diagnostic>,
-) -> List<Pair> {
+pub fn pair_up(sides: Sides, edit warnings: List<Diagnostic>) -> List<Pair> {
+  proved require sides.are_distinct()
+
+  claim if succeeds { sides.are_paired_by(result) }
+  claim fails
+    == (sides.left.size > 0
+      and sides.right.size > 0
+      and (sides.has_unknown_name() or sides.is_ambiguous()))
+  claim if fails problem and not sides.has_unknown_name() { problem.span == sides.operation.span }
+
   // Whatever left an operand empty has already been warned of.
+  Sides { operation, left, right } = sides
   if left.is_empty() or right.is_empty() { return [] }
 
-  compared = compared_names(operation, names_in(left), names_in(right))
-  left_keys = left.map(labels => labels.only(compared))
-  right_keys = right.map(labels => labels.only(compared))
-  matches = matching.match_up(left_keys, right_keys) catch clash {
-    fail blame(operation, clash.found, left, right)
-  }
-
-  pairs = matches.flat_map(found => pairs_of(found, left, right)).sorted_by(pair => pair.labels)
+  compared = compared_names(sides)
+  pairs = pairs_in(sides, find_matches(sides, compared))
   for (side, all, paired) in [
     ("left", left, Set.of(pairs.map(pair => pair.left))),
     ("right", right, Set.of(pairs.map(pair => pair.right))),
@@ -46,8 +50,100 @@ pub fn pair_up(
   pairs
 }
 
+fn find_matches(sides: Sides, compared: [Text]) -> List<Match> {
+  proved require sides.are_distinct(), sides.is_keyed_by(compared)
+
+  claim if succeeds { sides.are_groups(result) }
+  claim fails == sides.is_ambiguous()
+  claim if fails problem { problem.span == sides.operation.span }
+
+  // The series that are shown are all of those that clash, and no others.
+  claim before blame(_, key, on_left, on_right) {
+    on_left.size > 1
+      and on_right.size > 1
+      and sides.are_all_like(key, sides.left, on_left)
+      and sides.are_all_like(key, sides.right, on_right)
+  }
+
+  Sides { operation, left, right } = sides
+  left_keys = left.map(labels => labels.only(compared))
+  right_keys = right.map(labels => labels.only(compared))
+  prove sides.are_keys_of(left_keys, left)
+  prove sides.are_keys_of(right_keys, right)
+  matches = matching.match_up(left_keys, right_keys) catch clash {
+    found = clash.found
+    proof a_match_is_a_group(sides, found, left_keys, right_keys)
+    proof a_group_decides_ambiguity(sides, found, left[found.left[0]])
+    (on_left, on_right) = (series_at(found.left, left), series_at(found.right, right))
+    proof lists_all_like(sides, found.key, left, found.left, on_left)
+    proof lists_all_like(sides, found.key, right, found.right, on_right)
+    fail blame(operation, found.key, on_left, on_right)
+  }
+
+  prove every found in matches { sides.is_group(found) } by {
+    a_match_is_a_group(sides, found, left_keys, right_keys)
+  }
+
+  prove every found in matches { sides.is_key_of(found.key, left[found.left[0]]) }
+  prove every l, a in left {
+    every r, b in right {
+      if sides.matches(a, b) { left_keys[l] == right_keys[r] }
+    }
+  }
+
+  prove sides.are_groups(matches)
+  proof groups_are_not_ambiguous(sides, matches)
+  matches
+}
+
+fn pairs_in(sides: Sides, matches: [Match]) -> List<Pair> {
+  proved require sides.are_distinct(), sides.are_groups(matches)
+
+  claim sides.are_paired_by(result)
+
+  var pairs = List<Pair>()
+  for at, found in matches {
+    invariant every pair in pairs { sides.is_pair(pair) }
+    invariant every pair in pairs {
+      every later in at..matches.size { not sides.matches(pair.labels, matches[later].key) }
+    }
+
+    invariant every done in 0..at { has_pairs_of(pairs, matches[done]) }
+    invariant are_all_different(pairs)
+
+    more = pairs_of(found, sides.left, sides.right)
+    prove every pair in more {
+      sides.is_pair(pair) and sides.matches(sides.left[pair.left], found.key)
+    }
+
+    prove every pair in more { sides.matches(pair.labels, found.key) }
+    pairs.append(more)
+  }
+
+  pairs.sort_by(pair => pair.labels)
+  prove are_all_different(pairs)
+  prove every pair in pairs { sides.is_pair(pair) }
+  prove every found in matches { has_pairs_of(pairs, found) }
+  pairs
+}
+
+fn series_at(positions: [Size], side: [Labels]) -> List<Labels> {
+  proved require are_distinct(side), are_places_in(side, positions)
+
+  claim result.size == positions.size
+    and every at, labels in result { labels == side[positions[at]] }
+  claim are_distinct(result)
+
+  positions.map(at => side[at])
+}
+
 // Unless the query says otherwise, the labels that occur on both sides are compared.
-fn compared_names(operation: Operation, left: [Text], right: [Text]) -> List<Text> {
+fn compared_names(sides: Sides) -> List<Text> {
+  claim fails == sides.has_unknown_name()
+  claim if succeeds { sides.is_keyed_by(result) }
+
+  operation = sides.operation
+  (left, right) = (names_in(sides.left), names_in(sides.right))
   symbol = operation.operator.symbol
   match operation.compared {
     :only(names) => {
@@ -61,30 +157,82 @@ fn compared_names(operation: Operation, left: [Text], right: [Text]) -> List<Tex
   operation.compared.among(left.filter(name => right.has(name)))
 }
 
-// The side with several series keeps its labels, so that the results can be told apart. The single
-// partner only adds labels that none of them has.
 fn pairs_of(found: Match, left: [Labels], right: [Labels]) -> List<Pair> {
-  if found.right.size == 1 {
-    partner = found.right[0]
-    added = right[partner].without(names_in(found.left.map(at => left[at])))
-    found.left.map(at => Pair { labels: left[at].plus(added), left: at, right: partner })
-  } else {
-    partner = found.left[0]
-    added = left[partner].without(names_in(found.right.map(at => right[at])))
-    found.right.map(at => Pair { labels: right[at].plus(added), left: partner, right: at })
+  proved require are_distinct(left),
+    are_distinct(right),
+    found.left.size == 1 or found.right.size == 1
+  proved require are_places_in(left, found.left), are_places_in(right, found.right)
+
+  claim every pair in result {
+    found.left.has(pair.left)
+      and found.right.has(pair.right)
+      and is_blend_of(pair.labels, left[pair.left], right[pair.right])
   }
+
+  claim has_pairs_of(result, found)
+  claim are_all_different(result)
+
+  follows_left = found.right.size == 1
+  blends = if follows_left {
+    blended(series_at(found.left, left), right[found.right[0]])
+  } else {
+    blended(series_at(found.right, right), left[found.left[0]])
+  }
+
+  spec all = blends
+  var pairs = List<Pair>()
+  for at, labels in take blends {
+    invariant pairs.size == at
+    invariant every done, pair in pairs {
+      pair.labels == all[done]
+        and pair.left == found.left[if follows_left { done } else { 0 }]
+        and pair.right == found.right[if follows_left { 0 } else { done }]
+    }
+
+    (left_at, right_at) = if follows_left { (at, 0) } else { (0, at) }
+    pairs.push(Pair { labels, left: found.left[left_at], right: found.right[right_at] })
+  }
+
+  pairs
 }
 
-fn blame(operation: Operation, clash: Match, left: [Labels], right: [Labels]) -> Diagnostic {
+// The side with several series keeps its labels, so that the results can be told apart. The single
+// partner only adds labels that none of them has.
+fn blended(several: [Labels], partner: Labels) -> List<Labels> {
+  proved require are_distinct(several)
+
+  claim result.size == several.size
+    and every at, labels in result { adds_to(labels, several[at], partner) }
+  claim are_distinct(result)
+
+  added = partner.without(names_in(several))
+  blends = several.map(labels => labels.plus(added))
+  prove every at, labels in blends {
+    every name: Text {
+      labels.value(name)
+        == if occurs_in(name, several) { several[at].value(name) } else { partner.value(name) }
+    }
+  }
+
+  prove every i in 0..blends.size {
+    every j in 0..i { blends[i] != blends[j] }
+  } by {
+    equal_by_values(several[i], several[j])
+  }
+
+  blends
+}
+
+fn blame(operation: Operation, key: Labels, left: [Labels], right: [Labels]) -> Diagnostic {
   claim result.span == operation.span
 
   Diagnostic {
     span: operation.span,
-    message: "`{operation.operator.symbol}` is ambiguous: {clash.left.size} series on its left "
-      + "match {clash.right.size} on its right",
-    details: ["they match on {clash.key.written()}"]
-      + describe_side("left", clash.left.map(at => left[at]))
-      + describe_side("right", clash.right.map(at => right[at]))
+    message: "`{operation.operator.symbol}` is ambiguous: {left.size} series on its left "
+      + "match {right.size} on its right",
+    details: ["they match on {key.written()}"]
+      + describe_side("left", left)
+      + describe_side("right", right)
       + ["to leave one series on a side, filter it or wrap it in `sum without (...)`"],
   }
 }

@@ -8,9 +8,9 @@ import ./command { Lookback }
 import ./counter { Measure }
 import ./dataset { Dataset, Metric }
 import ./diagnostic { Diagnostic }
-import ./labels { Labels, names_in }
+import ./labels { Labels, are_distinct, names_in }
 import ./matching
-import ./pairing
+import ./pairing { Sides }
 import ./query {
   Expression, Filter, LabelChoice, Name, Operation, Selector, Window, check_names, listed,
 }
@@ -19,6 +19,7 @@ import ./value { Aggregate, Operator, Value }
 
 // A plan borrows the measurements that it was made for, so it can't be run on any others.
 pub type Plan { pub readonly labels: List<Labels>, source: Source }
+  claim are_distinct(@labels)
 
 type Source =
   | number(Finite)
@@ -82,8 +83,10 @@ fn plan_chain(
   start = Plan.of(first, measurements, edit warnings)
   var labels = take start.labels, links = List<Link>()
   for (operation, expression) in rest {
+    invariant are_distinct(labels)
+
     operand = Plan.of(expression, measurements, edit warnings)
-    pairs = pairing.pair_up(operation, labels, operand.labels, edit warnings)
+    pairs = pairing.pair_up(Sides { operation, left: labels, right: operand.labels }, edit warnings)
     labels = pairs.map(pair => pair.labels)
     links.push(Link {
       operator: operation.operator,
@@ -127,11 +130,18 @@ fn select(
 ) -> (List<Labels>, Selection) {
   from metric
 
+  claim if succeeds { are_distinct(result.0) }
+
   known = names_in(metric.series.map(series => series.labels))
   check_names(selector.filters.map(filter => filter.label), known, "of {selector.metric.text}")
 
   var labels = List<Labels>(), positions = List<Size>()
   for position, series in metric.series {
+    invariant are_distinct(labels)
+    invariant every chosen in labels {
+      any earlier in 0..position { metric.series[earlier].labels == chosen }
+    }
+
     if selector.filters.all(filter => passes(series.labels, filter)) {
       labels.push(series.labels)
       positions.push(position)

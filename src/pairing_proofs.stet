@@ -1,0 +1,167 @@
+// Terms and lemmas that only serve the proofs in pairing.stet.
+part of pairing
+
+spec fn Sides.is_keyed_by(self, compared: [Text]) -> Bool {
+  every name: Text { compared.has(name) == @compares(name) }
+}
+
+// Whether `key` is the part of the labels that's compared.
+spec fn Sides.is_key_of(self, key: Labels, labels: Labels) -> Bool {
+  opaque
+
+  every name: Text {
+    key.value(name) == if @compares(name) { labels.value(name) } else { "" }
+  }
+}
+
+spec fn Sides.are_keys_of(self, keys: [Labels], side: [Labels]) -> Bool {
+  keys.size == side.size and every at, key in keys { @is_key_of(key, side[at]) }
+}
+
+spec fn Sides.are_positions_like(self, labels: Labels, side: [Labels], positions: [Size]) -> Bool {
+  positions.size > 0
+    and (every at in positions { at < side.size and @matches(side[at], labels) })
+    and (every at, other in side {
+      if @matches(other, labels) { positions.has(at) }
+    })
+    and positions.all_distinct(at => at)
+}
+
+spec fn Sides.is_group(self, found: Match) -> Bool {
+  @are_positions_like(found.key, @left, found.left)
+    and @are_positions_like(found.key, @right, found.right)
+}
+
+spec fn Sides.are_groups(self, matches: [Match]) -> Bool {
+  (every found in matches {
+    @is_group(found) and (found.left.size == 1 or found.right.size == 1)
+  })
+    and (every later in 0..matches.size {
+      every earlier in 0..later { not @matches(matches[earlier].key, matches[later].key) }
+    })
+    and every a in @left {
+      every b in @right {
+        if @matches(a, b) {
+          any found in matches { @matches(a, found.key) }
+        }
+      }
+    }
+}
+
+spec fn are_places_in(side: [Labels], positions: [Size]) -> Bool {
+  (every at in positions { at < side.size }) and positions.all_distinct(at => at)
+}
+
+spec fn has_pairs_of(pairs: [Pair], found: Match) -> Bool {
+  every l in found.left {
+    every r in found.right { has_pair(pairs, l, r) }
+  }
+}
+
+proof fn matching_is_mutual(sides: Sides, a: Labels, b: Labels) {
+  about sides.matches(a, b)
+  claim sides.matches(a, b) == sides.matches(b, a)
+  claim sides.matches(a, a)
+}
+
+proof fn matching_carries_over(sides: Sides, a: Labels, b: Labels, c: Labels) {
+  about sides.matches(a, b), sides.matches(b, c)
+  claim if sides.matches(a, b) and sides.matches(b, c) { sides.matches(a, c) }
+}
+
+proof fn a_key_matches(sides: Sides, key: Labels, labels: Labels) {
+  about sides.is_key_of(key, labels)
+  claim if sides.is_key_of(key, labels) { sides.matches(labels, key) }
+}
+
+proof fn equal_keys_match(sides: Sides, key: Labels, a: Labels, other: Labels, b: Labels) {
+  about sides.is_key_of(key, a), sides.is_key_of(other, b)
+  claim if sides.is_key_of(key, a) and sides.is_key_of(other, b) {
+    (key == other) == sides.matches(a, b)
+  }
+
+  equal_by_values(key, other)
+}
+
+proof fn a_match_is_a_group(sides: Sides, found: Match, left_keys: [Labels], right_keys: [Labels]) {
+  require sides.are_keys_of(left_keys, sides.left), sides.are_keys_of(right_keys, sides.right)
+  require is_match_of(found, left_keys, right_keys)
+  claim sides.is_group(found)
+
+  prove sides.is_key_of(found.key, sides.left[found.left[0]])
+}
+
+proof fn a_group_decides_ambiguity(sides: Sides, found: Match, labels: Labels) {
+  require are_distinct(sides.left),
+    are_distinct(sides.right),
+    sides.is_group(found),
+    sides.matches(labels, found.key)
+  claim sides.has_several_like(labels, sides.left) == (found.left.size > 1)
+  claim sides.has_several_like(labels, sides.right) == (found.right.size > 1)
+
+  several_positions(sides, found.key, sides.left, found.left, labels)
+  several_positions(sides, found.key, sides.right, found.right, labels)
+}
+
+proof fn several_positions(
+  sides: Sides,
+  key: Labels,
+  side: [Labels],
+  positions: [Size],
+  labels: Labels,
+) {
+  require are_distinct(side),
+    sides.are_positions_like(key, side, positions),
+    sides.matches(labels, key)
+  claim sides.has_several_like(labels, side) == (positions.size > 1)
+
+  if positions.size > 1 {
+    prove positions[0] != positions[1]
+    prove side[positions[0]] != side[positions[1]]
+    prove sides.matches(side[positions[0]], labels) and sides.matches(side[positions[1]], labels)
+  } else {
+    prove every at, other in side {
+      if sides.matches(other, labels) { at == positions[0] }
+    }
+  }
+}
+
+proof fn lists_all_like(
+  sides: Sides,
+  key: Labels,
+  side: [Labels],
+  positions: [Size],
+  series: [Labels],
+) {
+  require sides.are_positions_like(key, side, positions), are_distinct(series)
+  require series.size == positions.size,
+    every at, labels in series { labels == side[positions[at]] }
+  claim sides.are_all_like(key, side, series)
+
+  prove every at, other in side {
+    if sides.matches(other, key) {
+      any i, position in positions { position == at and series[i] == other }
+    }
+  }
+}
+
+proof fn groups_are_not_ambiguous(sides: Sides, matches: [Match]) {
+  require are_distinct(sides.left), are_distinct(sides.right), sides.are_groups(matches)
+  claim not sides.is_ambiguous()
+
+  prove every labels in sides.left {
+    every found in matches {
+      if sides.matches(labels, found.key) {
+        not (sides.has_several_like(labels, sides.left)
+          and sides.has_several_like(labels, sides.right))
+      }
+    }
+  } by {
+    if sides.matches(labels, found.key) { a_group_decides_ambiguity(sides, found, labels) }
+  }
+}
+
+proof fn a_blend_matches(sides: Sides, labels: Labels, a: Labels, b: Labels) {
+  about is_blend_of(labels, a, b), sides.matches(a, b)
+  claim if is_blend_of(labels, a, b) and sides.matches(a, b) { sides.matches(labels, a) }
+}

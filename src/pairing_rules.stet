@@ -1,0 +1,88 @@
+// What it means for series to match, in the terms that pairing.stet's claims use. None of this is
+// run, and none of it mentions the keys that the code groups by.
+part of pairing
+
+spec fn Sides.are_distinct(self) -> Bool { are_distinct(@left) and are_distinct(@right) }
+
+spec fn Sides.compares(self, name: Text) -> Bool {
+  occurs_in(name, @left) and occurs_in(name, @right) and @operation.compared.chooses(name)
+}
+
+spec fn Sides.matches(self, a: Labels, b: Labels) -> Bool {
+  opaque
+
+  every name: Text {
+    if @compares(name) { a.value(name) == b.value(name) }
+  }
+}
+
+// Whether two different series on one side match `labels`.
+spec fn Sides.has_several_like(self, labels: Labels, side: [Labels]) -> Bool {
+  any a in side {
+    any b in side { a != b and @matches(a, labels) and @matches(b, labels) }
+  }
+}
+
+pub spec fn Sides.is_ambiguous(self) -> Bool {
+  any labels in @left {
+    @has_several_like(labels, @left) and @has_several_like(labels, @right)
+  }
+}
+
+spec fn Sides.has_unknown_name(self) -> Bool {
+  match @operation.compared {
+    :only(names) => any name in names {
+      not (occurs_in(name.text, @left) and occurs_in(name.text, @right))
+    }
+    :all_but(names) => any name in names {
+      not (occurs_in(name.text, @left) or occurs_in(name.text, @right))
+    }
+  }
+}
+
+// Whether `series` are all of those on one side that match `labels`, and no others.
+spec fn Sides.are_all_like(self, labels: Labels, side: [Labels], series: [Labels]) -> Bool {
+  (every found in series { side.has(found) and @matches(found, labels) })
+    and (every other in side {
+      if @matches(other, labels) { series.has(other) }
+    })
+    and are_distinct(series)
+}
+
+spec fn Sides.is_pair(self, pair: Pair) -> Bool {
+  @left.get(pair.left) is some(a)
+    and @right.get(pair.right) is some(b)
+    and @matches(a, b)
+    and is_blend_of(pair.labels, a, b)
+}
+
+spec fn are_all_different(pairs: [Pair]) -> Bool {
+  pairs.all_distinct(pair => (pair.left, pair.right)) and pairs.all_distinct(pair => pair.labels)
+}
+
+spec fn has_pair(pairs: [Pair], left: Int, right: Int) -> Bool {
+  any pair in pairs { pair.left == left and pair.right == right }
+}
+
+// Each two series that match are paired once, no others are, and each pair has labels of its own.
+pub spec fn Sides.are_paired_by(self, pairs: [Pair]) -> Bool {
+  (every pair in pairs { @is_pair(pair) }) and are_all_different(pairs) and every l, a in @left {
+    every r, b in @right {
+      if @matches(a, b) { has_pair(pairs, l, r) }
+    }
+  }
+}
+
+// Whether the labels have all of one series', and take any others from its partner.
+spec fn is_blend_of(labels: Labels, a: Labels, b: Labels) -> Bool {
+  opaque
+
+  adds_to(labels, a, b) or adds_to(labels, b, a)
+}
+
+spec fn adds_to(labels: Labels, own: Labels, partner: Labels) -> Bool {
+  every name: Text {
+    labels.value(name) == own.value(name)
+      or (own.value(name).is_empty() and labels.value(name) == partner.value(name))
+  }
+}
