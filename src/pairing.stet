@@ -23,28 +23,31 @@ pub fn pair_up(sides: Sides, edit warnings: List<Diagnostic>) -> List<Pair> {
       and (sides.has_unknown_name() or sides.is_ambiguous()))
   claim if fails problem and not sides.has_unknown_name() { problem.span == sides.operation.span }
 
+  // Each side that has a series left out gets a warning.
+  claim if succeeds and sides.left.size > 0 and sides.right.size > 0 {
+    (old warnings).is_prefix_of(warnings)
+      and warnings.size
+        == old warnings.size
+          + (if sides.has_lone(sides.left, sides.right) { 1 } else { 0 })
+          + (if sides.has_lone(sides.right, sides.left) { 1 } else { 0 })
+  }
+
   // Whatever left an operand empty has already been warned of.
   Sides { operation, left, right } = sides
   if left.is_empty() or right.is_empty() { return [] }
 
   compared = compared_names(sides)
   pairs = pairs_in(sides, find_matches(sides, compared))
-  for (side, all, paired) in [
-    ("left", left, Set.of(pairs.map(pair => pair.left))),
-    ("right", right, Set.of(pairs.map(pair => pair.right))),
-  ] {
-    var unpaired = List<Labels>()
-    for position, labels in all {
-      if not paired.has(position) { unpaired.push(labels) }
-    }
+  lone_left = series_not_at(pairs.map(pair => pair.left), left)
+  lone_right = series_not_at(pairs.map(pair => pair.right), right)
+  prove lone_left.is_empty() == not sides.has_lone(left, right)
+  prove lone_right.is_empty() == not sides.has_lone(right, left)
+  if not lone_left.is_empty() {
+    warnings.push(left_out(operation, "left", lone_left, compared))
+  }
 
-    if unpaired.is_empty() { continue }
-    warnings.push(Diagnostic {
-      span: operation.span,
-      message: "`{operation.operator.symbol}` leaves out {unpaired.size} series on its {side} "
-        + "with no partner on ({compared.join(", ")})",
-      details: examples(unpaired),
-    })
+  if not lone_right.is_empty() {
+    warnings.push(left_out(operation, "right", lone_right, compared))
   }
 
   pairs
@@ -137,6 +140,20 @@ fn series_at(positions: [Size], side: [Labels]) -> List<Labels> {
   positions.map(at => side[at])
 }
 
+fn series_not_at(positions: [Size], side: [Labels]) -> List<Labels> {
+  claim result.is_empty() == every at in 0..side.size { positions.has(at) }
+
+  taken = Set.of(positions)
+  var others = List<Labels>()
+  for at, labels in side {
+    invariant others.is_empty() == every done in 0..at { positions.has(done) }
+
+    if not taken.has(at) { others.push(labels) }
+  }
+
+  others
+}
+
 // Unless the query says otherwise, the labels that occur on both sides are compared.
 fn compared_names(sides: Sides) -> List<Text> {
   claim fails == sides.has_unknown_name()
@@ -221,6 +238,15 @@ fn blended(several: [Labels], partner: Labels) -> List<Labels> {
   }
 
   blends
+}
+
+fn left_out(operation: Operation, side: Str, series: [Labels], compared: [Text]) -> Diagnostic {
+  Diagnostic {
+    span: operation.span,
+    message: "`{operation.operator.symbol}` leaves out {series.size} series on its {side} "
+      + "with no partner on ({compared.join(", ")})",
+    details: examples(series),
+  }
 }
 
 fn blame(operation: Operation, key: Labels, left: [Labels], right: [Labels]) -> Diagnostic {

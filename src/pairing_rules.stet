@@ -29,6 +29,13 @@ pub spec fn Sides.is_ambiguous(self) -> Bool {
   }
 }
 
+// Whether a series on one side matches none of those on the other.
+spec fn Sides.has_lone(self, side: [Labels], others: [Labels]) -> Bool {
+  any labels in side {
+    every other in others { not @matches(labels, other) }
+  }
+}
+
 spec fn Sides.has_unknown_name(self) -> Bool {
   match @operation.compared {
     :only(names) => any name in names {

@@ -156,6 +156,14 @@ test "a series with no partner is left out, with a warning" {
       + "500/b/eu=missing"
 }
 
+test "a long list of series is cut short" {
+  var loader = Loader.new(), warnings = List<Diagnostic>()
+  for host in 0..10 { loader.add_line("gauge up\{host=\"{host}\"}") }
+  _ = Plan.of(query.parse(`up / up{host="3"}`), loader.finish(), edit warnings)
+  expect warnings.map(warning => warning.details)
+    == [[0, 1, 2, 4, 5, 6, 7, 8].map(host => "  \{host=\"{host}\"}") + ["  and 1 more"]]
+}
+
 test "missing data stays missing, whatever it's combined with" {
   symbol = each("+", "-", "*", "/")
   expect ask(`errors{host="b"}` + symbol + "0") == "500/b=missing"
