@@ -8,9 +8,9 @@ import ./command { Lookback }
 import ./counter { Measure }
 import ./dataset { Dataset, Metric }
 import ./diagnostic { Diagnostic }
-import ./labels { Labels, are_distinct, names_in }
+import ./labels { Labels, are_distinct, equal_by_values, names_in }
 import ./matching
-import ./pairing { Sides }
+import ./pairing { Pair, Sides }
 import ./query {
   Expression, Filter, LabelChoice, Name, Operation, Selector, Window, check_names, listed,
 }
@@ -25,11 +25,26 @@ type Source =
   | number(Finite)
   | newest(Selection)
   | measure(Measure, Counters, Window)
-  | aggregate(Aggregate, groups: List<List<Size>>, Source)
-  | chain(Source, List<Link>)
+  | aggregate(Aggregate, groups: List<List<Size>>, Operand)
+  | chain(Operand, List<Link>)
+
+// Once it's planned, only proofs need an operand's labels.
+data Operand { source: Source, labels: ProofOnly<List<Labels>> }
+
+fn Operand.of(take plan: Plan) -> Operand {
+  from plan
+
+  Operand { labels: proof_only(plan.labels), source: take plan.source }
+}
 
 // Each pair is a position in the chain's result so far, and one in the operand.
-data Link { operator: Operator, pairs: List<(Size, Size)>, operand: Source }
+data Link {
+  operator: Operator,
+  pairs: List<(Size, Size)>,
+  operand: Operand,
+  sides: ProofOnly<Sides>,
+  paired: ProofOnly<List<Pair>>,
+}
 
 // Positions in a metric's list of series.
 data Selection { metric: read Metric, positions: List<Size> }
@@ -44,6 +59,10 @@ pub fn Plan.of(
   edit warnings: List<Diagnostic>,
 ) -> Plan {
   from measurements
+
+  claim if succeeds {
+    result.source.answers(expression, measurements, result.labels)
+  }
 
   match expression {
     // A number is one series with no labels, so it matches every series.
@@ -80,26 +99,50 @@ fn plan_chain(
 ) -> Plan {
   from measurements
 
+  claim if succeeds {
+    result.source is :chain(head, links)
+      and head.answers(first, measurements)
+      and follows(head, links, rest, measurements)
+      and result.labels == labels_after(head, links, links.size)
+  }
+
   start = Plan.of(first, measurements, edit warnings)
   var labels = take start.labels, links = List<Link>()
-  for (operation, expression) in rest {
-    invariant are_distinct(labels)
+  head = Operand { source: take start.source, labels: proof_only(labels) }
+  for done, (operation, expression) in rest {
+    invariant are_distinct(labels), labels == labels_after(head, links, done), links.size == done
+    invariant every at, link in links {
+      link.follows(labels_after(head, links, at), rest[at].0)
+        and link.operand.answers(rest[at].1, measurements)
+    }
 
     operand = Plan.of(expression, measurements, edit warnings)
-    pairs = pairing.pair_up(Sides { operation, left: labels, right: operand.labels }, edit warnings)
-    labels = pairs.map(pair => pair.labels)
+    sides = Sides { operation, left: labels, right: operand.labels }
+    pairs = pairing.pair_up(sides, edit warnings)
     links.push(Link {
       operator: operation.operator,
       pairs: pairs.map(pair => (pair.left, pair.right)),
-      operand: take operand.source,
+      sides: proof_only(sides),
+      paired: proof_only(pairs),
+      operand: Operand.of(operand),
     })
+
+    labels = pairs.map(pair => pair.labels)
   }
 
-  Plan { labels, source: :chain(take start.source, links) }
+  Plan { labels, source: :chain(head, links) }
 }
 
 fn plan_aggregate(aggregate: Aggregate, choice: LabelChoice, take operand: Plan) -> Plan {
   from operand
+
+  claim if succeeds {
+    result.source is :aggregate(planned, members, inner)
+      and planned == aggregate
+      and identical(inner.source, old operand.source)
+      and inner.labels == old operand.labels
+      and are_groups_of(choice, inner.labels, result.labels, members)
+  }
 
   known = names_in(operand.labels)
   if not operand.labels.is_empty() {
@@ -107,14 +150,20 @@ fn plan_aggregate(aggregate: Aggregate, choice: LabelChoice, take operand: Plan)
   }
 
   kept = choice.among(known)
-  groups = matching.positions_by_key(operand.labels.map(labels => labels.only(kept)))
+  keys = operand.labels.map(labels => labels.only(kept))
+  prove every at, key in keys { is_chosen_part(choice, key, operand.labels[at]) }
+  groups = matching.positions_by_key(keys)
   labels = groups.keys().sorted()
   members = labels.map(group => groups[group])
-  Plan { labels, source: :aggregate(aggregate, members, take operand.source) }
+  Plan { labels, source: :aggregate(aggregate, members, Operand.of(operand)) }
 }
 
 fn find_metric(name: Name, measurements: Dataset) -> read Metric {
   from measurements
+
+  claim if succeeds {
+    measurements.metrics.get(name.text) is some(metric) and identical(result, metric)
+  }
 
   measurements.metrics.get(name.text) else fail Diagnostic {
     span: name.span,
@@ -130,16 +179,22 @@ fn select(
 ) -> (List<Labels>, Selection) {
   from metric
 
-  claim if succeeds { are_distinct(result.0) }
+  claim if succeeds {
+    are_distinct(result.0) and result.1.is_of(selector, metric, result.0)
+  }
 
   known = names_in(metric.series.map(series => series.labels))
   check_names(selector.filters.map(filter => filter.label), known, "of {selector.metric.text}")
 
   var labels = List<Labels>(), positions = List<Size>()
   for position, series in metric.series {
-    invariant are_distinct(labels)
-    invariant every chosen in labels {
-      any earlier in 0..position { metric.series[earlier].labels == chosen }
+    invariant are_distinct(labels), labels.size == positions.size
+    invariant every at, chosen in positions {
+      chosen < position and metric.series[chosen].labels == labels[at]
+    }
+
+    invariant every earlier in 0..position {
+      positions.has(earlier) == is_selected(selector, metric.series[earlier].labels)
     }
 
     if selector.filters.all(filter => passes(series.labels, filter)) {
@@ -159,6 +214,8 @@ fn select(
 }
 
 fn passes(labels: Labels, filter: Filter) -> Bool {
+  claim result == meets(labels, filter)
+
   actual = labels.value(filter.label.text)
   match filter.comparison {
     :equal => actual == filter.operand
@@ -185,18 +242,18 @@ fn Source.values_at(self, now: Moment, lookback: Lookback) -> List<Value> {
     :measure(measure, counters, window) =>
       counters.selection.map(timeline => measure.over(timeline.between(now - window, now)))
     :aggregate(aggregate, groups, operand) => {
-      values = operand.values_at(now, lookback)
+      values = operand.source.values_at(now, lookback)
       groups.map(members => aggregate.over(members.map(position => values[position])))
     }
     :chain(first, links) => {
-      var values = first.values_at(now, lookback)
+      var values = first.source.values_at(now, lookback)
       for done, link in links {
         invariant identical(
           values,
-          chained(first.values(now, lookback), links, done, now, lookback),
+          chained(first.source.values(now, lookback), links, done, now, lookback),
         )
 
-        operand = link.operand.values_at(now, lookback)
+        operand = link.operand.source.values_at(now, lookback)
         values =
           link.pairs.map(((left, right)) => link.operator.apply(values[left], operand[right]))
       }

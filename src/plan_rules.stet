@@ -1,6 +1,127 @@
 // What a plan means, in the terms that plan.stet's claims use. None of this is run.
 part of plan
 
+// Whether the source and its series' labels are what the expression asks for.
+spec fn Source.answers(
+  self,
+  expression: Expression,
+  measurements: Dataset,
+  labels: [Labels],
+) -> Bool {
+  match expression {
+    :number(asked) =>
+      self is :number(number) and identical(number, asked) and labels == [Labels.empty()]
+    :select(selector) => self is :newest(selection)
+      and measurements.metrics.get(selector.metric.text) is some(metric)
+      and selection.is_of(selector, metric, labels)
+    :measure(asked, selector, asked_window) => self is :measure(measure, counters, window)
+      and measure == asked
+      and window == asked_window
+      and measurements.metrics.get(selector.metric.text) is some(metric)
+      and counters.selection.is_of(selector, metric, labels)
+    :aggregate(asked, choice, inner) => self is :aggregate(aggregate, members, operand)
+      and aggregate == asked
+      and operand.answers(inner, measurements)
+      and are_groups_of(choice, operand.labels, labels, members)
+    :chain(first, rest) => self is :chain(head, links)
+      and head.answers(first, measurements)
+      and follows(head, links, rest, measurements)
+      and labels == labels_after(head, links, links.size)
+  }
+}
+
+spec fn Operand.answers(self, expression: Expression, measurements: Dataset) -> Bool {
+  @source.answers(expression, measurements, @labels)
+}
+
+spec fn is_selected(selector: Selector, labels: Labels) -> Bool {
+  every filter in selector.filters { meets(labels, filter) }
+}
+
+spec fn meets(labels: Labels, filter: Filter) -> Bool {
+  opaque
+
+  actual = labels.value(filter.label.text)
+  is_alike = if filter.comparison is :like | :not_like {
+    glob.matches_wildcard(filter.operand, actual)
+  } else {
+    actual == filter.operand
+  }
+
+  is_alike == (filter.comparison is :equal | :like)
+}
+
+// Whether it has just the series that pass every filter, and `labels` are theirs.
+spec fn Selection.is_of(self, selector: Selector, metric: Metric, labels: [Labels]) -> Bool {
+  opaque
+
+  identical(@metric, metric)
+    and labels.size == @positions.size
+    and (every at, position in @positions { metric.series.get(position)?.labels == labels[at] })
+    and every position, series in metric.series {
+      @positions.has(position) == is_selected(selector, series.labels)
+    }
+}
+
+spec fn is_chosen_part(choice: LabelChoice, kept: Labels, labels: Labels) -> Bool {
+  every name: Text {
+    kept.value(name) == if choice.chooses(name) { labels.value(name) } else { "" }
+  }
+}
+
+// Whether each series is in a group, once, that's labeled with its chosen labels.
+spec fn are_groups_of(
+  choice: LabelChoice,
+  series: [Labels],
+  groups: [Labels],
+  members: [List<Size>],
+) -> Bool {
+  members.size == groups.size
+    and (every at, positions in members {
+      positions.size > 0
+        and positions.all_distinct(position => position)
+        and every position in positions {
+          position < series.size and is_chosen_part(choice, groups[at], series[position])
+        }
+    })
+    and every position in 0..series.size {
+      any positions in members {
+        any member in positions { member == position }
+      }
+    }
+}
+
+spec fn follows(
+  head: Operand,
+  links: [Link],
+  rest: [(Operation, Expression)],
+  measurements: Dataset,
+) -> Bool {
+  links.size == rest.size and every at, link in links {
+    link.follows(labels_after(head, links, at), rest[at].0)
+      and link.operand.answers(rest[at].1, measurements)
+  }
+}
+
+spec fn Link.follows(self, left: [Labels], operation: Operation) -> Bool {
+  @sides.operation == operation
+    and @sides.left == left
+    and @sides.right == @operand.labels
+    and not @sides.is_ambiguous()
+    and @sides.are_paired_by(@paired)
+    and @operator == operation.operator
+    and @pairs == @paired.map(pair => (pair.left, pair.right))
+}
+
+// The labels after the first `count` links of a chain.
+spec fn labels_after(head: Operand, links: [Link], count: Int) -> [Labels] {
+  if links.get(count - 1) is some(link) {
+    link.paired.map(pair => pair.labels)
+  } else {
+    head.labels
+  }
+}
+
 // The samples that are no newer than `now`, and no older than `reach`. This counts in exact
 // microseconds, where the code subtracts times.
 spec fn seen(timeline: Timeline, now: Moment, reach: Duration) -> [Sample] {
@@ -31,10 +152,11 @@ spec fn Source.values(self, now: Moment, lookback: Duration) -> [Value] {
     :measure(measure, counters, window) =>
       counters.selection.timelines().map(timeline => measure.over(seen(timeline, now, window)))
     :aggregate(aggregate, groups, operand) => {
-      values = operand.values(now, lookback)
+      values = operand.source.values(now, lookback)
       groups.map(members => aggregate.over(members.map(at => value_in(values, at))))
     }
-    :chain(first, links) => chained(first.values(now, lookback), links, links.size, now, lookback)
+    :chain(first, links) =>
+      chained(first.source.values(now, lookback), links, links.size, now, lookback)
   }
 }
 
@@ -50,6 +172,6 @@ spec fn chained(
 
   link = links[count - 1]
   left = chained(start, links, count - 1, now, lookback)
-  right = link.operand.values(now, lookback)
+  right = link.operand.source.values(now, lookback)
   link.pairs.map(pair => link.operator.apply(value_in(left, pair.0), value_in(right, pair.1)))
 }
