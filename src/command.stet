@@ -70,5 +70,7 @@ test "a line is a command only if it starts with a colon" {
   expect parse(each("", "  # a note")) == :nothing
   expect parse(each("up", "# a note\nup")) == :query
   expect parse(" :step 1m 60  # from here") == :step(1m, Moment.from_seconds(60), none)
-  expect parse(each(":", ":step", ":step 0s", ":at noon", ":lookback -1s")) fails BadCommand { .. }
+  expect parse(
+    each(":", ":step", ":step 0s", ":step 5", ":at noon", ":lookback -1s")
+  ) fails BadCommand { .. }
 }

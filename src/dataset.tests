@@ -25,6 +25,14 @@ test "a series is put together from its pieces, in any order" {
   expect up.series[1].timeline.samples.map(sample => sample.value) == [1.0, 2.5]
 }
 
+test "a counter is refused if it's negative in any of its pieces" {
+  expect refusal(["counter a\n1 1\ngauge b\n1 -1", "gauge b\n2 -1\ncounter a\n2 -1e-300"])
+    == "a counter can't be negative"
+  expect refusal(["counter a\{x=\"1\"}\n1 1", "gauge a\{x=\"2\"}\n1 -1"])
+    == "a was a counter before"
+  expect refusal(["counter a\n1 -0"]) == "accepted"
+}
+
 test "a series needn't have samples" { expect load(["gauge up"]).span() is none }
 
 test "damaged files are refused" {

@@ -214,6 +214,19 @@ test "a terminal gets a prompt, which outlasts a mistake" with scenarios {
   })
 }
 
+test "at the prompt, Ctrl-C clears the line and Ctrl-D leaves" with scenarios {
+  with_tool(() => {
+    process = start_command("web", has_terminal: true)
+    for (keys, expected) in [("", "lmq>"), ("2 +\u{3}1111 * 7\r", "7777")] {
+      process.type_text(keys)
+      expect becomes_true(1s, () => process.terminal_output().contains(expected))
+    }
+
+    process.type_text("\u{4}")
+    expect process.wait_for_exit(1s) == 0
+  })
+}
+
 test "CSV has every digit, and an empty cell where there's no number" with scenarios {
   with_tool(() => {
     expect run_command("web --format csv -q '1 / errors' --from 0 --to 60 --step 1m") == prints([

@@ -66,6 +66,8 @@ test "a time has two forms" {
   expect parse_time("1970-01-01T01:01:00+01:00") == Moment.from_seconds(60)
   expect parse_time("60.25") == Moment.from_ms(60_250)
   expect parse_time(each("", "noon", "10:00", "2027-01-05T10:00:00", "1799143200000")) is none
+  expect parse_time("253402300799") == parse_time("9999-12-31T23:59:59Z")
+  expect parse_time(each("253402300800", "-62167219201", "9999-12-31T23:59:59-01:00")) is none
   expect format_time(Moment.from_seconds(60)) == "1970-01-01T00:01:00Z"
 }
 

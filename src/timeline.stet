@@ -36,6 +36,10 @@ pub fn Timeline.of(take samples: List<Sample>) -> Timeline {
     }
   }
 
+  claim fails == any a in old samples {
+    any b in old samples { a.time == b.time and a.value != b.value }
+  }
+
   samples.sort_by(sample => sample.time)
 
   var ordered = List<Sample>()
