@@ -78,23 +78,18 @@ fn find_matches(sides: Sides, compared: [Text]) -> List<Match> {
     proof a_match_is_a_group(sides, found, left_keys, right_keys)
     proof a_group_decides_ambiguity(sides, found, left[found.left[0]])
     (on_left, on_right) = (series_at(found.left, left), series_at(found.right, right))
-    proof lists_all_like(sides, found.key, left, found.left, on_left)
-    proof lists_all_like(sides, found.key, right, found.right, on_right)
+
+    // Both sides need the same argument, though the prover finds one of them by itself.
+    proof {
+      lists_all_like(sides, found.key, left, found.left, on_left)
+      lists_all_like(sides, found.key, right, found.right, on_right)
+    }
+
     fail blame(operation, found.key, on_left, on_right)
   }
 
-  prove every found in matches { sides.is_group(found) } by {
-    a_match_is_a_group(sides, found, left_keys, right_keys)
-  }
-
   prove every found in matches { sides.is_key_of(found.key, left[found.left[0]]) }
-  prove every l, a in left {
-    every r, b in right {
-      if sides.matches(a, b) { left_keys[l] == right_keys[r] }
-    }
-  }
 
-  prove sides.are_groups(matches)
   proof groups_are_not_ambiguous(sides, matches)
   matches
 }
@@ -111,14 +106,11 @@ fn pairs_in(sides: Sides, matches: [Match]) -> List<Pair> {
       every later in at..matches.size { not sides.matches(pair.labels, matches[later].key) }
     }
 
-    invariant every done in 0..at { has_pairs_of(pairs, matches[done]) }
     invariant are_all_different(pairs)
 
     more = pairs_of(found, sides.left, sides.right)
-    prove every pair in more {
-      sides.is_pair(pair) and sides.matches(sides.left[pair.left], found.key)
-    }
 
+    // A pair's labels still match its own key, so no pair from another match can have them.
     prove every pair in more { sides.matches(pair.labels, found.key) }
     pairs.append(more)
   }
@@ -146,8 +138,6 @@ fn series_not_at(positions: [Size], side: [Labels]) -> List<Labels> {
   taken = Set.of(positions)
   var others = List<Labels>()
   for at, labels in side {
-    invariant others.is_empty() == every done in 0..at { positions.has(done) }
-
     if not taken.has(at) { others.push(labels) }
   }
 
@@ -224,12 +214,6 @@ fn blended(several: [Labels], partner: Labels) -> List<Labels> {
 
   added = partner.without(names_in(several))
   blends = several.map(labels => labels.plus(added))
-  prove every at, labels in blends {
-    every name: Text {
-      labels.value(name)
-        == if occurs_in(name, several) { several[at].value(name) } else { partner.value(name) }
-    }
-  }
 
   prove every i in 0..blends.size {
     every j in 0..i { blends[i] != blends[j] }

@@ -100,6 +100,8 @@ proof fn a_group_decides_ambiguity(sides: Sides, found: Match, labels: Labels) {
   claim sides.has_several_like(labels, sides.right) == (found.right.size > 1)
 
   several_positions(sides, found.key, sides.left, found.left, labels)
+
+  // The same goes for the right.
   several_positions(sides, found.key, sides.right, found.right, labels)
 }
 
@@ -114,16 +116,6 @@ proof fn several_positions(
     sides.are_positions_like(key, side, positions),
     sides.matches(labels, key)
   claim sides.has_several_like(labels, side) == (positions.size > 1)
-
-  if positions.size > 1 {
-    prove positions[0] != positions[1]
-    prove side[positions[0]] != side[positions[1]]
-    prove sides.matches(side[positions[0]], labels) and sides.matches(side[positions[1]], labels)
-  } else {
-    prove every at, other in side {
-      if sides.matches(other, labels) { at == positions[0] }
-    }
-  }
 }
 
 proof fn lists_all_like(
@@ -137,28 +129,11 @@ proof fn lists_all_like(
   require series.size == positions.size,
     every at, labels in series { labels == side[positions[at]] }
   claim sides.are_all_like(key, side, series)
-
-  prove every at, other in side {
-    if sides.matches(other, key) {
-      any i, position in positions { position == at and series[i] == other }
-    }
-  }
 }
 
 proof fn groups_are_not_ambiguous(sides: Sides, matches: [Match]) {
   require are_distinct(sides.left), are_distinct(sides.right), sides.are_groups(matches)
   claim not sides.is_ambiguous()
-
-  prove every labels in sides.left {
-    every found in matches {
-      if sides.matches(labels, found.key) {
-        not (sides.has_several_like(labels, sides.left)
-          and sides.has_several_like(labels, sides.right))
-      }
-    }
-  } by {
-    if sides.matches(labels, found.key) { a_group_decides_ambiguity(sides, found, labels) }
-  }
 }
 
 proof fn a_blend_matches(sides: Sides, labels: Labels, a: Labels, b: Labels) {

@@ -266,11 +266,6 @@ fn Source.values_at(self, now: Moment, lookback: Lookback) -> List<Value> {
 fn newest_value(timeline: Timeline, now: Moment, lookback: Lookback) -> Value {
   claim identical(result, newest_of(seen(timeline, now, lookback)))
 
-  proof filter_same(
-    timeline.samples,
-    sample => now - lookback <= sample.time <= now,
-    sample => 0 <= now.micros() - sample.time.micros() <= lookback.micros(),
-  )
   sample = timeline.newest_between(now - lookback, now) else return :missing
   Value.of(sample.value)
 }

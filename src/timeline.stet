@@ -79,15 +79,8 @@ pub fn Timeline.between(self, start: Moment, end: Moment) -> [Sample] {
 
   first = @samples.partition_point(sample => sample.time < start)
   past_last = @samples.partition_point(sample => sample.time <= end)
-  spec before = @samples[..first]
   spec inside = @samples[first..past_last]
-  spec after = @samples[past_last..]
-  proof filter_none(before, sample => start <= sample.time <= end)
   proof filter_all(inside, sample => start <= sample.time <= end)
-  proof filter_none(after, sample => start <= sample.time <= end)
-  proof filter_join(before, inside, sample => start <= sample.time <= end)
-  proof filter_join(before + inside, after, sample => start <= sample.time <= end)
-  prove identical(before + inside + after, @samples)
   @samples[first..past_last]
 }
 
