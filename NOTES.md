@@ -27,6 +27,7 @@
   dropped from RFC 3339 and refused in seconds since 1970.
 - A name starts with an ASCII letter or `_`, and may also have digits, `.` and `:`. A label's value may
   escape `\"` and `\\`. `#` starts a comment in a file, a query or a command.
+- In a wildcard, a backslash makes the next character literal, so `~"a\\*"` only matches `a*`.
 - A metric has one kind across all the files. Files with no samples at all are refused.
 - A file's last line needs no line break, so one that was cut off in the middle of a number is read as a
   smaller number.
@@ -34,6 +35,7 @@
 - Naming a label that none of the series in question has is an error. Filters that leave no series only
   give a warning.
 - The lookback includes both of its edges. A period's end is only included if a step lands on it.
+- An average is `undefined` if its sum overflows.
 - `count` of a group with no data is `no data`, and not 0.
 - A series with no data keeps its row or column. Series are sorted by their labels.
 - An ambiguous match reports the first set of series that clash, with up to 8 from each side.

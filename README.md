@@ -82,21 +82,48 @@ overflow give `undefined`. An aggregate uses the series that have a number, and 
 out, it's marked with `*`, as is whatever is computed from it.
 
 ## What's proved, and what's only tested
-These are proved of the functions that make each decision:
-- Putting a series in order loses no sample and invents none. A window has just the samples between its
-  edges, and a selector takes the newest of those.
-- A rate, an increase or a count of resets is never negative if no sample is. It's missing exactly when
-  the window has fewer than two samples.
-- Arithmetic is missing exactly when either side is, and an aggregate exactly when all its members are. A
-  number goes unmarked only if each value that went into that operation was an unmarked number.
-- Given the labels to compare, matching fails exactly when several series match several. Otherwise it
-  finds all the series that agree on those labels, and no others.
-- A period has as many steps as fit between its start and its end.
+The proofs run from the loaded samples and the parsed query to the rows that are handed to printing.
+src/plan_rules.stet and src/pairing_rules.stet define their terms.
 
-The rest is only tested: reading files and queries, refusing bad samples, working out a window's
-edges, the numbers themselves, choosing the labels to compare, turning matches into labeled results,
-which operator an error points at, and printing. Besides examples, whole runs on generated files and
-queries are compared with a separate plain model, in src/model.tests.
+**Proved**
+- **Samples.** Putting a series in order loses no sample and invents none, and fails just when it has two
+  values for one time. No counter that's loaded has a negative sample.
+- **Windows.** A selector gives the newest sample from the moment asked about back through the lookback,
+  and a rate uses just the samples back through the query's window, both to the microsecond. They're of
+  just the series that pass the filters.
+- **Counters.** `rate`, `increase` and `resets` are only ever taken of a counter, and are never negative.
+  Their numbers are as described above, and they're missing just when the window has under two samples.
+- **Aggregates.** Each series is in the one group that has its chosen labels. A group's number is the sum,
+  average, minimum, maximum or count of the members that have a number, so a gap never moves it. It's
+  missing just when all its members are.
+- **Arithmetic** gives its operator's number, and is missing just when either side is. An operator's or
+  an aggregate's number goes unmarked just when each value that went into it was an unmarked number.
+- **Matching.** An operator combines each two series that agree on the compared labels, once, and no
+  others. A result keeps all the labels of one of the two, and takes any more from the other. No two
+  series of an answer have the same labels. If both sides have series, each side that has one with no
+  partner adds a warning.
+- **Clashes.** A query in which several series match several gets no numbers. Matching only fails for
+  that or for an unknown label. A clash's error has the position of the operator that was being matched,
+  and is made from all the series of one clash, and no others.
+- **Periods.** A period has as many steps as fit. Each is handed to the table or the CSV once and in
+  order, at the start plus a whole number of steps, with the answer for that moment alone.
+
+**Only tested**
+- Reading files, queries, options and commands. That includes putting each sample in the right series,
+  precedence, recording each operator's position, and that the order of files makes no difference.
+- That a valid file or query is accepted, and that an unknown metric or label is refused outside matching.
+- That a session passes each query on to be planned, and its plan on to be printed.
+- Which side's labels a result keeps, the order of series, which series a warning names, and the warning
+  for filters that leave no series.
+- Printing: the text of errors and warnings and that they're shown, rounding, `no data`, the `*` mark and
+  its footnote.
+
+Besides examples, whole runs on small generated files and queries are compared with a separate plain
+model, in src/model.tests. That compares the CSV, both kinds of table, the warnings and the clashes.
+
+The proofs take the library's exact sum and wildcard matching as right, and their arithmetic is that of
+64-bit floats. They don't show that a query ends, or that it doesn't panic: some indexes, sizes and
+preconditions are checked at run time.
 
 The samples are held in memory. Eleven million of them load in about a second and take 200 MB. A period
 takes time in proportion to its steps and to the samples in each window. On that data, 1,440 steps take

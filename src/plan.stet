@@ -8,7 +8,7 @@ import ./command { Lookback }
 import ./counter { Measure }
 import ./dataset { Dataset, Metric }
 import ./diagnostic { Diagnostic }
-import ./labels { Labels, are_distinct, equal_by_values, names_in }
+import ./labels { Labels, are_distinct, names_in }
 import ./matching
 import ./pairing { Pair, Sides }
 import ./query {

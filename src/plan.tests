@@ -62,7 +62,9 @@ test "filters choose series by their labels" {
   expect ask(`requests{host~"c*"}`) == "yes/c1/us=missing"
   expect ask(`requests{host!~"??"}`) == "a/eu=200 b/eu=10"
   expect ask(each(`requests{canary=""}`, `requests{canary!="yes"}`)) == "a/eu=200 b/eu=10"
-  expect ask(`requests{host="z"}`) == "warning at 0: no series of requests has these labels"
+  expect ask(`requests{host~"\\a"}`) == "a/eu=200"
+  expect ask(each(`requests{host="z"}`, `requests{host~"c\\*"}`))
+    == "warning at 0: no series of requests has these labels"
 }
 
 test "a mistake in a selector is pointed at" {

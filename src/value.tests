@@ -21,5 +21,5 @@ test "a gap never moves an aggregate's number" (
 
 test "a sum is exact, or else undefined" {
   expect Aggregate.sum.over([1e20, 1.0, -1e20].map(number => Value.of(number))) == Value.of(1.0)
-  expect Aggregate.sum.over([Value.of(1e308), Value.of(1e308)]) == :undefined
+  expect each(Aggregate.sum, Aggregate.avg).over([Value.of(1e308), Value.of(1e308)]) == :undefined
 }
