@@ -99,7 +99,7 @@ src/plan_rules.stet and src/pairing_rules.stet define their terms.
 - **Arithmetic** gives its operator's number, and is missing just when either side is. An operator's or
   an aggregate's number goes unmarked just when each value that went into it was an unmarked number.
 - **Matching.** An operator combines each two series that agree on the compared labels, once, and no
-  others. A result keeps all the labels of one of the two, and takes any more from the other. No two
+  others. A result keeps all the labels of one of the two, and has none that neither has. No two
   series of an answer have the same labels. If both sides have series, each side that has one with no
   partner adds a warning.
 - **Clashes.** A query in which several series match several gets no numbers. Matching only fails for
@@ -113,8 +113,8 @@ src/plan_rules.stet and src/pairing_rules.stet define their terms.
   precedence, recording each operator's position, and that the order of files makes no difference.
 - That a valid file or query is accepted, and that an unknown metric or label is refused outside matching.
 - That a session passes each query on to be planned, and its plan on to be printed.
-- Which side's labels a result keeps, the order of series, which series a warning names, and the warning
-  for filters that leave no series.
+- Which side's labels a result keeps and which its partner adds, the order of series, which series a
+  warning names, and the warning for filters that leave no series.
 - Printing: the text of errors and warnings and that they're shown, rounding, `no data`, the `*` mark and
   its footnote.
 
