@@ -22,9 +22,9 @@ const file = """
   """
 
 // Returns the answer in one line: any warnings and then each series, or else the error.
-fn ask(text: Str, second: Int = 20) -> Text {
+fn ask(text: Str, second: Int = 20, saved: Str = file) -> Text {
   var loader = Loader.new(), warnings = List<Diagnostic>()
-  for line in file.lines() { loader.add_line(line) }
+  for line in saved.lines() { loader.add_line(line) }
   measurements = loader.finish()
 
   plan = Plan.of(query.parse(text), measurements, edit warnings) catch e {
@@ -149,6 +149,33 @@ test "`on` and `ignoring` choose the labels to compare" {
     `requests{region="eu"} - ` + each("on (region)", "ignoring (host)") + ` requests{host="b"}`
   ) == "a/eu=190 b/eu=0"
   expect ask(`requests{host="b"} - on () errors`) == "500/a/eu=-10 500/b/eu=missing 503/a/eu=10"
+}
+
+// Only the canaries have the label `canary`.
+const rollout = """
+  gauge errors\{host="a"}
+    20 50
+  gauge errors\{host="a", canary="yes"}
+    20 1
+  gauge requests\{host="a"}
+    20 1000
+  gauge requests\{host="a", canary="yes"}
+    20 10
+  """
+
+test "a filter doesn't change what's divided by what" {
+  expect ask("errors / requests", saved: rollout) == "yes/a=0.1 a=0.05"
+  expect ask(`errors{canary=""} / ` + each("", "on (canary, host) ") + "requests", saved: rollout)
+    == "warning at 18: `/` leaves out 1 series on its right with no partner on (canary, host) "
+      + "a=0.05"
+}
+
+test "a series that lacks a label doesn't take its partner's value for it" {
+  expect ask(`errors{canary=""} / ignoring (canary) errors{canary="yes"}`, saved: rollout) == "a=50"
+}
+
+test "a label can still be named when a filter leaves no series that has it" {
+  expect ask(`sum without (canary) (errors{canary=""})`, saved: rollout) == "a=50"
 }
 
 test "a series with no partner is left out, with a warning" {
