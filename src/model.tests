@@ -57,6 +57,20 @@ pub fn make_series(edit rng: Rng) -> List<Series> {
   all
 }
 
+// Of the filters that are made up, this passes the same ones as "" does, apart from those with "".
+pub const filler = 345
+
+// Gives each series every label of its metric, with `filler` for those that it lacked.
+pub fn filled_in(all: [Series]) -> List<Series> {
+  all.map(series => Series {
+    ..series,
+    tags: List.filled_by(3, at => {
+      is_used = all.any(other => other.metric == series.metric and other.tags[at] != 0)
+      if is_used and series.tags[at] == 0 { filler } else { series.tags[at] }
+    }),
+  })
+}
+
 fn make_filters(edit rng: Rng) -> List<Filter> {
   List.filled_by(max(rng.below(6) - 3, 0), _ => Filter {
     label: if rng.below(2) == 0 { 0 } else { rng.below(3) },

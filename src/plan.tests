@@ -1,4 +1,6 @@
+import random { Rng }
 import ./dataset { Loader }
+import ./model
 import ./query
 
 const file = """
@@ -21,12 +23,16 @@ const file = """
     20 -3
   """
 
+fn load(saved: Str) -> Dataset {
+  var loader = Loader.new()
+  for line in saved.lines() { loader.add_line(line) }
+  loader.finish()
+}
+
 // Returns the answer in one line: any warnings and then each series, or else the error.
 fn ask(text: Str, second: Int = 20, saved: Str = file) -> Text {
-  var loader = Loader.new(), warnings = List<Diagnostic>()
-  for line in saved.lines() { loader.add_line(line) }
-  measurements = loader.finish()
-
+  var warnings = List<Diagnostic>()
+  measurements = load(saved)
   plan = Plan.of(query.parse(text), measurements, edit warnings) catch e {
     return "error at {e.span.start}: {e.message}"
   }
@@ -176,6 +182,39 @@ test "a series that lacks a label doesn't take its partner's value for it" {
 
 test "a label can still be named when a filter leaves no series that has it" {
   expect ask(`sum without (canary) (errors{canary=""})`, saved: rollout) == "a=50"
+}
+
+// Returns the warnings and series of an answer, or else where it failed, with no sign of the
+// filler.
+fn outcome(edit rng: Rng, all: [model.Series], text: Str) -> List<Text> {
+  var warnings = List<Diagnostic>()
+  (one, two) = model.make_files(edit rng, all)
+  measurements = load(one + two)
+  plan = Plan.of(query.parse(text), measurements, edit warnings) catch e {
+    return ["error at {e.span.start}"]
+  }
+
+  values = plan.values_at(Moment.from_seconds(6), 1s)
+  series = List.filled_by(values.size, at => {
+    labels = plan.labels[at]
+    filled = names_in([labels]).filter(name => labels.value(name) == "{model.filler}")
+    "{labels.without(filled).written()}={shown(values[at])}"
+  })
+
+  warnings.map(warning => "{warning.span.start}: {warning.message}") + series.sorted()
+}
+
+// This asks the program twice, so it doesn't rest on the model's reading of the rules.
+test "lacking a label is the same as having some other value for it" (seed: u64) {
+  var rng = random.new(seed)
+  for _ in 0..20 {
+    all = model.make_series(edit rng)
+    text = model.make_tree(edit rng, 3).text()
+
+    // The spaces keep each operator at the same position in both queries.
+    expect outcome(edit rng, all, text.replace(`""`, `""   `))
+      == outcome(edit rng, model.filled_in(all), text.replace(`""`, "\"{model.filler}\""))
+  }
 }
 
 test "a series with no partner is left out, with a warning" {
