@@ -13,7 +13,8 @@
 ## Rules that must always hold
 1. A restart never gives me a negative rate: a counter that drops has started again from zero.
 2. Missing data is never shown or counted as zero, and I'm told when an answer leaves some out.
-3. Arithmetic only combines series whose labels match, and misses no such pair.
+3. Arithmetic only combines series whose labels match, and misses no such pair. A filter never changes
+   which series match.
 4. If several series on the left match several on the right, I get no numbers. I'm shown the operator
    that's responsible, and the labels that clash.
 5. An answer uses the samples in its window, and none from before or after it.
@@ -32,8 +33,8 @@
 - A file's last line needs no line break, so one that was cut off in the middle of a number is read as a
   smaller number.
 - An unknown metric is an error, and so is a rate of a gauge or of anything but a selector.
-- Naming a label that none of the series in question has is an error. Filters that leave no series only
-  give a warning.
+- Naming a label that the metrics in question don't have, or that an aggregate has dropped, is an error.
+  Filters that leave no series only give a warning.
 - The lookback includes both of its edges. A period's end is only included if a step lands on it.
 - An average is `undefined` if its sum overflows.
 - `count` of a group with no data is `no data`, and not 0.

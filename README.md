@@ -72,9 +72,11 @@ growth from the window's first sample to its last, divided by the time between t
 extrapolated, and it takes two samples. After a drop, the new value counts as growth from zero. A
 restart can't be seen if the counter has caught up with its old value by the next sample.
 
-**Matching** compares the labels that occur on both sides. One series may match several, on either
-side, but several against several is an error. A result has the labels of the side with several series,
-or else of the left side, plus any others that the single partner has. A series with no partner is left
+**Matching** compares the labels that both sides have. A side has every label of its metrics that no
+aggregate has dropped, whatever its filters, so `errors{canary=""}` never matches a canary's series
+unless you write `ignoring (canary)`. One series may match several, on either side, but several against
+several is an error. A result has the labels of the side with several series, or else of the left side,
+plus the single partner's for any labels that this side doesn't have. A series with no partner is left
 out, with a warning. All this goes by labels alone, whether or not a series has data at that moment.
 
 **Missing data** prints as `no data`, and arithmetic on it gives `no data`. Division by zero and
@@ -99,9 +101,10 @@ src/plan_rules.stet and src/pairing_rules.stet define their terms.
 - **Arithmetic** gives its operator's number, and is missing just when either side is. An operator's or
   an aggregate's number goes unmarked just when each value that went into it was an unmarked number.
 - **Matching.** An operator combines each two series that agree on the compared labels, once, and no
-  others. A result keeps all the labels of one of the two, and has none that neither has. No two
-  series of an answer have the same labels. If both sides have series, each side that has one with no
-  partner adds a warning.
+  others. Which labels are compared depends on the metrics, the aggregates, `on` and `ignoring`, and
+  never on a filter. A result has the labels of one of the two, plus its partner's for any that its side
+  doesn't have. No two series of an answer have the same labels. If both sides have series, each side
+  that has one with no partner adds a warning.
 - **Clashes.** A query in which several series match several gets no numbers. Matching only fails for
   that or for an unknown label. A clash's error has the position of the operator that was being matched,
   and is made from all the series of one clash, and no others.
@@ -113,8 +116,8 @@ src/plan_rules.stet and src/pairing_rules.stet define their terms.
   precedence, recording each operator's position, and that the order of files makes no difference.
 - That a valid file or query is accepted, and that an unknown metric or label is refused outside matching.
 - That a session passes each query on to be planned, and its plan on to be printed.
-- Which side's labels a result keeps and which its partner adds, the order of series, which series a
-  warning names, and the warning for filters that leave no series.
+- Which side's labels a result keeps, the order of series, which series a warning names, and the warning
+  for filters that leave no series.
 - Printing: the text of errors and warnings and that they're shown, rounding, `no data`, the `*` mark and
   its footnote.
 

@@ -4,7 +4,7 @@
 //       2027-01-05T10:00:00Z 120
 //       2027-01-05T10:00:15Z 135
 import scan
-import ./labels { Labels }
+import ./labels { Labels, names_in }
 import ./syntax
 import ./timeline { Finite, Sample, Timeline, has_no_negatives }
 
@@ -25,6 +25,17 @@ fn Metric.add(edit self, take series: Series) {
   claim @kind == old @kind and identical(@series, old @series + [old series])
 
   @series.push(series)
+}
+
+pub spec fn Metric.has_label(self, name: Text) -> Bool {
+  any series in @series { not series.labels.value(name).is_empty() }
+}
+
+// Returns each name that any of the series has, in alphabetical order.
+pub fn Metric.label_names(self) -> List<Text> {
+  claim every name: Text { result.has(name) == @has_label(name) }
+
+  names_in(@series.map(series => series.labels))
 }
 
 pub data Dataset { metrics: Map<Text, Metric> }

@@ -88,6 +88,14 @@ pub spec fn occurs_in(name: Text, sets: [Labels]) -> Bool {
   any labels in sets { not labels.value(name).is_empty() }
 }
 
+pub spec fn has_only(labels: Labels, names: [Text]) -> Bool {
+  every name: Text { names.has(name) or labels.value(name).is_empty() }
+}
+
+pub spec fn have_only(sets: [Labels], names: [Text]) -> Bool {
+  every labels in sets { has_only(labels, names) }
+}
+
 // Returns each name that any of the sets has, in alphabetical order.
 pub fn names_in(sets: [Labels]) -> List<Text> {
   claim every name: Text { result.has(name) == occurs_in(name, sets) }

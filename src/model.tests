@@ -228,11 +228,20 @@ fn passes(tags: Tags, filter: Filter) -> Bool {
 
 fn has_label(lines: [Line], at: Int) -> Bool { lines.any(line => line.tags[at] != 0) }
 
-fn aggregate(name: Str, is_without: Bool, listed: [Int], lines: [Line]) -> List<Line> {
-  if not lines.is_empty() and listed.any(at => not has_label(lines, at)) {
-    fail Refusal.unknown_label
+// Returns the labels that a query has, whatever its filters.
+fn Tree.labels(self, all: [Series]) -> List<Int> {
+  match self {
+    :number(_) => []
+    :select(metric, _, _, _) =>
+      [0, 1, 2].filter(at => all.any(series => series.metric == metric and series.tags[at] != 0))
+    :aggregate(_, is_without, listed, inner) =>
+      inner.labels(all).filter(at => listed.has(at) != is_without)
+    :binary(_, _, _, left, right) => left.labels(all) + right.labels(all)
+    :negated(inner) | :grouped(inner) => inner.labels(all)
   }
+}
 
+fn aggregate(name: Str, is_without: Bool, listed: [Int], lines: [Line]) -> List<Line> {
   groups = lines.group_by(line => List.filled_by(3, at => if listed.has(at) != is_without {
     line.tags[at]
   } else {
@@ -270,15 +279,15 @@ fn calculate(symbol: Str, left: Cell, right: Cell) -> Cell {
   cell_of(number, left.status == "complete" and right.status == "complete")
 }
 
-fn compared_labels(clause: Text?, listed: [Int], left: [Line], right: [Line]) -> List<Int> {
-  shared = [0, 1, 2].filter(at => has_label(left, at) and has_label(right, at))
+fn compared_labels(clause: Text?, listed: [Int], left: [Int], right: [Int]) -> List<Int> {
+  shared = [0, 1, 2].filter(at => left.has(at) and right.has(at))
   word = clause else return shared
   if word == "on" {
     if listed.any(at => not shared.has(at)) { fail Refusal.unknown_label }
     return copy listed
   }
 
-  if listed.any(at => not has_label(left + right, at)) { fail Refusal.unknown_label }
+  if listed.any(at => not (left + right).has(at)) { fail Refusal.unknown_label }
   shared.filter(at => not listed.has(at))
 }
 
@@ -328,7 +337,15 @@ fn left_out(
   remarks
 }
 
-fn combine(symbol: Str, column: Int, compared: [Int], left: [Line], right: [Line]) -> List<Line> {
+fn combine(
+  symbol: Str,
+  column: Int,
+  compared: [Int],
+  left: [Line],
+  right: [Line],
+  on_left: [Int],
+  on_right: [Int],
+) -> List<Line> {
   var lines = List<Line>()
   for a in left {
     for b in right {
@@ -341,9 +358,9 @@ fn combine(symbol: Str, column: Int, compared: [Int], left: [Line], right: [Line
       }
 
       tags = List.filled_by(3, at => if rights.size > 1 {
-        if has_label(rights, at) { b.tags[at] } else { a.tags[at] }
+        if on_right.has(at) { b.tags[at] } else { a.tags[at] }
       } else {
-        if has_label(lefts, at) { a.tags[at] } else { b.tags[at] }
+        if on_left.has(at) { a.tags[at] } else { b.tags[at] }
       })
 
       lines.push(Line { tags, cell: calculate(symbol, a.cell, b.cell) })
@@ -387,17 +404,21 @@ fn Run.evaluate(edit self, tree: Tree, column: Int) -> List<Line> {
 
       chosen
     }
-    :aggregate(name, is_without, listed, inner) =>
-      aggregate(name, is_without, listed, @evaluate(inner, end - 1 - inner.text().size))
+    :aggregate(name, is_without, listed, inner) => {
+      lines = @evaluate(inner, end - 1 - inner.text().size)
+      if listed.any(at => not inner.labels(@all).has(at)) { fail Refusal.unknown_label }
+      aggregate(name, is_without, listed, lines)
+    }
     :binary(symbol, clause, listed, left, right) => {
       lefts = @evaluate(left, column)
       rights = @evaluate(right, end - right.text().size)
+      (on_left, on_right) = (left.labels(@all), right.labels(@all))
+      compared = compared_labels(clause, listed, on_left, on_right)
       if lefts.is_empty() or rights.is_empty() { return [] }
 
-      compared = compared_labels(clause, listed, lefts, rights)
       symbol_column = column + left.text().size + 1
       @warnings.append(left_out(symbol, symbol_column, compared, lefts, rights))
-      combine(symbol, symbol_column, compared, lefts, rights)
+      combine(symbol, symbol_column, compared, lefts, rights, on_left, on_right)
     }
     :negated(inner) => @evaluate(inner, column + 1).map(line => Line {
       ..line,

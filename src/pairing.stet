@@ -2,25 +2,38 @@
 part pairing_rules, pairing_proofs
 
 import ./diagnostic { Diagnostic }
-import ./labels { Labels, are_distinct, equal_by_values, names_in, occurs_in }
+import ./labels { Labels, are_distinct, equal_by_values, has_only, have_only, names_in }
 import ./matching { Match, is_match_of }
 import ./query { Operation, check_names }
 
 // `left` and `right` are positions in the operands.
 pub data Pair { labels: Labels, left: Size, right: Size }
 
-// One use of an operator, with the labels of its operands' series.
-pub data Sides { operation: Operation, left: [Labels], right: [Labels] }
+// One use of an operator, with the labels of its operands' series, and the names of the labels that
+// each operand has. A series that lacks one of its own side's labels has "" for it.
+pub data Sides {
+  operation: Operation,
+  left: [Labels],
+  right: [Labels],
+  left_names: [Text],
+  right_names: [Text],
+}
+
+// Returns the names of the result's labels, in alphabetical order.
+pub fn Sides.names(self) -> List<Text> {
+  claim every name: Text {
+    result.has(name) == (@left_names.has(name) or @right_names.has(name))
+  }
+
+  Set.of(@left_names + @right_names).keys().sorted()
+}
 
 // Returns the pairs in the order of their labels, which are all different.
 pub fn pair_up(sides: Sides, edit warnings: List<Diagnostic>) -> List<Pair> {
-  proved require sides.are_distinct()
+  proved require sides.are_distinct(), sides.are_named()
 
   claim if succeeds { sides.are_paired_by(result) }
-  claim fails
-    == (sides.left.size > 0
-      and sides.right.size > 0
-      and (sides.has_unknown_name() or sides.is_ambiguous()))
+  claim fails == (sides.has_unknown_name() or sides.is_ambiguous())
   claim if fails problem and not sides.has_unknown_name() { problem.span == sides.operation.span }
 
   // Each side that has a series left out gets a warning.
@@ -32,11 +45,12 @@ pub fn pair_up(sides: Sides, edit warnings: List<Diagnostic>) -> List<Pair> {
           + (if sides.has_lone(sides.right, sides.left) { 1 } else { 0 })
   }
 
+  Sides { operation, left, right, .. } = sides
+  compared = compared_names(sides)
+
   // Whatever left an operand empty has already been warned of.
-  Sides { operation, left, right } = sides
   if left.is_empty() or right.is_empty() { return [] }
 
-  compared = compared_names(sides)
   pairs = pairs_in(sides, find_matches(sides, compared))
   lone_left = series_not_at(pairs.map(pair => pair.left), left)
   lone_right = series_not_at(pairs.map(pair => pair.right), right)
@@ -68,7 +82,7 @@ fn find_matches(sides: Sides, compared: [Text]) -> List<Match> {
       and sides.are_all_like(key, sides.right, on_right)
   }
 
-  Sides { operation, left, right } = sides
+  Sides { operation, left, right, .. } = sides
   left_keys = left.map(labels => labels.only(compared))
   right_keys = right.map(labels => labels.only(compared))
   prove sides.are_keys_of(left_keys, left)
@@ -95,7 +109,7 @@ fn find_matches(sides: Sides, compared: [Text]) -> List<Match> {
 }
 
 fn pairs_in(sides: Sides, matches: [Match]) -> List<Pair> {
-  proved require sides.are_distinct(), sides.are_groups(matches)
+  proved require sides.are_distinct(), sides.are_named(), sides.are_groups(matches)
 
   claim sides.are_paired_by(result)
 
@@ -108,7 +122,7 @@ fn pairs_in(sides: Sides, matches: [Match]) -> List<Pair> {
 
     invariant are_all_different(pairs)
 
-    more = pairs_of(found, sides.left, sides.right)
+    more = pairs_of(found, sides)
 
     // A pair's labels still match its own key, so no pair from another match can have them.
     prove every pair in more { sides.matches(pair.labels, found.key) }
@@ -144,46 +158,45 @@ fn series_not_at(positions: [Size], side: [Labels]) -> List<Labels> {
   others
 }
 
-// Unless the query says otherwise, the labels that occur on both sides are compared.
+// Unless the query says otherwise, the labels that both sides have are compared.
 fn compared_names(sides: Sides) -> List<Text> {
   claim fails == sides.has_unknown_name()
   claim if succeeds { sides.is_keyed_by(result) }
 
   operation = sides.operation
-  (left, right) = (names_in(sides.left), names_in(sides.right))
+  (left, right) = (sides.left_names, sides.right_names)
   symbol = operation.operator.symbol
   match operation.compared {
     :only(names) => {
       check_names(names, left, "on the left of `{symbol}`")
       check_names(names, right, "on the right of `{symbol}`")
     }
-    :all_but(names) =>
-      check_names(names, Set.of(left + right).keys().sorted(), "on either side of `{symbol}`")
+    :all_but(names) => check_names(names, sides.names(), "on either side of `{symbol}`")
   }
 
   operation.compared.among(left.filter(name => right.has(name)))
 }
 
-fn pairs_of(found: Match, left: [Labels], right: [Labels]) -> List<Pair> {
-  proved require are_distinct(left),
-    are_distinct(right),
-    found.left.size == 1 or found.right.size == 1
-  proved require are_places_in(left, found.left), are_places_in(right, found.right)
+fn pairs_of(found: Match, sides: Sides) -> List<Pair> {
+  proved require sides.are_distinct(), sides.are_named()
+  proved require found.left.size == 1 or found.right.size == 1
+  proved require are_places_in(sides.left, found.left), are_places_in(sides.right, found.right)
 
   claim every pair in result {
     found.left.has(pair.left)
       and found.right.has(pair.right)
-      and is_blend_of(pair.labels, left[pair.left], right[pair.right])
+      and sides.is_blend_of(pair.labels, sides.left[pair.left], sides.right[pair.right])
   }
 
   claim has_pairs_of(result, found)
   claim are_all_different(result)
 
+  Sides { left, right, left_names, right_names, .. } = sides
   follows_left = found.right.size == 1
   blends = if follows_left {
-    blended(series_at(found.left, left), right[found.right[0]])
+    blended(series_at(found.left, left), left_names, right[found.right[0]])
   } else {
-    blended(series_at(found.right, right), left[found.left[0]])
+    blended(series_at(found.right, right), right_names, left[found.left[0]])
   }
 
   spec all = blends
@@ -204,15 +217,15 @@ fn pairs_of(found: Match, left: [Labels], right: [Labels]) -> List<Pair> {
 }
 
 // The side with several series keeps its labels, so that the results can be told apart. The single
-// partner only adds labels that none of them has.
-fn blended(several: [Labels], partner: Labels) -> List<Labels> {
-  proved require are_distinct(several)
+// partner only adds labels that aren't among that side's `names`.
+fn blended(several: [Labels], names: [Text], partner: Labels) -> List<Labels> {
+  proved require are_distinct(several), have_only(several, names)
 
   claim result.size == several.size
-    and every at, labels in result { adds_to(labels, several[at], partner) }
+    and every at, labels in result { adds_to(labels, several[at], names, partner) }
   claim are_distinct(result)
 
-  added = partner.without(names_in(several))
+  added = partner.without(names)
   blends = several.map(labels => labels.plus(added))
 
   prove every i in 0..blends.size {

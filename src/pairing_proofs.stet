@@ -137,6 +137,15 @@ proof fn groups_are_not_ambiguous(sides: Sides, matches: [Match]) {
 }
 
 proof fn a_blend_matches(sides: Sides, labels: Labels, a: Labels, b: Labels) {
-  about is_blend_of(labels, a, b), sides.matches(a, b)
-  claim if is_blend_of(labels, a, b) and sides.matches(a, b) { sides.matches(labels, a) }
+  about sides.is_blend_of(labels, a, b), sides.matches(a, b)
+  claim if sides.is_blend_of(labels, a, b) and sides.matches(a, b) { sides.matches(labels, a) }
+}
+
+pub proof fn pairs_are_named(sides: Sides, pairs: [Pair], names: [Text]) {
+  require sides.are_named(), sides.are_paired_by(pairs)
+  require every name: Text {
+    names.has(name) == (sides.left_names.has(name) or sides.right_names.has(name))
+  }
+
+  claim every pair in pairs { has_only(pair.labels, names) }
 }

@@ -4,8 +4,12 @@ part of pairing
 
 spec fn Sides.are_distinct(self) -> Bool { are_distinct(@left) and are_distinct(@right) }
 
+spec fn Sides.are_named(self) -> Bool {
+  have_only(@left, @left_names) and have_only(@right, @right_names)
+}
+
 spec fn Sides.compares(self, name: Text) -> Bool {
-  occurs_in(name, @left) and occurs_in(name, @right) and @operation.compared.chooses(name)
+  @left_names.has(name) and @right_names.has(name) and @operation.compared.chooses(name)
 }
 
 spec fn Sides.matches(self, a: Labels, b: Labels) -> Bool {
@@ -39,10 +43,10 @@ spec fn Sides.has_lone(self, side: [Labels], others: [Labels]) -> Bool {
 spec fn Sides.has_unknown_name(self) -> Bool {
   match @operation.compared {
     :only(names) => any name in names {
-      not (occurs_in(name.text, @left) and occurs_in(name.text, @right))
+      not (@left_names.has(name.text) and @right_names.has(name.text))
     }
     :all_but(names) => any name in names {
-      not (occurs_in(name.text, @left) or occurs_in(name.text, @right))
+      not (@left_names.has(name.text) or @right_names.has(name.text))
     }
   }
 }
@@ -60,7 +64,7 @@ spec fn Sides.is_pair(self, pair: Pair) -> Bool {
   @left.get(pair.left) is some(a)
     and @right.get(pair.right) is some(b)
     and @matches(a, b)
-    and is_blend_of(pair.labels, a, b)
+    and @is_blend_of(pair.labels, a, b)
 }
 
 spec fn are_all_different(pairs: [Pair]) -> Bool {
@@ -80,16 +84,15 @@ pub spec fn Sides.are_paired_by(self, pairs: [Pair]) -> Bool {
   }
 }
 
-// Whether the labels have all of one series', and take any others from its partner.
-spec fn is_blend_of(labels: Labels, a: Labels, b: Labels) -> Bool {
+// Whether the labels are one series' own for its side's names, and its partner's for any others.
+spec fn Sides.is_blend_of(self, labels: Labels, a: Labels, b: Labels) -> Bool {
   opaque
 
-  adds_to(labels, a, b) or adds_to(labels, b, a)
+  adds_to(labels, a, @left_names, b) or adds_to(labels, b, @right_names, a)
 }
 
-spec fn adds_to(labels: Labels, own: Labels, partner: Labels) -> Bool {
+spec fn adds_to(labels: Labels, own: Labels, names: [Text], partner: Labels) -> Bool {
   every name: Text {
-    labels.value(name) == own.value(name)
-      or (own.value(name).is_empty() and labels.value(name) == partner.value(name))
+    labels.value(name) == if names.has(name) { own.value(name) } else { partner.value(name) }
   }
 }

@@ -8,7 +8,7 @@ import ./command { Lookback }
 import ./counter { Measure }
 import ./dataset { Dataset, Metric }
 import ./diagnostic { Diagnostic }
-import ./labels { Labels, are_distinct, names_in }
+import ./labels { Labels, are_distinct, have_only, names_in }
 import ./matching
 import ./pairing { Pair, Sides }
 import ./query {
@@ -18,8 +18,11 @@ import ./timeline { Finite, Sample, Timeline }
 import ./value { Aggregate, Operator, Value }
 
 // A plan borrows the measurements that it was made for, so it can't be run on any others.
-pub type Plan { pub readonly labels: List<Labels>, source: Source }
+// `names` has the labels that it would have with no series filtered out or left unpaired, so that
+// removing one series can't change how another is matched.
+pub type Plan { pub readonly labels: List<Labels>, names: List<Text>, source: Source }
   claim are_distinct(@labels)
+  claim have_only(@labels, @names)
 
 type Source =
   | number(Finite)
@@ -62,15 +65,17 @@ pub fn Plan.of(
 
   claim if succeeds {
     result.source.answers(expression, measurements, result.labels)
+      and are_names_of(result.names, expression, measurements)
   }
 
   match expression {
     // A number is one series with no labels, so it matches every series.
-    :number(number) => Plan { labels: [Labels.empty()], source: :number(number) }
+    :number(number) => Plan { labels: [Labels.empty()], names: [], source: :number(number) }
     :select(selector) => {
-      (labels, selection) =
-        select(selector, find_metric(selector.metric, measurements), edit warnings)
-      Plan { labels, source: :newest(selection) }
+      metric = find_metric(selector.metric, measurements)
+      names = metric.label_names()
+      (labels, selection) = select(selector, metric, names, edit warnings)
+      Plan { labels, names, source: :newest(selection) }
     }
     :measure(measure, selector, window) => {
       metric = find_metric(selector.metric, measurements)
@@ -82,8 +87,9 @@ pub fn Plan.of(
         }
       }
 
-      (labels, selection) = select(selector, metric, edit warnings)
-      Plan { labels, source: :measure(measure, Counters { selection }, window) }
+      names = metric.label_names()
+      (labels, selection) = select(selector, metric, names, edit warnings)
+      Plan { labels, names, source: :measure(measure, Counters { selection }, window) }
     }
     :aggregate(aggregate, choice, operand) =>
       plan_aggregate(aggregate, choice, Plan.of(operand, measurements, edit warnings))
@@ -102,23 +108,36 @@ fn plan_chain(
   claim if succeeds {
     result.source is :chain(head, links)
       and head.answers(first, measurements)
-      and follows(head, links, rest, measurements)
+      and follows(head, links, first, rest, measurements)
       and result.labels == labels_after(head, links, links.size)
+      and are_names_after(result.names, first, rest, rest.size, measurements)
   }
 
   start = Plan.of(first, measurements, edit warnings)
-  var labels = take start.labels, links = List<Link>()
+  var labels = take start.labels, names = take start.names, links = List<Link>()
   head = Operand { source: take start.source, labels: proof_only(labels) }
   for done, (operation, expression) in rest {
     invariant are_distinct(labels), labels == labels_after(head, links, done), links.size == done
+    invariant have_only(labels, names), are_names_after(names, first, rest, done, measurements)
     invariant every at, link in links {
       link.follows(labels_after(head, links, at), rest[at].0)
         and link.operand.answers(rest[at].1, measurements)
+        and are_names_after(link.sides.left_names, first, rest, at, measurements)
+        and are_names_of(link.sides.right_names, rest[at].1, measurements)
     }
 
     operand = Plan.of(expression, measurements, edit warnings)
-    sides = Sides { operation, left: labels, right: operand.labels }
+    sides = Sides {
+      operation,
+      left: labels,
+      right: operand.labels,
+      left_names: names,
+      right_names: operand.names,
+    }
+
     pairs = pairing.pair_up(sides, edit warnings)
+    joined = sides.names()
+    proof pairing.pairs_are_named(sides, pairs, joined)
     links.push(Link {
       operator: operation.operator,
       pairs: pairs.map(pair => (pair.left, pair.right)),
@@ -128,9 +147,10 @@ fn plan_chain(
     })
 
     labels = pairs.map(pair => pair.labels)
+    names = joined
   }
 
-  Plan { labels, source: :chain(head, links) }
+  Plan { labels, names, source: :chain(head, links) }
 }
 
 fn plan_aggregate(aggregate: Aggregate, choice: LabelChoice, take operand: Plan) -> Plan {
@@ -144,18 +164,21 @@ fn plan_aggregate(aggregate: Aggregate, choice: LabelChoice, take operand: Plan)
       and are_groups_of(choice, inner.labels, result.labels, members)
   }
 
-  known = names_in(operand.labels)
-  if not operand.labels.is_empty() {
-    check_names(choice.names(), known, "inside this `{aggregate.name}`")
+  claim if succeeds {
+    every name: Text {
+      result.names.has(name) == ((old operand.names).has(name) and choice.chooses(name))
+    }
   }
 
-  kept = choice.among(known)
-  keys = operand.labels.map(labels => labels.only(kept))
+  check_names(choice.names(), operand.names, "inside this `{aggregate.name}`")
+
+  names = choice.among(operand.names)
+  keys = operand.labels.map(labels => labels.only(names))
   prove every at, key in keys { is_chosen_part(choice, key, operand.labels[at]) }
   groups = matching.positions_by_key(keys)
   labels = groups.keys().sorted()
   members = labels.map(group => groups[group])
-  Plan { labels, source: :aggregate(aggregate, members, Operand.of(operand)) }
+  Plan { labels, names, source: :aggregate(aggregate, members, Operand.of(operand)) }
 }
 
 fn find_metric(name: Name, measurements: Dataset) -> read Metric {
@@ -175,6 +198,7 @@ fn find_metric(name: Name, measurements: Dataset) -> read Metric {
 fn select(
   selector: Selector,
   metric: Metric,
+  names: [Text],
   edit warnings: List<Diagnostic>,
 ) -> (List<Labels>, Selection) {
   from metric
@@ -183,8 +207,7 @@ fn select(
     are_distinct(result.0) and result.1.is_of(selector, metric, result.0)
   }
 
-  known = names_in(metric.series.map(series => series.labels))
-  check_names(selector.filters.map(filter => filter.label), known, "of {selector.metric.text}")
+  check_names(selector.filters.map(filter => filter.label), names, "of {selector.metric.text}")
 
   var labels = List<Labels>(), positions = List<Size>()
   for position, series in metric.series {

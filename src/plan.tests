@@ -184,6 +184,13 @@ test "a label can still be named when a filter leaves no series that has it" {
   expect ask(`sum without (canary) (errors{canary=""})`, saved: rollout) == "a=50"
 }
 
+test "an unknown label is refused even if filters leave no series" {
+  expect ask(`sum by (hots) (requests{host="z"})`)
+    == "error at 8: no series inside this `sum` has the label hots"
+  expect ask(`1 + ignoring (hots) requests{host="z"}`)
+    == "error at 14: no series on either side of `+` has the label hots"
+}
+
 // Returns the warnings and series of an answer, or else where it failed, with no sign of the
 // filler.
 fn outcome(edit rng: Rng, all: [model.Series], text: Str) -> List<Text> {

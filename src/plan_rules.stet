@@ -25,13 +25,44 @@ spec fn Source.answers(
       and are_groups_of(choice, operand.labels, labels, members)
     :chain(first, rest) => self is :chain(head, links)
       and head.answers(first, measurements)
-      and follows(head, links, rest, measurements)
+      and follows(head, links, first, rest, measurements)
       and labels == labels_after(head, links, links.size)
   }
 }
 
 spec fn Operand.answers(self, expression: Expression, measurements: Dataset) -> Bool {
   @source.answers(expression, measurements, @labels)
+}
+
+// Which labels an expression has doesn't depend on its filters, or on which series find a partner.
+spec fn has_label(expression: Expression, measurements: Dataset, name: Text) -> Bool {
+  match expression {
+    :number(_) => false
+    :select(selector) | :measure(_, selector, _) =>
+      measurements.metrics.get(selector.metric.text) is some(metric) and metric.has_label(name)
+    :aggregate(_, choice, inner) => has_label(inner, measurements, name) and choice.chooses(name)
+    :chain(first, rest) => has_label(first, measurements, name)
+      or any at in 0..rest.size { has_label(rest[at].1, measurements, name) }
+  }
+}
+
+spec fn are_names_of(names: [Text], expression: Expression, measurements: Dataset) -> Bool {
+  every name: Text { names.has(name) == has_label(expression, measurements, name) }
+}
+
+// Whether they're the names after the first `count` links of a chain.
+spec fn are_names_after(
+  names: [Text],
+  first: Expression,
+  rest: [(Operation, Expression)],
+  count: Int,
+  measurements: Dataset,
+) -> Bool {
+  every name: Text {
+    names.has(name)
+      == (has_label(first, measurements, name)
+        or any at in 0..rest.size { at < count and has_label(rest[at].1, measurements, name) })
+  }
 }
 
 spec fn is_selected(selector: Selector, labels: Labels) -> Bool {
@@ -94,12 +125,15 @@ spec fn are_groups_of(
 spec fn follows(
   head: Operand,
   links: [Link],
+  first: Expression,
   rest: [(Operation, Expression)],
   measurements: Dataset,
 ) -> Bool {
   links.size == rest.size and every at, link in links {
     link.follows(labels_after(head, links, at), rest[at].0)
       and link.operand.answers(rest[at].1, measurements)
+      and are_names_after(link.sides.left_names, first, rest, at, measurements)
+      and are_names_of(link.sides.right_names, rest[at].1, measurements)
   }
 }
 

@@ -51,7 +51,7 @@ pub fn metrics_table(measurements: Dataset) -> Text {
       (cell(:missing), cell(:missing))
     }
 
-    names = names_in(metric.series.map(series => series.labels))
+    names = metric.label_names()
     rows.push([name, metric.kind.name, "{metric.series.size}", from_text, to_text, listed(names)])
   }
 
