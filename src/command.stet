@@ -74,3 +74,9 @@ test "a line is a command only if it starts with a colon" {
     each(":", ":step", ":step 0s", ":step 5", ":at noon", ":lookback -1s")
   ) fails BadCommand { .. }
 }
+
+test "a comment in a command ends with its line" {
+  expect parse(":step 1m  # from:\n60") == :step(1m, Moment.from_seconds(60), none)
+  expect parse("# before the restart\n:at 60") == :at(Moment.from_seconds(60))
+  expect parse(":at 60  # before the restart\nup") fails BadCommand { .. }
+}
