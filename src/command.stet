@@ -80,3 +80,15 @@ test "a comment in a command ends with its line" {
   expect parse("# before the restart\n:at 60") == :at(Moment.from_seconds(60))
   expect parse(":at 60  # before the restart\nup") fails BadCommand { .. }
 }
+
+test "comments make no difference to what's asked for" (lines: List<(u8, Bool)>) {
+  choices: List<Text> = ["", ":step", ":at", ":quit", "1m", "60", "up"]
+  var plain = "", commented = ""
+  for (choice, has_comment) in lines.first_items(4) {
+    line = choices[Int(choice) % choices.size]
+    plain.add("{line}\n")
+    commented.add(if has_comment { "{line} # :at 5\n" } else { "{line}\n" })
+  }
+
+  expect (some(parse(commented)) catch _ { none }) == (some(parse(plain)) catch _ { none })
+}
