@@ -27,7 +27,7 @@
 - Times are kept to the microsecond, in the years 0 to 9999, and are printed in UTC. Finer digits are
   dropped from RFC 3339 and refused in seconds since 1970.
 - A name starts with an ASCII letter or `_`, and may also have digits, `.` and `:`. A label's value may
-  escape `\"` and `\\`. `#` starts a comment in a file, a query or a command.
+  escape `\"` and `\\`. In a file, a query or a command, `#` starts a comment that ends with its line.
 - In a wildcard, a backslash makes the next character literal, so `~"a\\*"` only matches `a*`.
 - A metric has one kind across all the files. Files with no samples at all are refused.
 - A file's last line needs no line break, so one that was cut off in the middle of a number is read as a
@@ -44,4 +44,5 @@
 - After an operator, `on` and `ignoring` are keywords. A metric with such a name needs parentheses there.
 - A period's table starts again, with its headings, every 100 steps.
 - A session goes on after an error. Mistakes that are typed at the prompt don't change the exit code.
+  With `TERM=dumb` there's no prompt, and lines are read as they are from a pipe.
 - Ctrl-C clears the line at the prompt, but ends the program while a query is running.

@@ -33,10 +33,12 @@ pub const help = """
   """
 
 pub fn parse(line: Str) -> Command {
-  if line.lines().all(part => part.cut('#').0.is_blank()) { return :nothing }
-  if not line.trim().starts_with(":") { return :query }
+  // What's pasted or given to -q may have line breaks, and each of them ends a comment.
+  words = line.lines().flat_map(part => part.cut('#').0.words().list())
+  first = words.first() else return :nothing
+  if not first.starts_with(":") { return :query }
 
-  match line.cut('#').0.words().list() {
+  match words {
     [":at"] => :at(none)
     [":at", moment] => :at(parse_time(moment))
     [":step", step] => :step(parse_step(step), none, none)
