@@ -19,6 +19,11 @@ test "a gap never moves an aggregate's number" (
     == aggregate.over(before + after).number()
 }
 
+test "an average of equal numbers is that number" {
+  value = Value.of(each(0.1, 1e308))
+  expect Aggregate.avg.over([value, value, value]) == value
+}
+
 test "a sum is exact, or else undefined" {
   expect Aggregate.sum.over([1e20, 1.0, -1e20].map(number => Value.of(number))) == Value.of(1.0)
   expect each(Aggregate.sum, Aggregate.avg).over([Value.of(1e308), Value.of(1e308)]) == :undefined
