@@ -36,6 +36,8 @@ pub fn Aggregate.over(self, members: [Value]) -> Value {
     (self is :sum | :avg) and not math.exact_sum(numbers_in(members)).is_finite()
   }
 
+  claim if self == :avg and result is :known(number, _) { is_within(numbers_in(members), number) }
+
   if members.all(member => member is :missing) { return :missing }
 
   numbers = members.filter_map(member => member.number())
@@ -52,6 +54,10 @@ pub fn Aggregate.over(self, members: [Value]) -> Value {
 
 spec fn numbers_in(members: [Value]) -> [F64] {
   members.filter_map(member => if member is :known(number, _) { some(F64(number)) } else { none })
+}
+
+spec fn is_within(numbers: [F64], number: F64) -> Bool {
+  (any lower in numbers { lower <= number }) and any higher in numbers { number <= higher }
 }
 
 spec fn is_aggregate_of(aggregate: Aggregate, numbers: [F64], number: F64) -> Bool {

@@ -24,6 +24,15 @@ test "an average of equal numbers is that number" {
   expect Aggregate.avg.over([value, value, value]) == value
 }
 
+test "an average scales with its numbers, even if their sum overflows" (small: List<i8>) {
+  scale = F64(2).powi(1016)
+  if small.is_empty() { return }
+
+  expected = F64(small.sum(number => Int(number))) / F64(small.size)
+  average = Aggregate.avg.over(small.map(number => Value.of(F64(number) * scale))).number()
+  expect average is some(number) and (number / scale - expected).abs() < 1e-13
+}
+
 test "a sum is exact, or else undefined" {
   expect Aggregate.sum.over([1e20, 1.0, -1e20].map(number => Value.of(number))) == Value.of(1.0)
   expect each(Aggregate.sum, Aggregate.avg).over([Value.of(1e308), Value.of(1e308)]) == :undefined
