@@ -36,7 +36,6 @@
 - Naming a label that the metrics in question don't have, or that an aggregate has dropped, is an error.
   Filters that leave no series only give a warning.
 - The lookback includes both of its edges. A period's end is only included if a step lands on it.
-- An average is `undefined` if its sum overflows.
 - `count` of a group with no data is `no data`, and not 0.
 - A series with no data keeps its row or column. Series are sorted by their labels.
 - An ambiguous match reports the first set of series that clash, with up to 8 from each side.

@@ -97,7 +97,7 @@ src/plan_rules.stet and src/pairing_rules.stet define their terms.
   Their numbers are as described above, and they're missing just when the window has under two samples.
 - **Aggregates.** Each series is in the one group that has its chosen labels. A group's number is the sum,
   average, minimum, maximum or count of the members that have a number, so a gap never moves it. It's
-  missing just when all its members are.
+  missing just when all its members are. An average is never outside the range of its members.
 - **Arithmetic** gives its operator's number, and is missing just when either side is. An operator's or
   an aggregate's number goes unmarked just when each value that went into it was an unmarked number.
 - **Matching.** An operator combines each two series that agree on the compared labels, once, and no
@@ -115,6 +115,7 @@ src/plan_rules.stet and src/pairing_rules.stet define their terms.
 - Reading files, queries, options and commands. That includes putting each sample in the right series,
   precedence, recording each operator's position, and that the order of files makes no difference.
 - That a valid file or query is accepted, and that an unknown metric or label is refused outside matching.
+- The average of numbers whose sum overflows.
 - That a session passes each query on to be planned, and its plan on to be printed.
 - Which side's labels a result keeps, the order of series, which series a warning names, and the warning
   for filters that leave no series.

@@ -255,7 +255,8 @@ fn aggregate(name: Str, is_without: Bool, listed: [Int], lines: [Line]) -> List<
 
     number = match name {
       "sum" => math.exact_sum(numbers)
-      "avg" => math.exact_sum(numbers) / F64(numbers.size)
+      "avg" =>
+        (math.exact_sum(numbers) / F64(numbers.size)).clamp(numbers[0], numbers[numbers.size - 1])
       "min" => numbers[0]
       "max" => numbers[numbers.size - 1]
       else => F64(numbers.size)

@@ -63,13 +63,28 @@ spec fn is_within(numbers: [F64], number: F64) -> Bool {
 spec fn is_aggregate_of(aggregate: Aggregate, numbers: [F64], number: F64) -> Bool {
   match aggregate {
     :sum => number == math.exact_sum(numbers)
-    :avg => number == math.exact_sum(numbers) / F64(numbers.size)
-    :min => (any other in numbers { number == other })
-      and every other in numbers { number <= other }
-    :max => (any other in numbers { number == other })
-      and every other in numbers { number >= other }
+    :avg => {
+      total = math.exact_sum(numbers)
+      quotient = total / F64(numbers.size)
+      is_within(numbers, number)
+        and if total.is_finite() {
+          number == quotient
+            or (quotient < number and is_least(numbers, number))
+            or (quotient > number and is_greatest(numbers, number))
+        }
+    }
+    :min => is_least(numbers, number)
+    :max => is_greatest(numbers, number)
     :count => number == F64(numbers.size)
   }
+}
+
+spec fn is_least(numbers: [F64], number: F64) -> Bool {
+  (any other in numbers { number == other }) and every other in numbers { number <= other }
+}
+
+spec fn is_greatest(numbers: [F64], number: F64) -> Bool {
+  (any other in numbers { number == other }) and every other in numbers { number >= other }
 }
 
 // A series with no number never moves an aggregate's number, wherever it is in the group.
@@ -90,10 +105,26 @@ fn Aggregate.of_numbers(self, numbers: [F64]) -> F64 {
   prove 1.0 <= F64(numbers.size) <= 1e18
   match self {
     :sum => math.exact_sum(numbers)
-    :avg => math.exact_sum(numbers) / F64(numbers.size)
-    :min => numbers.min() else panic("there are numbers")
-    :max => numbers.max() else panic("there are numbers")
+    // Rounding can take an average just past its members, as it does for three of 0.1.
+    :avg => rough_average(numbers).clamp(least(numbers), greatest(numbers))
+    :min => least(numbers)
+    :max => greatest(numbers)
     :count => F64(numbers.size)
+  }
+}
+
+fn least(numbers: [F64]) -> F64 { numbers.min() else panic("there are numbers") }
+
+fn greatest(numbers: [F64]) -> F64 { numbers.max() else panic("there are numbers") }
+
+// Dividing first rounds each number, so that's only done if their sum overflows.
+fn rough_average(numbers: [F64]) -> F64 {
+  count = F64(numbers.size)
+  total = math.exact_sum(numbers)
+  if total.is_finite() {
+    total / count
+  } else {
+    math.exact_sum(numbers.map(number => number / count))
   }
 }
 

@@ -20,7 +20,7 @@ test "a gap never moves an aggregate's number" (
 }
 
 test "an average of equal numbers is that number" {
-  value = Value.of(each(0.1, 1e308))
+  value = Value.of(each(0.1, 1e308, F64.max_value()))
   expect Aggregate.avg.over([value, value, value]) == value
 }
 
@@ -35,5 +35,5 @@ test "an average scales with its numbers, even if their sum overflows" (small: L
 
 test "a sum is exact, or else undefined" {
   expect Aggregate.sum.over([1e20, 1.0, -1e20].map(number => Value.of(number))) == Value.of(1.0)
-  expect each(Aggregate.sum, Aggregate.avg).over([Value.of(1e308), Value.of(1e308)]) == :undefined
+  expect Aggregate.sum.over([Value.of(1e308), Value.of(1e308)]) == :undefined
 }
