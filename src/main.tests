@@ -3,7 +3,7 @@ import csv
 import random
 import shlex
 import time
-import server/scenarios { CommandResult, becomes_true, run_command, start_command }
+import server/scenarios { CommandResult, becomes_true, run_command, start_command, write_file }
 import ./model
 
 const web = """
@@ -148,6 +148,16 @@ test "a bad file or option exits with 2" with scenarios {
     expect run_command("web -q up --at noon") == refuses(2, ["lmq: --at needs {syntax.time_forms}"])
     expect run_command("web -q up --lookback=-1s").exit_code == 2
     expect run_command("-q up").exit_code == 2
+  })
+}
+
+test "a file that's cut off in a number gets a warning" with scenarios {
+  with_tool(() => {
+    write_file("cut", "counter c\n0 1000\n60 2000\n120 30")
+    expect run_command("cut -q 'resets(c[5m])'") == CommandResult {
+      stdout: "1970-01-01T00:02:00Z\n                   1\n",
+      stderr: "warning: cut:4: this line has no line break, so the file may have been cut off\n",
+    }
   })
 }
 
