@@ -341,3 +341,25 @@ test "a damaged file is read or refused" (position: u16, new_byte: u8?) with sce
     expect result.exit_code == if result.stderr.starts_with("lmq: ") { 2 } else { 0 }
   })
 }
+
+test "wherever a file is cut off, no false number is shown without a word" with scenarios {
+  line_break = each("\n", "\r\n")
+  whole = "\u{feff}counter c\n0 1000\n# late\n60 2.5e3\n120 3000\n".replace("\n", line_break)
+  ask = "saved --format csv --lookback 0s --from 0 --to 120 --step 1m -q c"
+  with_tool(() => {
+    write_file("saved", whole)
+    true_lines = run_command(ask).stdout.lines().map(line => copy line)
+    expect true_lines.count(line => line.ends_with(",complete")) == 3
+
+    for size in 0..=whole.size {
+      part = whole.bytes[..size]
+      write_file("saved", part)
+      result = run_command(ask)
+      if result.stderr.is_empty() {
+        expect result.stdout.lines().all(line => line.ends_with(",missing") or true_lines.has(line))
+      }
+
+      expect not (part.ends_with("\n") and result.stderr.contains("warning"))
+    }
+  })
+}
