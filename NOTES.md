@@ -30,8 +30,6 @@
   escape `\"` and `\\`. In a file, a query or a command, `#` starts a comment that ends with its line.
 - In a wildcard, a backslash makes the next character literal, so `~"a\\*"` only matches `a*`.
 - A metric has one kind across all the files. Files with no samples at all are refused.
-- A file's last line needs no line break, so one that was cut off in the middle of a number is read as a
-  smaller number.
 - An unknown metric is an error, and so is a rate of a gauge or of anything but a selector.
 - Naming a label that the metrics in question don't have, or that an aggregate has dropped, is an error.
   Filters that leave no series only give a warning.

@@ -56,7 +56,8 @@ gauge temperature
 ```
 A time is RFC 3339, or seconds since 1970. Samples may be in any order, and a series may be spread over
 several files. Where a value is missing, leave out its line. A negative counter is refused, and so are
-two different values for one series and time.
+two different values for one series and time. A last line with no line break is read as it stands, but
+gets a warning, since its number may have been cut short.
 
 ## Queries
 | Write | For |

@@ -6,7 +6,7 @@ import system
 import terminal
 import extra/prompt
 import ./command { Lookback }
-import ./dataset { BadData, Dataset, Loader }
+import ./dataset { Dataset, Loader }
 import ./period { Step }
 import ./report { Format }
 import ./session { Session }
@@ -44,22 +44,34 @@ type CannotStart { message: Text }
 fn load(files: [cli.File]) -> Dataset {
   var loader = Loader.new()
   for file in files {
-    var line_number = 0
-    loader.start_file()
-    io.reader(file.path()).each_line(line => {
-      line_number += 1
-      loader.add_line(line)
-    }) catch e {
-      message = match e {
-        BadData(bad) => "{file.text()}:{line_number}: {bad.message}"
-        io.Error(failure) => failure.unquoted()
-      }
-
-      fail CannotStart { message }
+    load_file(edit loader, file) catch io.Error(failure) {
+      fail CannotStart { message: failure.unquoted() }
     }
   }
 
   loader.finish() catch e { fail CannotStart { message: e.message } }
+}
+
+fn load_file(edit loader: Loader, file: cli.File) {
+  var input = io.reader(file.path()), line_number = 0, line_start = 0
+  loader.start_file()
+  while input.read_line() is some(line) {
+    line_number += 1
+
+    // Part of a number reads as another number, and in a counter as a restart.
+    if input.position() == line_start + line.size {
+      io.print_error(
+        "warning: {file.text()}:{line_number}: "
+          + "this line has no line break, so the file may have been cut off"
+      )
+    }
+
+    loader.add_line(line) catch e {
+      fail CannotStart { message: "{file.text()}:{line_number}: {e.message}" }
+    }
+
+    line_start = input.position()
+  }
 }
 
 fn parse_time_option(name: Str, given: Text?) -> Moment? {

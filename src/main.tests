@@ -21,6 +21,7 @@ const web = """
   counter errors\{host="a", code="503"}
     60 0
     120 0
+
   """
 
 fn with_tool(scene: fn()) {
@@ -338,7 +339,9 @@ test "a damaged query is answered or refused" (position: u16, new_byte: u8?) wit
 test "a damaged file is read or refused" (position: u16, new_byte: u8?) with scenarios {
   scenarios.run(main, autostart: false, files: [("web", damaged(web, position, new_byte))], () => {
     result = run_command("web -q :metrics")
-    expect result.exit_code == if result.stderr.starts_with("lmq: ") { 2 } else { 0 }
+    messages = result.stderr.lines().filter(line => not line.starts_with("warning: web:"))
+    expect result.exit_code
+      == if messages.first() is some(first) and first.starts_with("lmq: ") { 2 } else { 0 }
   })
 }
 
