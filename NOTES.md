@@ -8,7 +8,16 @@
   goes by labels alone, so that a gap can't change what's divided by what. The price is that series
   which never overlap in time, such as two versions of a service, can still clash.
 - **May one series match several?** The spec only forbids several against several, so it may, on either
-  side, with no extra syntax.
+  side, with no extra syntax. The price is that if no series of `errors` has a `canary` label, then
+  `errors / requests` divides a host's errors by its canary's requests too, with no warning. The
+  alternative is to make the query say when it means one against several.
+- **Should a window that's only partly covered be marked?** It isn't. A host that went silent 3 minutes ago
+  still has a `rate` and an `increase` over `[5m]`, from its 2 minutes of samples, and a sum that includes
+  it has no `*`. Marking it would take a rule for how long a gap may be, such as the lookback.
+- **Should a sum be marked when arithmetic inside it left out a series with no partner?** It isn't, so the
+  CSV says `complete`, and only the warning on standard error tells of it.
+- **Do counters pass 2^53?** Above that, values are rounded as they're read, with no warning, so near 2^64
+  an increase of 600 can be 0. The alternatives are to refuse such values or to keep whole numbers exactly.
 
 ## Rules that must always hold
 1. A restart never gives me a negative rate: a counter that drops has started again from zero.
@@ -28,6 +37,8 @@
   dropped from RFC 3339 and refused in seconds since 1970.
 - A name starts with an ASCII letter or `_`, and may also have digits, `.` and `:`. A label's value may
   escape `\"` and `\\`. In a file, a query or a command, `#` starts a comment that ends with its line.
+- A control character in a label's value is printed as U+FFFD, even in CSV, and a tab in an error as a
+  space. So two series that differ only in those look alike.
 - In a wildcard, a backslash makes the next character literal, so `~"a\\*"` only matches `a*`.
 - A metric has one kind across all the files. Files with no samples at all are refused.
 - An unknown metric is an error, and so is a rate of a gauge or of anything but a selector.

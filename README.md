@@ -114,10 +114,12 @@ src/plan_rules.stet and src/pairing_rules.stet define their terms.
 
 **Only tested**
 - Reading files, queries, options and commands. That includes putting each sample in the right series,
-  precedence, recording each operator's position, and that the order of files makes no difference.
+  the warning for a file that's cut off, precedence, recording each operator's position, and that the
+  order of files makes no difference.
 - That a valid file or query is accepted, and that an unknown metric or label is refused outside matching.
 - The average of numbers whose sum overflows.
-- That a session passes each query on to be planned, and its plan on to be printed.
+- That a session passes each query on to be planned, and its plan on to be printed, and that an
+  operator's error and warnings are passed on unchanged.
 - Which side's labels a result keeps, the order of series, which series a warning names, and the warning
   for filters that leave no series.
 - Printing: the text of errors and warnings and that they're shown, rounding, `no data`, the `*` mark and
@@ -130,6 +132,6 @@ The proofs take the library's exact sum and wildcard matching as right, and thei
 64-bit floats. They don't show that a query ends, or that it doesn't panic: some indexes, sizes and
 preconditions are checked at run time.
 
-The samples are held in memory. Eleven million of them load in about a second and take 200 MB. A period
+The samples are held in memory. Eleven million of them load in about 1.3 s and take 200 MB. A period
 takes time in proportion to its steps and to the samples in each window. On that data, 1,440 steps take
 3 s with a window of 5m, and 24 s with one of 6h.
