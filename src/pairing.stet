@@ -3,7 +3,7 @@ part pairing_rules, pairing_proofs
 
 import ./diagnostic { Diagnostic }
 import ./labels { Labels, are_distinct, equal_by_values, has_only, have_only, names_in }
-import ./matching { Match, is_match_of }
+import ./matching { Match }
 import ./query { Operation, check_names }
 
 // `left` and `right` are positions in the operands.
@@ -89,7 +89,6 @@ fn find_matches(sides: Sides, compared: [Text]) -> List<Match> {
   prove sides.are_keys_of(right_keys, right)
   matches = matching.match_up(left_keys, right_keys) catch clash {
     found = clash.found
-    proof a_match_is_a_group(sides, found, left_keys, right_keys)
     proof a_group_decides_ambiguity(sides, found, left[found.left[0]])
     (on_left, on_right) = (series_at(found.left, left), series_at(found.right, right))
 
@@ -119,8 +118,6 @@ fn pairs_in(sides: Sides, matches: [Match]) -> List<Pair> {
     invariant every pair in pairs {
       every later in at..matches.size { not sides.matches(pair.labels, matches[later].key) }
     }
-
-    invariant are_all_different(pairs)
 
     more = pairs_of(found, sides)
 

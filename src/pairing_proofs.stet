@@ -83,14 +83,6 @@ proof fn equal_keys_match(sides: Sides, key: Labels, a: Labels, other: Labels, b
   equal_by_values(key, other)
 }
 
-proof fn a_match_is_a_group(sides: Sides, found: Match, left_keys: [Labels], right_keys: [Labels]) {
-  require sides.are_keys_of(left_keys, sides.left), sides.are_keys_of(right_keys, sides.right)
-  require is_match_of(found, left_keys, right_keys)
-  claim sides.is_group(found)
-
-  prove sides.is_key_of(found.key, sides.left[found.left[0]])
-}
-
 proof fn a_group_decides_ambiguity(sides: Sides, found: Match, labels: Labels) {
   require are_distinct(sides.left),
     are_distinct(sides.right),

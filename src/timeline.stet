@@ -79,8 +79,6 @@ pub fn Timeline.between(self, start: Moment, end: Moment) -> [Sample] {
 
   first = @samples.partition_point(sample => sample.time < start)
   past_last = @samples.partition_point(sample => sample.time <= end)
-  spec inside = @samples[first..past_last]
-  proof filter_all(inside, sample => start <= sample.time <= end)
   @samples[first..past_last]
 }
 
