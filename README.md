@@ -74,8 +74,8 @@ extrapolated, and it takes two samples. After a drop, the new value counts as gr
 restart can't be seen if the counter has caught up with its old value by the next sample.
 
 **Matching** compares the labels that both sides have. A side has every label of its metrics that no
-aggregate has dropped, whatever its filters, so `errors{canary=""}` never matches a canary's series
-unless you write `ignoring (canary)`. One series may match several, on either side, but several against
+aggregate has dropped, whatever its filters, so if both metrics have a `canary` label, then
+`errors{canary=""} / requests` still compares it. One series may match several, on either side, but several against
 several is an error. A result has the labels of the side with several series, or else of the left side,
 plus the single partner's for any labels that this side doesn't have. A series with no partner is left
 out, with a warning. All this goes by labels alone, whether or not a series has data at that moment.

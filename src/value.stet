@@ -36,6 +36,7 @@ pub fn Aggregate.over(self, members: [Value]) -> Value {
     (self is :sum | :avg) and not math.exact_sum(numbers_in(members)).is_finite()
   }
 
+  // However it's rounded, an average is never above its greatest member or below its least.
   claim if self == :avg and result is :known(number, _) { is_within(numbers_in(members), number) }
 
   if members.all(member => member is :missing) { return :missing }
