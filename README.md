@@ -16,7 +16,7 @@ host                       web1       web2     web3
 $ out/lmq examples/outage.txt -q 'sum(rate(requests[2m]))'
 2027-01-05T10:05:00Z
                 *205
-* partial: leaves out series that had no value
+* partial: worked out with some data missing
 $ out/lmq examples/outage.txt -q 'rate(errors[2m]) / rate(requests[2m])'
 error at 1:18: `/` is ambiguous: 2 series on its left match 2 on its right
   | rate(errors[2m]) / rate(requests[2m])

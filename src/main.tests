@@ -57,7 +57,7 @@ test "a sum that leaves out a series is marked" with scenarios {
     expect run_command("web -q 'sum by (host) (rate(requests[1m]))'") == prints([
       "host  1970-01-01T00:02:00Z",
       "a                       *1",
-      "* partial: leaves out series that had no value",
+      "* partial: worked out with some data missing",
     ])
   })
 }
@@ -92,7 +92,7 @@ test "a period has a row for each step, and covers all the samples by default" w
     expect run_command("web -q 'count(errors)' --from 30 --to 100 --step 45s") == prints([
       "1970-01-01T00:00:30Z  *1",
       "1970-01-01T00:01:15Z   2",
-      "* partial: leaves out series that had no value",
+      "* partial: worked out with some data missing",
     ])
   })
 }

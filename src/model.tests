@@ -466,7 +466,7 @@ fn table_text(rows: [List<Text>], left_columns: Int, answers: [Answer]) -> Text 
   }
 
   if answers.any(answer => answer.lines.any(line => line.cell.status == "partial")) {
-    text.add("* partial: leaves out series that had no value\n")
+    text.add("* partial: worked out with some data missing\n")
   }
 
   text

@@ -11,7 +11,7 @@ import ./value { Value }
 
 pub type Format = table | csv
 
-pub const partial_footnote = "* partial: leaves out series that had no value"
+pub const partial_footnote = "* partial: worked out with some data missing"
 
 pub fn has_partial(values: [Value]) -> Bool { values.any(value => value is :known(_, :partial)) }
 
