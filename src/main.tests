@@ -62,6 +62,104 @@ test "a sum that leaves out a series is marked" with scenarios {
   })
 }
 
+// web2 goes silent after 10:15.
+const outage = """
+  counter requests\{host="web1"}
+    2027-01-05T10:00:00Z 1000
+    2027-01-05T10:05:00Z 4000
+    2027-01-05T10:10:00Z 7000
+    2027-01-05T10:15:00Z 10000
+    2027-01-05T10:20:00Z 13000
+    2027-01-05T10:25:00Z 16000
+    2027-01-05T10:30:00Z 19000
+  counter requests\{host="web2"}
+    2027-01-05T10:00:00Z 500
+    2027-01-05T10:05:00Z 3500
+    2027-01-05T10:10:00Z 6500
+    2027-01-05T10:15:00Z 9500
+
+  """
+
+// Returns the lines of a CSV answer about 10:30, without their time or any quotes.
+fn csv_answer(arguments: Str) -> List<Text> {
+  result = run_command("{arguments} --format csv")
+  expect result.exit_code == 0
+  result.stdout.lines()[1..]
+    .map(line => line.trim_prefix("2027-01-05T10:30:00Z,").replace("\"", ""))
+}
+
+test "a long silence in a window is marked, and so is a sum that includes it" with scenarios {
+  with_tool(() => {
+    write_file("outage", outage)
+    expect csv_answer("outage -q 'increase(requests[30m])'")
+      == ["\{host=web1},18000,complete", "\{host=web2},9000,partial"]
+    expect csv_answer("outage -q 'sum(rate(requests[30m]))'") == ["\{},20,partial"]
+  })
+}
+
+test "the session's lookback decides which silences are long" with scenarios {
+  with_tool(() => {
+    write_file("outage", outage)
+    expect csv_answer("outage -q ':lookback 15m' -q 'increase(requests[30m])'")
+      == ["\{host=web1},18000,complete", "\{host=web2},9000,complete"]
+    expect csv_answer("outage -q ':lookback 4m' -q 'increase(requests[30m])'")
+      == ["\{host=web1},18000,partial", "\{host=web2},9000,partial"]
+  })
+}
+
+test "a period marks just the steps whose windows hold a long silence" with scenarios {
+  with_tool(() => {
+    write_file("outage", outage)
+    expect run_command("outage --step 5m --from 2027-01-05T10:15:00Z -q '60 * rate(requests[15m])'")
+      == prints([
+        "host                  web1     web2",
+        "2027-01-05T10:15:00Z   600      600",
+        "2027-01-05T10:20:00Z   600      600",
+        "2027-01-05T10:25:00Z   600     *600",
+        "2027-01-05T10:30:00Z   600  no data",
+        "* partial: worked out with some data missing",
+      ])
+  })
+}
+
+test "a silence counts anywhere in a window, once it's longer than the lookback" with scenarios {
+  gaps = """
+    counter c\{gap="exact"}
+      2027-01-05T10:14:00Z 10
+      2027-01-05T10:16:00Z 5
+    counter c\{gap="first"}
+      2027-01-05T10:09:59Z 0
+      2027-01-05T10:14:01Z 10
+      2027-01-05T10:18:00Z 20
+    counter c\{gap="inner"}
+      2027-01-05T10:10:00Z 10
+      2027-01-05T10:13:00Z 20
+      2027-01-05T10:17:01Z 5
+      2027-01-05T10:20:00Z 30
+    counter c\{gap="last"}
+      2027-01-05T10:12:00Z 10
+      2027-01-05T10:15:59Z 20
+      2027-01-05T10:20:01Z 30
+    counter c\{gap="single"}
+      2027-01-05T10:20:00Z 10
+
+    """
+  with_tool(() => {
+    write_file("gaps", gaps)
+    expect run_command(
+      "gaps --format csv --at 2027-01-05T10:20:00Z --lookback 4m -q 'resets(c[10m])'"
+    )
+      == prints([
+        "time,labels,value,status",
+        `2027-01-05T10:20:00Z,"{gap=""exact""}",1,complete`,
+        `2027-01-05T10:20:00Z,"{gap=""first""}",0,partial`,
+        `2027-01-05T10:20:00Z,"{gap=""inner""}",1,partial`,
+        `2027-01-05T10:20:00Z,"{gap=""last""}",0,partial`,
+        `2027-01-05T10:20:00Z,"{gap=""single""}",,missing`,
+      ])
+  })
+}
+
 test "an ambiguous match shows its operator and the labels that clash" with scenarios {
   with_tool(() => {
     expect run_command("web -q '1 / errors / requests / 2'") == refuses(1, [
