@@ -374,15 +374,16 @@ fn compare_with_model(seed: u64) -> List<Text> {
   tree = model.make_tree(edit rng, 3)
   (one, two) = model.make_files(edit rng, series)
   second = rng.below(14)
+  lookback = rng.below(4)
   query = tree.text()
-  options = "--lookback {model.lookback_seconds}s " + shlex.join(["-q", query])
+  options = "--lookback {lookback}s " + shlex.join(["-q", query])
   period = "one two --from 0 --to 14 --step 3s {options}"
 
   scenarios.run(main, autostart: false, files: [("one", one.bytes), ("two", two.bytes)], () => {
     as_csv = run_command("{period} --format csv")
     as_table = run_command(period)
     at_moment = run_command("two one --at {second} {options}")
-    answers = [0, 3, 6, 9, 12].map(now => model.answer(tree, series, now)) catch refusal {
+    answers = [0, 3, 6, 9, 12].map(now => model.answer(tree, series, now, lookback)) catch refusal {
       for result in [as_csv, as_table, at_moment] { expect_refusal(result, refusal, query) }
       if refusal is :rate_of_gauge { kinds.push("gauge") }
       if refusal is :ambiguous(_) { kinds.push("ambiguous") }
@@ -395,8 +396,10 @@ fn compare_with_model(seed: u64) -> List<Text> {
     expect as_csv.exit_code == 0 and as_csv.stderr == stderr
     expect read_csv(as_csv.stdout) == rows
     expect as_table == CommandResult { stdout: model.period_table(answers), stderr }
-    expect at_moment
-      == CommandResult { stdout: model.moment_table(model.answer(tree, series, second)), stderr }
+    expect at_moment == CommandResult {
+      stdout: model.moment_table(model.answer(tree, series, second, lookback)),
+      stderr,
+    }
 
     kinds = rows.map(row => row.2.status)
     for warning in warnings {

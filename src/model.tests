@@ -173,8 +173,6 @@ pub data Remark { column: Int, message: Text, details: List<Text> }
 
 pub type Refusal = unknown_label | rate_of_gauge | ambiguous(Remark)
 
-pub const lookback_seconds = 1
-
 fn cell_of(number: F64, is_complete: Bool = true) -> Cell {
   if not number.is_finite() { return Cell { number: none, status: "undefined" } }
   Cell { number, status: if is_complete { "complete" } else { "partial" } }
@@ -182,8 +180,8 @@ fn cell_of(number: F64, is_complete: Bool = true) -> Cell {
 
 fn missing() -> Cell { Cell { number: none, status: "missing" } }
 
-fn read_series(series: Series, measure: Text?, window: Int, now: Int) -> Cell {
-  reach = if measure is none { lookback_seconds } else { window }
+fn read_series(series: Series, measure: Text?, window: Int, now: Int, lookback: Int) -> Cell {
+  reach = if measure is none { lookback } else { window }
   seen = series.samples.filter(sample => now - reach <= sample.0 <= now).sorted()
   last = seen.last() else return missing()
   name = measure else return cell_of(F64(last.1))
@@ -196,11 +194,15 @@ fn read_series(series: Series, measure: Text?, window: Int, now: Int) -> Cell {
   }
 
   grown = F64(last.1 - seen[0].1 + lost.sum())
-  cell_of(match name {
+  number = match name {
     "resets" => F64(lost.size)
     "increase" => grown
     else => grown / F64(last.0 - seen[0].0)
-  })
+  }
+
+  // Every stretch of the window that's longer than the lookback needs a sample inside it.
+  starts = List.filled_by(max(window - lookback, 0), offset => now - window + offset)
+  cell_of(number, starts.all(start => seen.any(sample => start < sample.0 <= start + lookback)))
 }
 
 fn fits_wildcard(pattern: Str, text: Str) -> Bool {
@@ -379,7 +381,7 @@ fn in_order(lines: [Line]) -> List<Line> {
 }
 
 // Works out a query at one moment, and collects its warnings.
-data Run { all: List<Series>, now: Int, warnings: List<Remark> = [] }
+data Run { all: List<Series>, now: Int, lookback: Int, warnings: List<Remark> = [] }
 
 // `column` is where the tree's text starts in the query.
 fn Run.evaluate(edit self, tree: Tree, column: Int) -> List<Line> {
@@ -389,9 +391,11 @@ fn Run.evaluate(edit self, tree: Tree, column: Int) -> List<Line> {
     :select(metric, filters, measure, window) => {
       if measure is not none and kind_of(metric) == "gauge" { fail Refusal.rate_of_gauge }
 
-      lines = @all
-        .filter(series => series.metric == metric)
-        .map(series => Line { tags: series.tags, cell: read_series(series, measure, window, @now) })
+      lines = @all.filter(series => series.metric == metric).map(series => Line {
+        tags: series.tags,
+        cell: read_series(series, measure, window, @now, @lookback),
+      })
+
       if filters.any(filter => not has_label(lines, filter.label)) { fail Refusal.unknown_label }
 
       chosen = lines.filter(line => filters.all(filter => passes(line.tags, filter)))
@@ -431,8 +435,8 @@ fn Run.evaluate(edit self, tree: Tree, column: Int) -> List<Line> {
 
 pub data Answer { now: Int, lines: List<Line>, warnings: List<Remark> }
 
-pub fn answer(tree: Tree, all: [Series], now: Int) -> Answer {
-  var run = Run { all, now }
+pub fn answer(tree: Tree, all: [Series], now: Int, lookback: Int) -> Answer {
+  var run = Run { all, now, lookback }
   lines = run.evaluate(tree, 1)
   Answer { now, lines, warnings: run.warnings }
 }

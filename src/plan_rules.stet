@@ -166,6 +166,35 @@ spec fn newest_of(samples: [Sample]) -> Value {
   if samples.last() is some(sample) { :known(sample.value, :complete) } else { :missing }
 }
 
+// A silence runs between two neighbors among the window's start, its samples and its end.
+spec fn has_long_silence(
+  samples: [Sample],
+  now: Moment,
+  window: Duration,
+  lookback: Duration,
+) -> Bool {
+  any at in 0..=samples.size {
+    start = if at == 0 { now.micros() - window.micros() } else { samples[at - 1].time.micros() }
+    end = if at == samples.size { now.micros() } else { samples[at].time.micros() }
+    end - start > lookback.micros()
+  }
+}
+
+// A mark leaves the number alone, and there's none without a number.
+spec fn marked(value: Value, is_partial: Bool) -> Value {
+  if is_partial and value is :known(number, _) { :known(number, :partial) } else { value }
+}
+
+spec fn measure_of(
+  measure: Measure,
+  samples: [Sample],
+  now: Moment,
+  window: Duration,
+  lookback: Duration,
+) -> Value {
+  marked(measure.over(samples), has_long_silence(samples, now, window, lookback))
+}
+
 spec fn Selection.timelines(self) -> [Timeline] {
   @positions.filter_map(at => @metric.series.get(at)?.timeline)
 }
@@ -183,8 +212,8 @@ spec fn Source.values(self, now: Moment, lookback: Duration) -> [Value] {
     :number(number) => [:known(number, :complete)]
     :newest(selection) =>
       selection.timelines().map(timeline => newest_of(seen(timeline, now, lookback)))
-    :measure(measure, counters, window) =>
-      counters.selection.timelines().map(timeline => measure.over(seen(timeline, now, window)))
+    :measure(measure, counters, window) => counters.selection.timelines()
+      .map(timeline => measure_of(measure, seen(timeline, now, window), now, window, lookback))
     :aggregate(aggregate, groups, operand) => {
       values = operand.source.values(now, lookback)
       groups.map(members => aggregate.over(members.map(at => value_in(values, at))))
