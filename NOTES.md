@@ -11,9 +11,6 @@
   side, with no extra syntax. The price is that if no series of `errors` has a `canary` label, then
   `errors / requests` divides a host's errors by its canary's requests too, with no warning. The
   alternative is to make the query say when it means one against several.
-- **Should a window that's only partly covered be marked?** It isn't. A host that went silent 3 minutes ago
-  still has a `rate` and an `increase` over `[5m]`, from its 2 minutes of samples, and a sum that includes
-  it has no `*`. Marking it would take a rule for how long a gap may be, such as the lookback.
 - **Should a sum be marked when arithmetic inside it left out a series with no partner?** It isn't, so the
   CSV says `complete`, and only the warning on standard error tells of it.
 - **Do counters pass 2^53?** Above that, values are rounded as they're read, with no warning, so near 2^64
@@ -29,6 +26,7 @@
 5. An answer uses the samples in its window, and none from before or after it.
 6. Each step of a period has the answer that I'd get by asking about that moment alone.
 7. The order of my files, and of the samples in them, makes no difference to an answer.
+8. A number is never called complete if a window behind it held a silence longer than the lookback.
 
 ## Other rules
 - Values are 64-bit floats, so whole numbers are exact up to 2^53. A table shows six significant digits,

@@ -39,7 +39,7 @@ or reads one from each line of standard input. Commands can go wherever queries 
 |-|-|-|
 | `--at TIME` | `:at [TIME]` | Ask about one moment. The default is that of the last sample. |
 | `--step 1m`, with `--from TIME` and `--to TIME` if you like | `:step 1m [FROM [TO]]` | Ask about a period. By default it covers all the samples. |
-| `--lookback 5m` | `:lookback 5m` | Set how long a sample stands for its series. The default is 5m. |
+| `--lookback 5m` | `:lookback 5m` | Set how long a sample stands for its series, and how long a silence in a window may be. The default is 5m. |
 | `--format csv` | | Print a line for each series and step, with all of a number's digits. |
 | | `:metrics`, `:help`, `:quit` | List what the files hold, recall the syntax, or leave. |
 
@@ -72,6 +72,10 @@ gets a warning, since its number may have been cut short.
 growth from the window's first sample to its last, divided by the time between those two. Nothing is
 extrapolated, and it takes two samples. After a drop, the new value counts as growth from zero. A
 restart can't be seen if the counter has caught up with its old value by the next sample.
+
+A `rate`, `increase` or `resets` is partial if its window holds a silence that's longer than the lookback:
+from its start to its first sample, from one sample to the next, or from its last sample to its end. A
+silence of the lookback or less goes unmarked, so it takes a shorter lookback to find one.
 
 **Matching** compares the labels that both sides have. A side has every label of its metrics that no
 aggregate has dropped, whatever its filters, so if both metrics have a `canary` label, then

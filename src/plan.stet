@@ -14,7 +14,7 @@ import ./pairing { Pair, Sides }
 import ./query {
   Expression, Filter, LabelChoice, Name, Operation, Selector, Window, check_names, listed,
 }
-import ./timeline { Finite, Sample, Timeline }
+import ./timeline { Finite, Sample, Timeline, has_no_negatives }
 import ./value { Aggregate, Operator, Value }
 
 // A plan borrows the measurements that it was made for, so it can't be run on any others.
@@ -263,7 +263,7 @@ fn Source.values_at(self, now: Moment, lookback: Lookback) -> List<Value> {
     :number(number) => [Value.of(number)]
     :newest(selection) => selection.map(timeline => newest_value(timeline, now, lookback))
     :measure(measure, counters, window) =>
-      counters.selection.map(timeline => measure.over(timeline.between(now - window, now)))
+      counters.selection.map(timeline => measured_value(measure, timeline, now, window, lookback))
     :aggregate(aggregate, groups, operand) => {
       values = operand.source.values_at(now, lookback)
       groups.map(members => aggregate.over(members.map(position => values[position])))
@@ -291,6 +291,38 @@ fn newest_value(timeline: Timeline, now: Moment, lookback: Lookback) -> Value {
 
   sample = timeline.newest_between(now - lookback, now) else return :missing
   Value.of(sample.value)
+}
+
+fn measured_value(
+  measure: Measure,
+  timeline: Timeline,
+  now: Moment,
+  window: Window,
+  lookback: Lookback,
+) -> Value {
+  proved require has_no_negatives(timeline.samples)
+
+  claim identical(result, measure_of(measure, seen(timeline, now, window), now, window, lookback))
+
+  samples = timeline.between(now - window, now)
+  measure.over(samples).marked_if(is_interrupted(samples, now, window, lookback))
+}
+
+// Whether the window that ends `now` goes for longer than `lookback` without a sample.
+fn is_interrupted(samples: [Sample], now: Moment, window: Window, lookback: Lookback) -> Bool {
+  proved require every sample in samples { sample.time <= now }
+
+  claim result == has_long_silence(samples, now, window, lookback)
+
+  (some(first), some(last)) = (samples.first(), samples.last()) else return window > lookback
+
+  // `now - window` would be cut short at the earliest Moment.
+  if window - (now - first.time) > lookback or now - last.time > lookback { return true }
+  for at in 1..samples.size {
+    if samples[at].time - samples[at - 1].time > lookback { return true }
+  }
+
+  false
 }
 
 fn Selection.map(self, value_of: fn(Timeline) -> Value) -> List<Value> {

@@ -30,14 +30,14 @@ fn load(saved: Str) -> Dataset {
 }
 
 // Returns the answer in one line: any warnings and then each series, or else the error.
-fn ask(text: Str, second: Int = 20, saved: Str = file) -> Text {
+fn ask(text: Str, second: Int = 20, saved: Str = file, lookback: Lookback = 15s) -> Text {
   var warnings = List<Diagnostic>()
   measurements = load(saved)
   plan = Plan.of(query.parse(text), measurements, edit warnings) catch e {
     return "error at {e.span.start}: {e.message}"
   }
 
-  values = plan.values_at(Moment.from_seconds(second), 15s)
+  values = plan.values_at(Moment.from_seconds(second), lookback)
 
   var parts = warnings.map(warning => "warning at {warning.span.start}: {warning.message}")
   for at, labels in plan.labels {
@@ -83,14 +83,23 @@ test "a mistake in a selector is pointed at" {
 
 test "a rate uses the samples in its window" {
   expect ask("rate(requests[20s])") == "yes/c1/us=missing a/eu=10 b/eu=3"
-  expect ask("rate(requests[1h])") == "yes/c1/us=missing a/eu=10 b/eu=3"
+  expect ask("rate(requests[1h])") == "yes/c1/us=missing a/eu=*10 b/eu=*3"
   expect ask("increase(requests[19s])") == "yes/c1/us=missing a/eu=100 b/eu=10"
-  expect ask("resets(requests[1m])", 19) == "yes/c1/us=missing a/eu=0 b/eu=0"
+  expect ask("resets(requests[1m])", 19) == "yes/c1/us=missing a/eu=*0 b/eu=*0"
   expect ask("rate(requests[9s])") == "yes/c1/us=missing a/eu=missing b/eu=missing"
 }
 
 test "a window that reaches back past the earliest possible time holds every sample" {
-  expect ask("increase(requests[300000000h])") == "yes/c1/us=missing a/eu=200 b/eu=60"
+  expect ask("increase(requests[300000000h])") == "yes/c1/us=missing a/eu=*200 b/eu=*60"
+}
+
+test "a silence is measured to the microsecond, however long it is" {
+  expect ask("increase(requests[35s])") == "yes/c1/us=missing a/eu=200 b/eu=60"
+  expect ask("increase(requests[35000001us])") == "yes/c1/us=missing a/eu=*200 b/eu=*60"
+
+  ages = "increase(requests[300000000h])"
+  expect ask(ages, lookback: 300000000h - 20s) == "yes/c1/us=missing a/eu=200 b/eu=60"
+  expect ask(ages, lookback: 300000000h - 20s - 1us) == "yes/c1/us=missing a/eu=*200 b/eu=*60"
 }
 
 test "a metric may have a function's name" { expect ask("rate") == "=-3" }

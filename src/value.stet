@@ -7,7 +7,7 @@ pub type Value =
   | missing    // There were no samples to work from.
   | undefined  // There were samples, but the result isn't a finite number.
 
-// A number is partial if it comes from a group in which some series had no value.
+// A number is partial if it was worked out with some data missing.
 pub type Coverage = complete | partial
 
 pub fn Value.of(number: F64, coverage: Coverage = :complete) -> Value {
@@ -19,6 +19,10 @@ fn Value.number(self) -> F64? {
 }
 
 pub fn Value.is_complete(self) -> Bool { self is :known(_, :complete) }
+
+pub fn Value.marked_if(self, is_partial: Bool) -> Value {
+  if is_partial and self is :known(number, _) { :known(number, :partial) } else { self }
+}
 
 pub type Aggregate = sum | avg | min | max | count
 
