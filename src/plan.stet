@@ -14,7 +14,7 @@ import ./pairing { Pair, Sides }
 import ./query {
   Expression, Filter, LabelChoice, Name, Operation, Selector, Window, check_names, listed,
 }
-import ./timeline { Finite, Sample, Timeline, has_no_negatives }
+import ./timeline { Finite, Sample, Timeline, has_no_gap_over, has_no_negatives }
 import ./value { Aggregate, Operator, Value }
 
 // A plan borrows the measurements that it was made for, so it can't be run on any others.
@@ -305,12 +305,20 @@ fn measured_value(
   claim identical(result, measure_of(measure, seen(timeline, now, window), now, window, lookback))
 
   samples = timeline.between(now - window, now)
-  measure.over(samples).marked_if(is_interrupted(samples, now, window, lookback))
+  measure.over(samples)
+    .marked_if(is_interrupted(samples, timeline.longest_gap, now, window, lookback))
 }
 
 // Whether the window that ends `now` goes for longer than `lookback` without a sample.
-fn is_interrupted(samples: [Sample], now: Moment, window: Window, lookback: Lookback) -> Bool {
-  proved require every sample in samples { sample.time <= now }
+fn is_interrupted(
+  samples: [Sample],
+  longest_gap: Duration,
+  now: Moment,
+  window: Window,
+  lookback: Lookback,
+) -> Bool {
+  proved require has_no_gap_over(samples, longest_gap),
+    every sample in samples { sample.time <= now }
 
   claim result == has_long_silence(samples, now, window, lookback)
 
@@ -318,6 +326,10 @@ fn is_interrupted(samples: [Sample], now: Moment, window: Window, lookback: Look
 
   // `now - window` would be cut short at the earliest Moment.
   if window - (now - first.time) > lookback or now - last.time > lookback { return true }
+
+  // Most series have no long gap anywhere, which saves a second pass over each of their windows.
+  if longest_gap <= lookback { return false }
+
   for at in 1..samples.size {
     if samples[at].time - samples[at - 1].time > lookback { return true }
   }

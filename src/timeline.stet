@@ -3,13 +3,18 @@
 pub type Finite = F64 where it.is_finite()
 pub data Sample { time: Moment, value: Finite }
 
-pub type Timeline { pub readonly samples: List<Sample> }
+pub type Timeline { pub readonly samples: List<Sample>, pub readonly longest_gap: Duration }
   claim is_in_order(@samples)
+  claim has_no_gap_over(@samples, @longest_gap)
 
 pub spec fn is_in_order(samples: [Sample]) -> Bool {
   every later in 0..samples.size {
     every earlier in 0..later { samples[earlier].time < samples[later].time }
   }
+}
+
+pub spec fn has_no_gap_over(samples: [Sample], limit: Duration) -> Bool {
+  every at in 1..samples.size { samples[at].time - samples[at - 1].time <= limit }
 }
 
 pub spec fn has_no_negatives(samples: [Sample]) -> Bool {
@@ -57,14 +62,25 @@ pub fn Timeline.of(take samples: List<Sample>) -> Timeline {
     ordered.push(sample)
   }
 
-  Timeline { samples: ordered }
+  Timeline { longest_gap: longest_gap(ordered), samples: ordered }
+}
+
+fn longest_gap(samples: [Sample]) -> Duration {
+  claim has_no_gap_over(samples, result)
+
+  var longest = 0s
+  for at in 1..samples.size {
+    longest = max(longest, samples[at].time - samples[at - 1].time)
+  }
+
+  longest
 }
 
 // Returns the samples from `start` to `end`, including both edges.
 pub fn Timeline.between(self, start: Moment, end: Moment) -> [Sample] {
   require start <= end
 
-  claim is_in_order(result)
+  claim is_in_order(result), has_no_gap_over(result, @longest_gap)
   claim identical(result, @samples.filter(sample => start <= sample.time <= end))
   claim every sample in result { start <= sample.time <= end }
   claim every sample in result {
