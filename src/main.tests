@@ -160,6 +160,68 @@ test "a silence counts anywhere in a window, once it's longer than the lookback"
   })
 }
 
+// web3 has no `used`.
+const disks = """
+  gauge total\{host="web1", region="eu"}
+    2027-01-05T10:30:00Z 100
+  gauge total\{host="web2", region="us"}
+    2027-01-05T10:30:00Z 200
+  gauge total\{host="web3", region="us"}
+    2027-01-05T10:30:00Z 400
+  gauge used\{host="web1", region="eu"}
+    2027-01-05T10:30:00Z 10
+  gauge used\{host="web2", region="us"}
+    2027-01-05T10:30:00Z 20
+
+  """
+
+test "a sum is marked if arithmetic inside it left out a host, but a pair isn't" with scenarios {
+  with_tool(() => {
+    write_file("disks", disks)
+    expect csv_answer("disks -q 'sum(total - used)'") == ["\{},270,partial"]
+    expect csv_answer("disks -q 'total - used'")
+      == ["\{host=web1, region=eu},90,complete", "\{host=web2, region=us},180,complete"]
+  })
+}
+
+test "only a label that was compared keeps a left-out series from a group" with scenarios {
+  with_tool(() => {
+    write_file("disks", disks)
+    expect csv_answer("disks -q 'sum by (region) (total - used)'")
+      == ["\{region=eu},90,complete", "\{region=us},180,partial"]
+    expect csv_answer("disks -q 'sum by (region) (total - on (host) used)'")
+      == ["\{region=eu},90,partial", "\{region=us},180,partial"]
+    expect csv_answer("disks -q 'max without (host) (used - total)'")
+      == ["\{region=eu},-90,complete", "\{region=us},-180,partial"]
+  })
+}
+
+test "a left-out series counts at any depth, and if a filter took its partner" with scenarios {
+  with_tool(() => {
+    write_file("disks", disks)
+    expect csv_answer("disks -q 'sum by (host) (total - used)'")
+      == ["\{host=web1},90,complete", "\{host=web2},180,complete"]
+    expect csv_answer("disks -q 'count(2 * sum by (host) (total - used))'") == ["\{},2,partial"]
+    expect csv_answer(`disks -q 'sum(total{host!="web3"} - used)'`) == ["\{},270,complete"]
+    expect csv_answer(`disks -q 'avg(total{region="eu"} - used)'`) == ["\{},90,partial"]
+  })
+}
+
+test "the mark for a left-out series passes through arithmetic, with the warning" with scenarios {
+  with_tool(() => {
+    write_file("disks", disks)
+    result = run_command("disks -q 'sum by (region) (total - used) / 10'")
+    expect result.exit_code == 0
+      and result.stdout.lines() == [
+        "region  2027-01-05T10:30:00Z",
+        "eu                         9",
+        "us                       *18",
+        "* partial: worked out with some data missing",
+      ]
+    expect result.stderr.contains("leaves out 1 series on its left with no partner")
+  })
+}
+
 test "an ambiguous match shows its operator and the labels that clash" with scenarios {
   with_tool(() => {
     expect run_command("web -q '1 / errors / requests / 2'") == refuses(1, [
