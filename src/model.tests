@@ -120,6 +120,19 @@ pub fn make_tree(edit rng: Rng, depth: Int) -> Tree {
   }
 }
 
+// Puts the query inside an aggregate, and often some arithmetic, in which it's on the left.
+pub fn make_wrapper(edit rng: Rng, inner: Str) -> Text {
+  clause = pick(edit rng, ["", "on ()", "on (a)", "ignoring (a)"])
+  arithmetic = if rng.below(2) == 0 {
+    "* {clause} {make_operand(edit rng, 0, 3).text()}"
+  } else {
+    ""
+  }
+
+  "{pick(edit rng, ["sum", "avg", "min", "max", "count"])} {pick(edit rng, ["by", "without"])} "
+    + "{list_text(some_labels(edit rng))} (({inner}) {arithmetic})"
+}
+
 fn tags_text(tags: Tags) -> Text {
   "\{"
     + [0, 1, 2].filter(at => tags[at] != 0).map(at => "{names[at]}=\"{tags[at]}\"").join(", ")
@@ -243,7 +256,16 @@ fn Tree.labels(self, all: [Series]) -> List<Int> {
   }
 }
 
-fn aggregate(name: Str, is_without: Bool, listed: [Int], lines: [Line]) -> List<Line> {
+// A series that had no partner, and the labels that can show that it isn't in a group.
+data Stray { tags: Tags, telling: List<Int> }
+
+fn aggregate(
+  name: Str,
+  is_without: Bool,
+  listed: [Int],
+  lines: [Line],
+  strays: [Stray],
+) -> List<Line> {
   groups = lines.group_by(line => List.filled_by(3, at => if listed.has(at) != is_without {
     line.tags[at]
   } else {
@@ -264,7 +286,9 @@ fn aggregate(name: Str, is_without: Bool, listed: [Int], lines: [Line]) -> List<
       else => F64(numbers.size)
     }
 
-    Line { tags, cell: cell_of(number, members.all(member => member.cell.status == "complete")) }
+    is_complete = members.all(member => member.cell.status == "complete")
+      and strays.all(stray => stray.telling.any(at => stray.tags[at] != tags[at]))
+    Line { tags, cell: cell_of(number, is_complete) }
   })
 }
 
@@ -316,6 +340,10 @@ fn clash(symbol: Str, column: Int, compared: [Int], left: [Line], right: [Line])
   }
 }
 
+fn unpaired(compared: [Int], own: [Line], others: [Line]) -> List<Line> {
+  own.filter(line => others.all(other => compared.any(at => line.tags[at] != other.tags[at])))
+}
+
 fn left_out(
   symbol: Str,
   column: Int,
@@ -325,8 +353,7 @@ fn left_out(
 ) -> List<Remark> {
   var remarks = List<Remark>()
   for (side, own, others) in [("left", left, right), ("right", right, left)] {
-    alone =
-      own.filter(line => others.all(other => compared.any(at => line.tags[at] != other.tags[at])))
+    alone = unpaired(compared, own, others)
     if alone.is_empty() { continue }
 
     remarks.push(Remark {
@@ -380,8 +407,14 @@ fn in_order(lines: [Line]) -> List<Line> {
   )
 }
 
-// Works out a query at one moment, and collects its warnings.
-data Run { all: List<Series>, now: Int, lookback: Int, warnings: List<Remark> = [] }
+// Works out a query at one moment, and collects its warnings and the series that it leaves out.
+data Run {
+  all: List<Series>,
+  now: Int,
+  lookback: Int,
+  warnings: List<Remark> = [],
+  strays: List<Stray> = [],
+}
 
 // `column` is where the tree's text starts in the query.
 fn Run.evaluate(edit self, tree: Tree, column: Int) -> List<Line> {
@@ -410,9 +443,15 @@ fn Run.evaluate(edit self, tree: Tree, column: Int) -> List<Line> {
       chosen
     }
     :aggregate(name, is_without, listed, inner) => {
+      first_inside = @strays.size
       lines = @evaluate(inner, end - 1 - inner.text().size)
       if listed.any(at => not inner.labels(@all).has(at)) { fail Refusal.unknown_label }
-      aggregate(name, is_without, listed, lines)
+
+      for edit stray in @strays[first_inside..] {
+        stray.telling.retain(at => listed.has(at) != is_without)
+      }
+
+      aggregate(name, is_without, listed, lines, @strays[first_inside..])
     }
     :binary(symbol, clause, listed, left, right) => {
       lefts = @evaluate(left, column)
@@ -423,6 +462,10 @@ fn Run.evaluate(edit self, tree: Tree, column: Int) -> List<Line> {
 
       symbol_column = column + left.text().size + 1
       @warnings.append(left_out(symbol, symbol_column, compared, lefts, rights))
+      for line in unpaired(compared, lefts, rights) + unpaired(compared, rights, lefts) {
+        @strays.push(Stray { tags: line.tags, telling: compared })
+      }
+
       combine(symbol, symbol_column, compared, lefts, rights, on_left, on_right)
     }
     :negated(inner) => @evaluate(inner, column + 1).map(line => Line {

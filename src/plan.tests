@@ -233,6 +233,33 @@ test "lacking a label is the same as having some other value for it" (seed: u64)
   }
 }
 
+// Returns the value of each series, or none if the query is refused.
+fn values_of(text: Str, measurements: Dataset) -> Map<Labels, Value>? {
+  var warnings = List<Diagnostic>()
+  plan = Plan.of(query.parse(text), measurements, edit warnings) catch _ { return none }
+  values = plan.values_at(Moment.from_seconds(6), 6s)
+  Map.of_pairs(List.filled_by(values.size, at => (plan.labels[at], values[at])))
+}
+
+// This also asks twice, and knows nothing of the rule for which groups a series may belong to.
+test "a complete number is the same as if no series had lost its partner" (seed: u64) {
+  var rng = random.new(seed)
+  (one, two) = model.make_files(edit rng, model.make_series(edit rng))
+  measurements = load(one + two)
+  for _ in 0..50 {
+    var text = "x + HOLE"
+    for _ in 0..=rng.below(3) { text = model.make_wrapper(edit rng, text) }
+    whole = values_of(text.replace("HOLE", "x"), measurements) else continue
+
+    for fewer in [`x{a!="2"}`, `x{b!="2"}`, `x{b!=""}`] {
+      answer = values_of(text.replace("HOLE", fewer), measurements) else continue
+      for labels, value in answer {
+        if value.is_complete() { expect whole.get(labels) == value }
+      }
+    }
+  }
+}
+
 test "a series with no partner is left out, with a warning" {
   expect ask(`errors + requests{host!="a"}`)
     == "warning at 7: `+` leaves out 2 series on its left with no partner on (host) "
