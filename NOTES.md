@@ -11,8 +11,6 @@
   side, with no extra syntax. The price is that if no series of `errors` has a `canary` label, then
   `errors / requests` divides a host's errors by its canary's requests too, with no warning. The
   alternative is to make the query say when it means one against several.
-- **Should a sum be marked when arithmetic inside it left out a series with no partner?** It isn't, so the
-  CSV says `complete`, and only the warning on standard error tells of it.
 - **Do counters pass 2^53?** Above that, values are rounded as they're read, with no warning, so near 2^64
   an increase of 600 can be 0. The alternatives are to refuse such values or to keep whole numbers exactly.
 
@@ -26,7 +24,11 @@
 5. An answer uses the samples in its window, and none from before or after it.
 6. Each step of a period has the answer that I'd get by asking about that moment alone.
 7. The order of my files, and of the samples in them, makes no difference to an answer.
-8. A number is never called complete if a window behind it held a silence longer than the lookback.
+8. A number is never called complete if a window behind it held a silence longer than the lookback, or
+   if a group behind it may have lost a series for want of a partner.
+9. A number is marked only for those two reasons, or because an aggregate behind it left out a series
+   with no number.
+10. A mark never changes a number, or which series an answer has.
 
 ## Other rules
 - Values are 64-bit floats, so whole numbers are exact up to 2^53. A table shows six significant digits,

@@ -85,8 +85,16 @@ plus the single partner's for any labels that this side doesn't have. A series w
 out, with a warning. All this goes by labels alone, whether or not a series has data at that moment.
 
 **Missing data** prints as `no data`, and arithmetic on it gives `no data`. Division by zero and
-overflow give `undefined`. An aggregate uses the series that have a number, and if it had to leave any
-out, it's marked with `*`, as is whatever is computed from it.
+overflow give `undefined`. An aggregate uses the series that have a number, and is partial if it had to
+leave any out. A partial number has a `*` in a table and the status `partial` in CSV, and whatever is
+computed from it is partial too. A mark never changes a number, or which series an answer has.
+
+An aggregate is also partial if an operator anywhere inside it left out a series with no partner that
+may belong to its group, even if a filter took the partner away. Such a series is only known not to
+belong if it differs from the group in a label that the operator compared, and that the aggregate keeps,
+as does every aggregate between the two. So if only web3 has no `used`, and it's in `us`, then
+`sum by (region) (total - used)` leaves `eu` complete, but `sum by (region) (total - on (host) used)`
+marks every region. `total - used` itself has no marks for this, only the warning.
 
 ## What's proved, and what's only tested
 The proofs run from the loaded samples and the parsed query to the rows that are handed to printing.

@@ -9,6 +9,31 @@ import ./query { Operation, check_names }
 // `left` and `right` are positions in the operands.
 pub data Pair { labels: Labels, left: Size, right: Size }
 
+// The series on either side of an operator that have no partner, and the labels that it compared.
+pub data Unpaired { series: List<Labels>, compared: List<Text> }
+
+// Returns the groups that one of these series may belong to, given the labels that they keep. Only
+// a label that was compared can rule a group out, since a partner could have supplied any other.
+pub fn Unpaired.possible_groups(self, groups: [Labels], kept: [Text]) -> List<Labels> {
+  claim every group: Labels {
+    result.has(group) == (groups.has(group) and @may_belong_to(group, kept))
+  }
+
+  if @series.is_empty() { return [] }
+
+  names = @compared.filter(name => kept.has(name))
+  prove every group in groups {
+    every labels in @series {
+      (labels.only(names) == group.only(names)) == @agree(labels, group, kept)
+    }
+  } by {
+    equal_by_values(labels.only(names), group.only(names))
+  }
+
+  keys = Set.of(@series.map(labels => labels.only(names)))
+  groups.filter(group => keys.has(group.only(names)))
+}
+
 // One use of an operator, with the labels of its operands' series, and the names of the labels that
 // each operand has. A series that lacks one of its own side's labels has "" for it.
 pub data Sides {
@@ -29,10 +54,10 @@ pub fn Sides.names(self) -> List<Text> {
 }
 
 // Returns the pairs in the order of their labels, which are all different.
-pub fn pair_up(sides: Sides, edit warnings: List<Diagnostic>) -> List<Pair> {
+pub fn pair_up(sides: Sides, edit warnings: List<Diagnostic>) -> (List<Pair>, Unpaired) {
   proved require sides.are_distinct(), sides.are_named()
 
-  claim if succeeds { sides.are_paired_by(result) }
+  claim if succeeds { sides.are_paired_by(result.0) and sides.leaves_out(result.1) }
   claim fails == (sides.has_unknown_name() or sides.is_ambiguous())
   claim if fails problem and not sides.has_unknown_name() { problem.span == sides.operation.span }
 
@@ -49,11 +74,14 @@ pub fn pair_up(sides: Sides, edit warnings: List<Diagnostic>) -> List<Pair> {
   compared = compared_names(sides)
 
   // Whatever left an operand empty has already been warned of.
-  if left.is_empty() or right.is_empty() { return [] }
+  if left.is_empty() or right.is_empty() {
+    return ([], Unpaired { series: left + right, compared })
+  }
 
   pairs = pairs_in(sides, find_matches(sides, compared))
   lone_left = series_not_at(pairs.map(pair => pair.left), left)
   lone_right = series_not_at(pairs.map(pair => pair.right), right)
+  proof unpaired_are_lone(sides, pairs, lone_left, lone_right)
   prove lone_left.is_empty() == not sides.has_lone(left, right)
   prove lone_right.is_empty() == not sides.has_lone(right, left)
   if not lone_left.is_empty() {
@@ -64,7 +92,7 @@ pub fn pair_up(sides: Sides, edit warnings: List<Diagnostic>) -> List<Pair> {
     warnings.push(left_out(operation, "right", lone_right, compared))
   }
 
-  pairs
+  (pairs, Unpaired { series: lone_left + lone_right, compared })
 }
 
 fn find_matches(sides: Sides, compared: [Text]) -> List<Match> {
@@ -145,6 +173,7 @@ fn series_at(positions: [Size], side: [Labels]) -> List<Labels> {
 
 fn series_not_at(positions: [Size], side: [Labels]) -> List<Labels> {
   claim result.is_empty() == every at in 0..side.size { positions.has(at) }
+  claim are_not_at(positions, side, result)
 
   taken = Set.of(positions)
   var others = List<Labels>()

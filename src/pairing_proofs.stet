@@ -141,3 +141,36 @@ pub proof fn pairs_are_named(sides: Sides, pairs: [Pair], names: [Text]) {
 
   claim every pair in pairs { has_only(pair.labels, names) }
 }
+
+spec fn are_not_at(positions: [Size], side: [Labels], series: [Labels]) -> Bool {
+  opaque
+
+  (every at, labels in side { positions.has(at) or series.has(labels) })
+    and every labels in series {
+      any at, other in side { other == labels and not positions.has(at) }
+    }
+}
+
+proof fn unpaired_are_lone(sides: Sides, pairs: [Pair], left: [Labels], right: [Labels]) {
+  require sides.are_paired_by(pairs)
+  require are_not_at(pairs.map(pair => pair.left), sides.left, left)
+  require are_not_at(pairs.map(pair => pair.right), sides.right, right)
+
+  claim every labels: Labels {
+    left.has(labels) == sides.is_lone(labels, sides.left, sides.right)
+  }
+
+  claim every labels: Labels {
+    right.has(labels) == sides.is_lone(labels, sides.right, sides.left)
+  }
+
+  prove every at, labels in sides.left {
+    pairs.map(pair => pair.left).has(at)
+      == any other in sides.right { sides.matches(labels, other) }
+  }
+
+  prove every at, labels in sides.right {
+    pairs.map(pair => pair.right).has(at)
+      == any other in sides.left { sides.matches(labels, other) }
+  }
+}

@@ -40,6 +40,34 @@ spec fn Sides.has_lone(self, side: [Labels], others: [Labels]) -> Bool {
   }
 }
 
+spec fn Sides.is_lone(self, labels: Labels, side: [Labels], others: [Labels]) -> Bool {
+  side.has(labels) and every other in others { not @matches(labels, other) }
+}
+
+// Whether it has just the series with no partner, from both sides, and the labels that are
+// compared.
+pub spec fn Sides.leaves_out(self, unpaired: Unpaired) -> Bool {
+  opaque
+
+  (every name: Text { unpaired.compared.has(name) == @compares(name) }) and every labels: Labels {
+    unpaired.series.has(labels)
+      == (@is_lone(labels, @left, @right) or @is_lone(labels, @right, @left))
+  }
+}
+
+// Whether one of the series agrees with the group on each label that's both compared and kept.
+pub spec fn Unpaired.may_belong_to(self, group: Labels, kept: [Text]) -> Bool {
+  any labels in @series { @agree(labels, group, kept) }
+}
+
+spec fn Unpaired.agree(self, labels: Labels, group: Labels, kept: [Text]) -> Bool {
+  opaque
+
+  every name: Text {
+    if @compared.has(name) and kept.has(name) { labels.value(name) == group.value(name) }
+  }
+}
+
 spec fn Sides.has_unknown_name(self) -> Bool {
   match @operation.compared {
     :only(names) => any name in names {

@@ -10,7 +10,7 @@ import ./dataset { Dataset, Metric }
 import ./diagnostic { Diagnostic }
 import ./labels { Labels, are_distinct, have_only, names_in }
 import ./matching
-import ./pairing { Pair, Sides }
+import ./pairing { Pair, Sides, Unpaired }
 import ./query {
   Expression, Filter, LabelChoice, Name, Operation, Selector, Window, check_names, listed,
 }
@@ -28,8 +28,11 @@ type Source =
   | number(Finite)
   | newest(Selection)
   | measure(Measure, Counters, Window)
-  | aggregate(Aggregate, groups: List<List<Size>>, Operand)
+  | aggregate(Aggregate, kept: List<Text>, List<Group>, Operand)
   | chain(Operand, List<Link>)
+
+// The members are positions in the aggregate's operand.
+data Group { members: List<Size>, may_lack_series: Bool }
 
 // Once it's planned, only proofs need an operand's labels.
 data Operand { source: Source, labels: ProofOnly<List<Labels>> }
@@ -44,6 +47,7 @@ fn Operand.of(take plan: Plan) -> Operand {
 data Link {
   operator: Operator,
   pairs: List<(Size, Size)>,
+  unpaired: Unpaired,
   operand: Operand,
   sides: ProofOnly<Sides>,
   paired: ProofOnly<List<Pair>>,
@@ -135,12 +139,13 @@ fn plan_chain(
       right_names: operand.names,
     }
 
-    pairs = pairing.pair_up(sides, edit warnings)
+    (pairs, unpaired) = pairing.pair_up(sides, edit warnings)
     joined = sides.names()
     proof pairing.pairs_are_named(sides, pairs, joined)
     links.push(Link {
       operator: operation.operator,
       pairs: pairs.map(pair => (pair.left, pair.right)),
+      unpaired,
       sides: proof_only(sides),
       paired: proof_only(pairs),
       operand: Operand.of(operand),
@@ -157,11 +162,13 @@ fn plan_aggregate(aggregate: Aggregate, choice: LabelChoice, take operand: Plan)
   from operand
 
   claim if succeeds {
-    result.source is :aggregate(planned, members, inner)
+    result.source is :aggregate(planned, kept, groups, inner)
       and planned == aggregate
+      and kept == result.names
       and identical(inner.source, old operand.source)
       and inner.labels == old operand.labels
-      and are_groups_of(choice, inner.labels, result.labels, members)
+      and are_groups_of(choice, inner.labels, result.labels, groups)
+      and inner.source.marks(groups, result.labels, kept)
   }
 
   claim if succeeds {
@@ -175,10 +182,38 @@ fn plan_aggregate(aggregate: Aggregate, choice: LabelChoice, take operand: Plan)
   names = choice.among(operand.names)
   keys = operand.labels.map(labels => labels.only(names))
   prove every at, key in keys { is_chosen_part(choice, key, operand.labels[at]) }
-  groups = matching.positions_by_key(keys)
-  labels = groups.keys().sorted()
-  members = labels.map(group => groups[group])
-  Plan { labels, names, source: :aggregate(aggregate, members, Operand.of(operand)) }
+  members = matching.positions_by_key(keys)
+  labels = members.keys().sorted()
+  lacking = operand.source.lacking_groups(labels, names)
+  groups = labels.map(key => Group { members: members[key], may_lack_series: lacking.has(key) })
+  Plan { labels, names, source: :aggregate(aggregate, names, groups, Operand.of(operand)) }
+}
+
+// Returns the groups that may have lost a series to an operator anywhere in this source.
+fn Source.lacking_groups(self, groups: [Labels], kept: [Text]) -> Set<Labels> {
+  claim every group in groups { result.has(group) == @may_lack(group, kept) }
+
+  match self {
+    :number(_) | :newest(_) | :measure(_, _, _) => Set()
+    // A label that's dropped here may be brought back further out, with some other value.
+    :aggregate(_, kept_here, _, operand) =>
+      operand.source.lacking_groups(groups, kept.filter(name => kept_here.has(name)))
+    :chain(first, links) => {
+      var lacking = first.source.lacking_groups(groups, kept)
+      for done, link in links {
+        invariant every group in groups {
+          lacking.has(group)
+            == (first.source.may_lack(group, kept)
+              or any at in 0..done { links[at].may_lack(group, kept) })
+        }
+
+        lacking.add_all(link.operand.source.lacking_groups(groups, kept))
+        lacking.extend(link.unpaired.possible_groups(groups, kept))
+      }
+
+      lacking
+    }
+  }
 }
 
 fn find_metric(name: Name, measurements: Dataset) -> read Metric {
@@ -264,9 +299,12 @@ fn Source.values_at(self, now: Moment, lookback: Lookback) -> List<Value> {
     :newest(selection) => selection.map(timeline => newest_value(timeline, now, lookback))
     :measure(measure, counters, window) =>
       counters.selection.map(timeline => measured_value(measure, timeline, now, window, lookback))
-    :aggregate(aggregate, groups, operand) => {
+    :aggregate(aggregate, _, groups, operand) => {
       values = operand.source.values_at(now, lookback)
-      groups.map(members => aggregate.over(members.map(position => values[position])))
+      groups.map(
+        group => aggregate.over(group.members.map(at => values[at]))
+          .marked_if(group.may_lack_series)
+      )
     }
     :chain(first, links) => {
       var values = first.source.values_at(now, lookback)

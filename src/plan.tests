@@ -254,7 +254,10 @@ test "a complete number is the same as if no series had lost its partner" (seed:
     for fewer in [`x{a!="2"}`, `x{b!="2"}`, `x{b!=""}`] {
       answer = values_of(text.replace("HOLE", fewer), measurements) else continue
       for labels, value in answer {
-        if value.is_complete() { expect whole.get(labels) == value }
+        :known(number, :complete) = value else continue
+
+        // The other may be marked, if the series goes on to lack a partner further out.
+        expect whole.get(labels) is some(:known(expected, _)) and number == expected
       }
     }
   }
@@ -265,6 +268,61 @@ test "a series with no partner is left out, with a warning" {
     == "warning at 7: `+` leaves out 2 series on its left with no partner on (host) "
       + "warning at 7: `+` leaves out 1 series on its right with no partner on (host) "
       + "500/b/eu=missing"
+}
+
+// The hosts c and d have no `used`, and d and e have no region.
+const disks = """
+  gauge total\{host="a", region="eu"}
+    20 100
+  gauge total\{host="b", region="us"}
+    20 200
+  gauge total\{host="c", region="us"}
+    20 400
+  gauge total\{host="d"}
+    20 800
+  gauge total\{host="e"}
+    20 1600
+  gauge used\{host="a", region="eu"}
+    20 10
+  gauge used\{host="b", region="us"}
+    20 20
+  gauge used\{host="e"}
+    20 30
+  gauge price\{region="eu"}
+    20 2
+  """
+
+// Returns what follows the warning about c and d.
+fn ask_disks(text: Str, second: Int = 20) -> Text {
+  ask(text, second, disks).cut_text("no partner on (host, region) ").1 else panic("no warning")
+}
+
+test "each aggregate marks the groups of the series that were left out, and keeps its numbers" {
+  expect Aggregate.all.map(aggregate => ask_disks("{aggregate.name} by (region) (total - used)"))
+    == [
+      "=*1570 eu=90 us=*180",
+      "=*1570 eu=90 us=*180",
+      "=*1570 eu=90 us=*180",
+      "=*1570 eu=90 us=*180",
+      "=*1 eu=1 us=*1",
+    ]
+}
+
+test "a left-out series doesn't change `no data` or `undefined`" {
+  expect ask_disks("sum(total - used)", 0) == "=missing"
+  expect ask_disks("sum((total - used) / 0)") == "=undefined"
+}
+
+test "a left-out series only marks the aggregates that it's inside" {
+  expect ask_disks("(total - used) / sum(total)").count("*") == 0
+}
+
+test "a label that an aggregate has dropped no longer keeps a left-out series from a group" {
+  by_host = "sum by (host) (total - used)"
+  expect ask_disks("sum without (host) ({by_host})") == "=*1840"
+
+  // With a partner, c and d would have been priced in eu too.
+  expect ask_disks("sum by (region) ({by_host} * price)") == "eu=*3680"
 }
 
 test "a long list of series is cut short" {

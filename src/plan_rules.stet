@@ -19,10 +19,12 @@ spec fn Source.answers(
       and window == asked_window
       and measurements.metrics.get(selector.metric.text) is some(metric)
       and counters.selection.is_of(selector, metric, labels)
-    :aggregate(asked, choice, inner) => self is :aggregate(aggregate, members, operand)
+    :aggregate(asked, choice, inner) => self is :aggregate(aggregate, kept, groups, operand)
       and aggregate == asked
       and operand.answers(inner, measurements)
-      and are_groups_of(choice, operand.labels, labels, members)
+      and are_names_of(kept, expression, measurements)
+      and are_groups_of(choice, operand.labels, labels, groups)
+      and operand.source.marks(groups, labels, kept)
     :chain(first, rest) => self is :chain(head, links)
       and head.answers(first, measurements)
       and follows(head, links, first, rest, measurements)
@@ -104,22 +106,44 @@ spec fn is_chosen_part(choice: LabelChoice, kept: Labels, labels: Labels) -> Boo
 spec fn are_groups_of(
   choice: LabelChoice,
   series: [Labels],
-  groups: [Labels],
-  members: [List<Size>],
+  labels: [Labels],
+  groups: [Group],
 ) -> Bool {
-  members.size == groups.size
-    and (every at, positions in members {
-      positions.size > 0
-        and positions.all_distinct(position => position)
-        and every position in positions {
-          position < series.size and is_chosen_part(choice, groups[at], series[position])
+  groups.size == labels.size
+    and (every at, group in groups {
+      group.members.size > 0
+        and group.members.all_distinct(position => position)
+        and every position in group.members {
+          position < series.size and is_chosen_part(choice, labels[at], series[position])
         }
     })
     and every position in 0..series.size {
-      any positions in members {
-        any member in positions { member == position }
+      any group in groups {
+        any member in group.members { member == position }
       }
     }
+}
+
+// Whether just the groups that may have lost a series in this source say so.
+spec fn Source.marks(self, groups: [Group], labels: [Labels], kept: [Text]) -> Bool {
+  groups.size == labels.size
+    and every at, group in groups { group.may_lack_series == @may_lack(labels[at], kept) }
+}
+
+// Whether an operator at any depth left out a series that may belong to the group. `kept` has the
+// labels that every aggregate keeps on the way from here out to the group.
+spec fn Source.may_lack(self, group: Labels, kept: [Text]) -> Bool {
+  match self {
+    :number(_) | :newest(_) | :measure(_, _, _) => false
+    :aggregate(_, kept_here, _, operand) =>
+      operand.source.may_lack(group, kept.filter(name => kept_here.has(name)))
+    :chain(first, links) => first.source.may_lack(group, kept)
+      or any link in links { link.may_lack(group, kept) }
+  }
+}
+
+spec fn Link.may_lack(self, group: Labels, kept: [Text]) -> Bool {
+  @unpaired.may_belong_to(group, kept) or @operand.source.may_lack(group, kept)
 }
 
 spec fn follows(
@@ -143,6 +167,7 @@ spec fn Link.follows(self, left: [Labels], operation: Operation) -> Bool {
     and @sides.right == @operand.labels
     and not @sides.is_ambiguous()
     and @sides.are_paired_by(@paired)
+    and @sides.leaves_out(@unpaired)
     and @operator == operation.operator
     and @pairs == @paired.map(pair => (pair.left, pair.right))
 }
@@ -214,9 +239,14 @@ spec fn Source.values(self, now: Moment, lookback: Duration) -> [Value] {
       selection.timelines().map(timeline => newest_of(seen(timeline, now, lookback)))
     :measure(measure, counters, window) => counters.selection.timelines()
       .map(timeline => measure_of(measure, seen(timeline, now, window), now, window, lookback))
-    :aggregate(aggregate, groups, operand) => {
+    :aggregate(aggregate, _, groups, operand) => {
       values = operand.source.values(now, lookback)
-      groups.map(members => aggregate.over(members.map(at => value_in(values, at))))
+      groups.map(
+        group => marked(
+          aggregate.over(group.members.map(at => value_in(values, at))),
+          group.may_lack_series,
+        )
+      )
     }
     :chain(first, links) =>
       chained(first.source.values(now, lookback), links, links.size, now, lookback)
