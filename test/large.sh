@@ -14,7 +14,10 @@ awk 'BEGIN {
   }
 }' > day
 "$PROGRAM" day --format csv --from 60 --step 1m -q 'sum by (region) (rate(requests[1h]))' > out
-expect_equal "$(grep -c ',500,complete$' out)" 5760
+
+# Until 00:55, a window starts more than the lookback before the first sample.
+expect_equal "$(grep -c 'T00:.*,500,partial$' out)" 216
+expect_equal "$(grep -c ',500,complete$' out)" 5544
 expect_equal "$(grep -c . out)" 5761
 
 awk 'BEGIN {
@@ -22,6 +25,12 @@ awk 'BEGIN {
 }' > wide
 expect_equal "$("$PROGRAM" wide --format csv -q 'sum(load / load)' | tail -n 1)" \
   '1970-01-01T00:00:00Z,{},100000,complete'
+
+# Nine hosts in ten lose their partners, which marks the total, but none of the other hosts.
+by_host='sum by (host) (load / load{host~"*0"})'
+"$PROGRAM" wide --format csv -q "$by_host" -q "sum($by_host)" > out 2> err
+expect_equal "$(grep -c ',1,complete$' out)" 10000
+expect_equal "$(tail -n 1 out)" '1970-01-01T00:00:00Z,{},10000,partial'
 
 code=0
 "$PROGRAM" wide -q 'load / on () load' 2> err || code=$?
