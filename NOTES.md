@@ -1,18 +1,7 @@
 # Notes
 
 ## Open questions about the spec
-- **Is a sum over a group with a gap "treating missing data as zero"?** Silently, it would be. With no
-  answer at all, one dead host would hide a whole region. So an aggregate uses the series that have
-  data, and is marked as partial, as is everything that's computed from it.
-- **Does a series with no data at the moment count towards an ambiguous match?** Here it does. Pairing
-  goes by labels alone, so that a gap can't change what's divided by what. The price is that series
-  which never overlap in time, such as two versions of a service, can still clash.
-- **May one series match several?** The spec only forbids several against several, so it may, on either
-  side, with no extra syntax. The price is that if no series of `errors` has a `canary` label, then
-  `errors / requests` divides a host's errors by its canary's requests too, with no warning. The
-  alternative is to make the query say when it means one against several.
-- **Do counters pass 2^53?** Above that, values are rounded as they're read, with no warning, so near 2^64
-  an increase of 600 can be 0. The alternatives are to refuse such values or to keep whole numbers exactly.
+None.
 
 ## Rules that must always hold
 1. A restart never gives me a negative rate: a counter that drops has started again from zero.
@@ -31,8 +20,10 @@
 10. A mark never changes a number, or which series an answer has.
 
 ## Other rules
-- Values are 64-bit floats, so whole numbers are exact up to 2^53. A table shows six significant digits,
-  or all of the whole part below 10^15.
+- A table shows six significant digits, or all of the whole part below 10^15.
+- Two series that never overlap in time, such as two versions of a service, can still clash.
+- If no series of `errors` has a `canary` label, then `errors / requests` divides a host's errors by its
+  canary's requests too, with no warning.
 - Times are kept to the microsecond, in the years 0 to 9999, and are printed in UTC. Finer digits are
   dropped from RFC 3339 and refused in seconds since 1970.
 - A name starts with an ASCII letter or `_`, and may also have digits, `.` and `:`. A label's value may

@@ -43,7 +43,9 @@ or reads one from each line of standard input. Commands can go wherever queries 
 | `--format csv` | | Print a line for each series and step, with all of a number's digits. |
 | | `:metrics`, `:help`, `:quit` | List what the files hold, recall the syntax, or leave. |
 
-It exits with 1 if a query or a command failed, and with 2 for a bad option or file.
+It exits with 1 if a query or a command failed, with 2 for a bad option or file, and with 101 if its
+output can't be written, as on a full disk. If a pipe's reader has gone, as after `| head`, it exits
+quietly with 141.
 
 ## Files
 ```text
@@ -58,6 +60,9 @@ A time is RFC 3339, or seconds since 1970. Samples may be in any order, and a se
 several files. Where a value is missing, leave out its line. A negative counter is refused, and so are
 two different values for one series and time. A last line with no line break is read as it stands, but
 gets a warning, since its number may have been cut short.
+
+Values are 64-bit floats. Those above 2^53 are rounded as they're read, with no warning, so near 2^64 an
+increase of 600 can read as 0.
 
 ## Queries
 | Write | For |

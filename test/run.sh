@@ -29,5 +29,8 @@ expect_text err "there's no metric called down"
 expect_exit 2 "$PROGRAM" missing -q up
 expect_text err 'no such file or folder'
 
+expect_exit 101 sh -c '"$PROGRAM" in -q up > /dev/full'
+expect_text err "couldn't write"
+
 expect_exit 0 "$PROGRAM" --help
 expect_text out usage
