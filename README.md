@@ -116,8 +116,12 @@ src/plan_rules.stet and src/pairing_rules.stet define their terms.
 - **Aggregates.** Each series is in the one group that has its chosen labels. A group's number is the sum,
   average, minimum, maximum or count of the members that have a number, so a gap never moves it. It's
   missing just when all its members are. An average is never outside the range of its members.
-- **Arithmetic** gives its operator's number, and is missing just when either side is. An operator's or
-  an aggregate's number goes unmarked just when each value that went into it was an unmarked number.
+- **Arithmetic** gives its operator's number, and is missing just when either side is.
+- **Marks.** A `rate`, `increase` or `resets` is partial just when its window holds a silence longer than
+  the lookback, to the microsecond. An operator's number is partial just when either side is. An
+  aggregate's is partial just when a member is partial or has no number, or an operator inside it left
+  out a series that may belong to its group, by the rule above. A selector's never is. A mark changes no
+  number, and `no data` and `undefined` stay as they are.
 - **Matching.** An operator combines each two series that agree on the compared labels, once, and no
   others. Which labels are compared depends on the metrics, the aggregates, `on` and `ignoring`, and
   never on a filter. A result has the labels of one of the two, plus its partner's for any that its side
@@ -135,12 +139,14 @@ src/plan_rules.stet and src/pairing_rules.stet define their terms.
   order of files makes no difference.
 - That a valid file or query is accepted, and that an unknown metric or label is refused outside matching.
 - The average of numbers whose sum overflows.
+- That the rule for which groups a left-out series may belong to is enough: on generated queries, taking
+  partners away never changes an aggregate's number that's still called complete.
 - That a session passes each query on to be planned, and its plan on to be printed, and that an
   operator's error and warnings are passed on unchanged.
 - Which side's labels a result keeps, the order of series, which series a warning names, and the warning
   for filters that leave no series.
-- Printing: the text of errors and warnings and that they're shown, rounding, `no data`, the `*` mark and
-  its footnote.
+- Printing: the text of errors and warnings and that they're shown, rounding, `no data`, the `*` mark, its
+  footnote and the CSV's status.
 
 Besides examples, whole runs on small generated files and queries are compared with a separate plain
 model, in src/model.tests. That compares the CSV, both kinds of table, the warnings and the clashes.
