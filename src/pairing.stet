@@ -83,6 +83,8 @@ pub fn pair_up(sides: Sides, edit warnings: List<Diagnostic>) -> (List<Pair>, Un
   lone_right = series_not_at(pairs.map(pair => pair.right), right)
   proof unpaired_are_lone(sides, pairs, lone_left, lone_right)
   prove lone_left.is_empty() == not sides.has_lone(left, right)
+
+  // The same goes for the right.
   prove lone_right.is_empty() == not sides.has_lone(right, left)
   if not lone_left.is_empty() {
     warnings.push(left_out(operation, "left", lone_left, compared))

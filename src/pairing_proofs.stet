@@ -164,6 +164,7 @@ proof fn unpaired_are_lone(sides: Sides, pairs: [Pair], left: [Labels], right: [
     right.has(labels) == sides.is_lone(labels, sides.right, sides.left)
   }
 
+  // On each side, a series is in a pair just when it has a partner.
   prove every at, labels in sides.left {
     pairs.map(pair => pair.left).has(at)
       == any other in sides.right { sides.matches(labels, other) }
