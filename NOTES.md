@@ -11,13 +11,18 @@ None.
 4. If several series on the left match several on the right, I get no numbers. I'm shown the operator
    that's responsible, and the labels that clash.
 5. An answer uses the samples in its window, and none from before or after it.
-6. Each step of a period has the answer that I'd get by asking about that moment alone.
+6. Each step of a period has the answer that I'd get by asking about that moment alone. In a `when`
+   query, that's its state: met, clear or unknown.
 7. The order of my files, and of the samples in them, makes no difference to an answer.
 8. A number is never called complete if a window behind it held a silence longer than the lookback, or
    if a group behind it may have lost a series for want of a partner.
 9. A number is marked only for those two reasons, or because an aggregate behind it left out a series
-   with no number.
-10. A mark never changes a number, or which series an answer has.
+   with no number. Behind a peak is every side of every comparison, at every step of its episode.
+10. A mark never changes a number, or which series an answer has. In a `when` query alone, it can add a
+    row, since a comparison that fails with a partial side is unknown.
+11. Without `for`, each step of each series is in no row if it's clear, and otherwise in exactly one.
+    Missing data never passes for all clear.
+12. `for` removes only whole stretches that are too short, and never changes a row.
 
 ## Other rules
 - A table shows six significant digits, or all of the whole part below 10^15.
@@ -40,8 +45,13 @@ None.
 - A series with no data keeps its row or column. Series are sorted by their labels.
 - An ambiguous match reports the first set of series that clash, with up to 8 from each side.
 - A query may be nested 200 deep, so that it can't overflow the stack.
-- After an operator, `on` and `ignoring` are keywords. A metric with such a name needs parentheses there.
-- A period's table starts again, with its headings, every 100 steps.
+- After an operator, a comparison's symbol or `and`, `on` and `ignoring` are keywords. A metric with such
+  a name needs parentheses there.
+- A line that reads as an ordinary query is one. So `when - 5` subtracts from a metric called `when`, but
+  `when -5 < load` lists episodes. Metrics may be called `and` and `for` too.
+- `for 0s` keeps every row, and is the only `for` that one moment allows.
+- A period's table of values starts again, with its headings, every 100 steps. Episodes are in one table,
+  and none is printed until the whole period has been worked out.
 - A session goes on after an error. Mistakes that are typed at the prompt don't change the exit code.
   With `TERM=dumb` there's no prompt, and lines are read as they are from a pipe.
 - Ctrl-C clears the line at the prompt, but ends the program while a query is running.
