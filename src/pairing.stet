@@ -193,7 +193,7 @@ fn compared_names(sides: Sides) -> List<Text> {
 
   operation = sides.operation
   (left, right) = (sides.left_names, sides.right_names)
-  symbol = operation.operator.symbol
+  symbol = operation.symbol
   match operation.compared {
     :only(names) => {
       check_names(names, left, "on the left of `{symbol}`")
@@ -268,7 +268,7 @@ fn blended(several: [Labels], names: [Text], partner: Labels) -> List<Labels> {
 fn left_out(operation: Operation, side: Str, series: [Labels], compared: [Text]) -> Diagnostic {
   Diagnostic {
     span: operation.span,
-    message: "`{operation.operator.symbol}` leaves out {series.size} series on its {side} "
+    message: "`{operation.symbol}` leaves out {series.size} series on its {side} "
       + "with no partner on ({compared.join(", ")})",
     details: examples(series),
   }
@@ -279,7 +279,7 @@ fn blame(operation: Operation, key: Labels, left: [Labels], right: [Labels]) -> 
 
   Diagnostic {
     span: operation.span,
-    message: "`{operation.operator.symbol}` is ambiguous: {left.size} series on its left "
+    message: "`{operation.symbol}` is ambiguous: {left.size} series on its left "
       + "match {right.size} on its right",
     details: ["they match on {key.written()}"]
       + describe_side("left", left)

@@ -2,9 +2,9 @@
 // run, and none of it mentions the keys that the code groups by.
 part of pairing
 
-spec fn Sides.are_distinct(self) -> Bool { are_distinct(@left) and are_distinct(@right) }
+pub spec fn Sides.are_distinct(self) -> Bool { are_distinct(@left) and are_distinct(@right) }
 
-spec fn Sides.are_named(self) -> Bool {
+pub spec fn Sides.are_named(self) -> Bool {
   have_only(@left, @left_names) and have_only(@right, @right_names)
 }
 

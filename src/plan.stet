@@ -12,7 +12,7 @@ import ./labels { Labels, are_distinct, have_only, names_in }
 import ./matching
 import ./pairing { Pair, Sides, Unpaired }
 import ./query {
-  Expression, Filter, LabelChoice, Name, Operation, Selector, Window, check_names, listed,
+  Expression, Filter, LabelChoice, Name, Operation, Selector, Term, Window, check_names, listed,
 }
 import ./timeline { Finite, Sample, Timeline, has_no_gap_over, has_no_negatives }
 import ./value { Aggregate, Operator, Value }
@@ -43,12 +43,13 @@ fn Operand.of(take plan: Plan) -> Operand {
   Operand { labels: proof_only(plan.labels), source: take plan.source }
 }
 
-// Each pair is a position in the chain's result so far, and one in the operand.
-data Link {
-  operator: Operator,
+// The pairing's left side is the chain's result so far, and its right side is the operand.
+data Link { operator: Operator, pairing: Pairing, operand: Operand }
+
+// Each pair is a position on the left of an operator, and one on its right.
+data Pairing {
   pairs: List<(Size, Size)>,
   unpaired: Unpaired,
-  operand: Operand,
   sides: ProofOnly<Sides>,
   paired: ProofOnly<List<Pair>>,
 }
@@ -103,7 +104,7 @@ pub fn Plan.of(
 
 fn plan_chain(
   first: Expression,
-  rest: [(Operation, Expression)],
+  rest: [Term],
   measurements: Dataset,
   edit warnings: List<Diagnostic>,
 ) -> Plan {
@@ -120,42 +121,69 @@ fn plan_chain(
   start = Plan.of(first, measurements, edit warnings)
   var labels = take start.labels, names = take start.names, links = List<Link>()
   head = Operand { source: take start.source, labels: proof_only(labels) }
-  for done, (operation, expression) in rest {
+  for done, term in rest {
     invariant are_distinct(labels), labels == labels_after(head, links, done), links.size == done
     invariant have_only(labels, names), are_names_after(names, first, rest, done, measurements)
     invariant every at, link in links {
-      link.follows(labels_after(head, links, at), rest[at].0)
-        and link.operand.answers(rest[at].1, measurements)
-        and are_names_after(link.sides.left_names, first, rest, at, measurements)
-        and are_names_of(link.sides.right_names, rest[at].1, measurements)
+      link.follows(labels_after(head, links, at), rest[at])
+        and link.operand.answers(rest[at].operand, measurements)
+        and are_names_after(link.pairing.sides.left_names, first, rest, at, measurements)
+        and are_names_of(link.pairing.sides.right_names, rest[at].operand, measurements)
     }
 
-    operand = Plan.of(expression, measurements, edit warnings)
+    operand = Plan.of(term.operand, measurements, edit warnings)
     sides = Sides {
-      operation,
+      operation: term.operation,
       left: labels,
       right: operand.labels,
       left_names: names,
       right_names: operand.names,
     }
 
-    (pairs, unpaired) = pairing.pair_up(sides, edit warnings)
-    joined = sides.names()
-    proof pairing.pairs_are_named(sides, pairs, joined)
+    joined = join(sides, edit warnings)
     links.push(Link {
-      operator: operation.operator,
+      operator: term.operator,
+      pairing: joined.pairing,
+      operand: Operand.of(operand),
+    })
+
+    labels = joined.labels
+    names = joined.names
+  }
+
+  Plan { labels, names, source: :chain(head, links) }
+}
+
+// The series that an operator makes from its two sides.
+data Joined { pairing: Pairing, labels: List<Labels>, names: List<Text> }
+
+fn join(sides: Sides, edit warnings: List<Diagnostic>) -> Joined {
+  proved require sides.are_distinct(), sides.are_named()
+
+  claim if succeeds {
+    identical(result.pairing.sides, sides)
+      and result.pairing.joins(sides.left, sides.operation, sides.right)
+      and result.labels == result.pairing.labels()
+      and are_distinct(result.labels)
+      and have_only(result.labels, result.names)
+      and every name: Text {
+        result.names.has(name) == (sides.left_names.has(name) or sides.right_names.has(name))
+      }
+  }
+
+  (pairs, unpaired) = pairing.pair_up(sides, edit warnings)
+  names = sides.names()
+  proof pairing.pairs_are_named(sides, pairs, names)
+  Joined {
+    pairing: Pairing {
       pairs: pairs.map(pair => (pair.left, pair.right)),
       unpaired,
       sides: proof_only(sides),
       paired: proof_only(pairs),
-      operand: Operand.of(operand),
-    })
-
-    labels = pairs.map(pair => pair.labels)
-    names = joined
+    },
+    labels: pairs.map(pair => pair.labels),
+    names,
   }
-
-  Plan { labels, names, source: :chain(head, links) }
 }
 
 fn plan_aggregate(aggregate: Aggregate, choice: LabelChoice, take operand: Plan) -> Plan {
@@ -208,7 +236,7 @@ fn Source.lacking_groups(self, groups: [Labels], kept: [Text]) -> Set<Labels> {
         }
 
         lacking.add_all(link.operand.source.lacking_groups(groups, kept))
-        lacking.extend(link.unpaired.possible_groups(groups, kept))
+        lacking.extend(link.pairing.unpaired.possible_groups(groups, kept))
       }
 
       lacking
@@ -315,8 +343,9 @@ fn Source.values_at(self, now: Moment, lookback: Lookback) -> List<Value> {
         )
 
         operand = link.operand.source.values_at(now, lookback)
-        values =
-          link.pairs.map(((left, right)) => link.operator.apply(values[left], operand[right]))
+        values = link.pairing.pairs.map(
+          ((left, right)) => link.operator.apply(values[left], operand[right])
+        )
       }
 
       values

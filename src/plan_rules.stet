@@ -44,7 +44,7 @@ spec fn has_label(expression: Expression, measurements: Dataset, name: Text) -> 
       measurements.metrics.get(selector.metric.text) is some(metric) and metric.has_label(name)
     :aggregate(_, choice, inner) => has_label(inner, measurements, name) and choice.chooses(name)
     :chain(first, rest) => has_label(first, measurements, name)
-      or any at in 0..rest.size { has_label(rest[at].1, measurements, name) }
+      or any at in 0..rest.size { has_label(rest[at].operand, measurements, name) }
   }
 }
 
@@ -56,14 +56,15 @@ spec fn are_names_of(names: [Text], expression: Expression, measurements: Datase
 spec fn are_names_after(
   names: [Text],
   first: Expression,
-  rest: [(Operation, Expression)],
+  rest: [Term],
   count: Int,
   measurements: Dataset,
 ) -> Bool {
   every name: Text {
     names.has(name)
-      == (has_label(first, measurements, name)
-        or any at in 0..rest.size { at < count and has_label(rest[at].1, measurements, name) })
+      == (has_label(first, measurements, name) or any at in 0..rest.size {
+        at < count and has_label(rest[at].operand, measurements, name)
+      })
   }
 }
 
@@ -143,42 +144,43 @@ spec fn Source.may_lack(self, group: Labels, kept: [Text]) -> Bool {
 }
 
 spec fn Link.may_lack(self, group: Labels, kept: [Text]) -> Bool {
-  @unpaired.may_belong_to(group, kept) or @operand.source.may_lack(group, kept)
+  @pairing.unpaired.may_belong_to(group, kept) or @operand.source.may_lack(group, kept)
 }
 
 spec fn follows(
   head: Operand,
   links: [Link],
   first: Expression,
-  rest: [(Operation, Expression)],
+  rest: [Term],
   measurements: Dataset,
 ) -> Bool {
   links.size == rest.size and every at, link in links {
-    link.follows(labels_after(head, links, at), rest[at].0)
-      and link.operand.answers(rest[at].1, measurements)
-      and are_names_after(link.sides.left_names, first, rest, at, measurements)
-      and are_names_of(link.sides.right_names, rest[at].1, measurements)
+    link.follows(labels_after(head, links, at), rest[at])
+      and link.operand.answers(rest[at].operand, measurements)
+      and are_names_after(link.pairing.sides.left_names, first, rest, at, measurements)
+      and are_names_of(link.pairing.sides.right_names, rest[at].operand, measurements)
   }
 }
 
-spec fn Link.follows(self, left: [Labels], operation: Operation) -> Bool {
+spec fn Link.follows(self, left: [Labels], term: Term) -> Bool {
+  @operator == term.operator and @pairing.joins(left, term.operation, @operand.labels)
+}
+
+spec fn Pairing.labels(self) -> [Labels] { @paired.map(pair => pair.labels) }
+
+spec fn Pairing.joins(self, left: [Labels], operation: Operation, right: [Labels]) -> Bool {
   @sides.operation == operation
     and @sides.left == left
-    and @sides.right == @operand.labels
+    and @sides.right == right
     and not @sides.is_ambiguous()
     and @sides.are_paired_by(@paired)
     and @sides.leaves_out(@unpaired)
-    and @operator == operation.operator
     and @pairs == @paired.map(pair => (pair.left, pair.right))
 }
 
 // The labels after the first `count` links of a chain.
 spec fn labels_after(head: Operand, links: [Link], count: Int) -> [Labels] {
-  if links.get(count - 1) is some(link) {
-    link.paired.map(pair => pair.labels)
-  } else {
-    head.labels
-  }
+  if links.get(count - 1) is some(link) { link.pairing.labels() } else { head.labels }
 }
 
 // The samples that are no newer than `now`, and no older than `reach`. This counts in exact
@@ -266,5 +268,7 @@ spec fn chained(
   link = links[count - 1]
   left = chained(start, links, count - 1, now, lookback)
   right = link.operand.source.values(now, lookback)
-  link.pairs.map(pair => link.operator.apply(value_in(left, pair.0), value_in(right, pair.1)))
+  link.pairing.pairs.map(
+    pair => link.operator.apply(value_in(left, pair.0), value_in(right, pair.1))
+  )
 }

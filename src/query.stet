@@ -12,10 +12,13 @@ pub type Expression =
   | select(Selector)
   | measure(Measure, Selector, Window)
   | aggregate(Aggregate, LabelChoice, Expression)
-  | chain(Expression, List<(Operation, Expression)>)  // applied from left to right
+  | chain(Expression, List<Term>)  // applied from left to right
 
-// One use of an operator. The span is that of its symbol.
-pub data Operation { operator: Operator, span: Span, compared: LabelChoice }
+pub data Term { operator: Operator, operation: Operation, operand: Expression }
+
+// One use of an operator, with all that's needed to match its sides. The span is that of its
+// symbol.
+pub data Operation { symbol: Text, span: Span, compared: LabelChoice }
 
 pub type Window = Duration where it > 0s
 
@@ -110,24 +113,20 @@ fn read_chain(
   read_part: fn(edit Scanner) -> Expression fails scan.ParseError | TooDeep,
 ) -> Expression {
   first = read_part(edit input)
-  var links = List<(Operation, Expression)>()
-  while read_operation(edit input, operators) is some(operation) {
-    links.push((operation, read_part(edit input)))
+  var links = List<Term>()
+  while operators.first_where(operator => input.eat_token(operator.symbol)) is some(operator) {
+    operation = read_operation(edit input, operator.symbol)
+    links.push(Term { operator, operation, operand: read_part(edit input) })
   }
 
   if links.is_empty() { first } else { :chain(first, links) }
 }
 
-fn read_operation(edit input: Scanner, operators: [Operator]) -> Operation? {
-  for operator in operators {
-    if input.eat_token(operator.symbol) {
-      span = span_of_last(input, operator.symbol)
-      compared = read_label_choice(edit input, "on", "ignoring") else LabelChoice.all_but([])
-      return Operation { operator, span, compared }
-    }
-  }
-
-  none
+// Reads the rest of an operation whose symbol has just been read.
+fn read_operation(edit input: Scanner, symbol: Str) -> Operation {
+  span = span_of_last(input, symbol)
+  compared = read_label_choice(edit input, "on", "ignoring") else LabelChoice.all_but([])
+  Operation { symbol, span, compared }
 }
 
 fn read_number(edit input: Scanner) -> Finite {
@@ -149,13 +148,9 @@ fn read_operand(edit input: Scanner) -> Expression {
   }
 
   if input.eat_token("-") {
-    negation = Operation {
-      operator: :minus,
-      span: span_of_last(input, "-"),
-      compared: :all_but([]),
-    }
-
-    return :chain(:number(0.0), [(negation, read_operand(edit input))])
+    operation = Operation { symbol: "-", span: span_of_last(input, "-"), compared: :all_but([]) }
+    negation = Term { operator: :minus, operation, operand: read_operand(edit input) }
+    return :chain(:number(0.0), [negation])
   }
 
   if input.skip_to_token() is some('0'..='9' | '.') { return :number(read_number(edit input)) }
