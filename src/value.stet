@@ -10,6 +10,10 @@ pub type Value =
 // A number is partial if it was worked out with some data missing.
 pub type Coverage = complete | partial
 
+pub fn Coverage.along_with(self, other: Coverage) -> Coverage {
+  if self == :complete { other } else { :partial }
+}
+
 pub fn Value.of(number: F64, coverage: Coverage = :complete) -> Value {
   if number.is_finite() { :known(number, coverage) } else { :undefined }
 }
