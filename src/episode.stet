@@ -1,0 +1,51 @@
+// Turns each series' states across a period into episodes. A step is known by its index.
+import ./state { Relation, State }
+import ./timeline { Finite }
+import ./value { Coverage }
+
+// A whole run of met steps, which has a peak, or of unknown ones, which has none.
+pub data Episode { first: Int, last: Int, peak: Peak? }
+
+pub data Peak { number: Finite, step: Int, coverage: Coverage }
+
+// A tie goes to the earlier step.
+fn Peak.followed_by(self, later: Peak, relation: Relation) -> Peak {
+  is_beaten = match relation {
+    :above | :at_least => later.number > @number
+    :below | :at_most => later.number < @number
+  }
+
+  best = if is_beaten { later } else { self }
+  Peak { ..best, coverage: @coverage.along_with(later.coverage) }
+}
+
+// One series' episodes so far. It takes no room for each step, so a period can be of any length.
+pub type History {
+  relation: Relation,  // the first comparison's
+  step_count: Int = 0,
+  pub readonly episodes: List<Episode> = [],
+}
+
+pub fn History.new(relation: Relation) -> History { History { relation } }
+
+// Takes the state of the next step.
+pub fn History.add(edit self, state: State) {
+  step = @step_count
+  @step_count += 1
+  peak: Peak? = match state {
+    :met(number, coverage) => Peak { number, step, coverage }
+    :unknown => none
+    :clear => return
+  }
+
+  if edit @episodes.last() is some(latest)
+      and latest.last == step - 1
+      and (latest.peak is none) == (peak is none) {
+    latest.last = step
+    if (latest.peak, peak) is (some(so_far), some(next)) {
+      latest.peak = so_far.followed_by(next, @relation)
+    }
+  } else {
+    @episodes.push(Episode { first: step, last: step, peak })
+  }
+}
