@@ -49,3 +49,17 @@ pub fn History.add(edit self, state: State) {
     @episodes.push(Episode { first: step, last: step, peak })
   }
 }
+
+// An episode, and the position of its series.
+pub data Finding { series: Size, episode: Episode }
+
+// Puts the episodes of all the series in order of their first steps, and then of their series.
+pub fn findings_in(histories: [History]) -> List<Finding> {
+  var findings = List<Finding>()
+  for series, history in histories {
+    for episode in history.episodes { findings.push(Finding { series, episode }) }
+  }
+
+  findings.sort_by(finding => (finding.episode.first, finding.series))
+  findings
+}

@@ -412,6 +412,137 @@ test "CSV has every digit, and an empty cell where there's no number" with scena
   })
 }
 
+// Saves series that have a value for each minute from 10:00, or `_` where there's none, as m.txt.
+fn save_minutely(all: [(Str, Str)]) {
+  var text = ""
+  for (header, values) in all {
+    text.add("{header}\n")
+    for minute, value in values.words().list() {
+      if value != "_" { text.add("2027-01-05T10:{minute.zero_pad(2)}:00Z {value}\n") }
+    }
+  }
+
+  write_file("m.txt", text)
+}
+
+fn ask_each(options: Str, queries: [Str]) -> CommandResult {
+  run_command("m.txt {options} " + queries.map(query => shlex.join(["-q", query])).join(" "))
+}
+
+test "`when` lists the episodes in order of time, and a gap as unknown" with scenarios {
+  with_tool(() => {
+    save_minutely([
+      (`counter requests{host="web1"}`, "0 1000 2000 3000 4000 5000 6000 7000"),
+      (`counter errors{host="web1"}`, "0 10 20 30 40 120 130 140"),
+      (`counter requests{host="web2"}`, "5000 6000 7000 8000 _ _ 300 1300"),
+      (`counter errors{host="web2"}`, "50 60 260 760 _ _ 90 190"),
+      (`counter requests{host="web3"}`, "0 1000 2000 3000 4000 5000 6000 7000"),
+      (`counter errors{host="web3"}`, "0 10 20 30 40 50 60 70"),
+    ])
+    expect ask_each("--from 2027-01-05T10:01:00Z --step 1m", [
+      "when 100 * increase(errors[1m]) / increase(requests[1m]) > 5",
+    ])
+      == prints([
+        "host  from                  to                       peak  at",
+        "web2  2027-01-05T10:02:00Z  2027-01-05T10:03:00Z       50  2027-01-05T10:03:00Z",
+        "web2  2027-01-05T10:04:00Z  2027-01-05T10:06:00Z  unknown",
+        "web1  2027-01-05T10:05:00Z  2027-01-05T10:05:00Z        8  2027-01-05T10:05:00Z",
+        "web2  2027-01-05T10:07:00Z  2027-01-05T10:07:00Z       10  2027-01-05T10:07:00Z",
+      ])
+  })
+}
+
+test "each comparison goes by all the digits, and has its own kind of peak" with scenarios {
+  with_tool(() => {
+    save_minutely([
+      (`gauge load{host="web1"}`, "5 7 7 5.0000001 5 -2 -2 6"),
+      (`gauge load{host="web2"}`, "6 5 5 5 5 5 5 5"),
+    ])
+    queries: List<Str> = ["when load > 5", "when load >= 5", "when load < 5", "when load <= 5"]
+    expect ask_each("--step 1m --format csv", queries) == prints([
+      "labels,from,to,peak,at,status",
+      `"{host=""web2""}",2027-01-05T10:00:00Z,2027-01-05T10:00:00Z,6,2027-01-05T10:00:00Z,complete`,
+      `"{host=""web1""}",2027-01-05T10:01:00Z,2027-01-05T10:03:00Z,7,2027-01-05T10:01:00Z,complete`,
+      `"{host=""web1""}",2027-01-05T10:07:00Z,2027-01-05T10:07:00Z,6,2027-01-05T10:07:00Z,complete`,
+      "labels,from,to,peak,at,status",
+      `"{host=""web1""}",2027-01-05T10:00:00Z,2027-01-05T10:04:00Z,7,2027-01-05T10:01:00Z,complete`,
+      `"{host=""web2""}",2027-01-05T10:00:00Z,2027-01-05T10:07:00Z,6,2027-01-05T10:00:00Z,complete`,
+      `"{host=""web1""}",2027-01-05T10:07:00Z,2027-01-05T10:07:00Z,6,2027-01-05T10:07:00Z,complete`,
+      "labels,from,to,peak,at,status",
+      `"{host=""web1""}",2027-01-05T10:05:00Z,2027-01-05T10:06:00Z,-2,2027-01-05T10:05:00Z,complete`,
+      "labels,from,to,peak,at,status",
+      `"{host=""web1""}",2027-01-05T10:00:00Z,2027-01-05T10:00:00Z,5,2027-01-05T10:00:00Z,complete`,
+      `"{host=""web2""}",2027-01-05T10:01:00Z,2027-01-05T10:07:00Z,5,2027-01-05T10:01:00Z,complete`,
+      `"{host=""web1""}",2027-01-05T10:04:00Z,2027-01-05T10:06:00Z,-2,2027-01-05T10:05:00Z,complete`,
+    ])
+  })
+}
+
+test "a partial side marks a peak, or makes a failed comparison unknown" with scenarios {
+  with_tool(() => {
+    save_minutely([
+      (`gauge queue{host="web1"}`, "10 90 120 70 20 10 10"),
+      (`gauge queue{host="web2"}`, "10 60 _ _ _ 10 10"),
+    ])
+    expect ask_each("--step 1m --lookback 30s", [
+      "when sum(queue) > 100",
+      "when sum(queue) < 50",
+      `when queue{host="web1"} > sum(queue) / 2`,
+    ])
+      == prints([
+        "from                  to                       peak  at",
+        "2027-01-05T10:01:00Z  2027-01-05T10:02:00Z     *150  2027-01-05T10:01:00Z",
+        "2027-01-05T10:03:00Z  2027-01-05T10:04:00Z  unknown",
+        "* partial: worked out with some data missing",
+        "from                  to                       peak  at",
+        "2027-01-05T10:00:00Z  2027-01-05T10:00:00Z       20  2027-01-05T10:00:00Z",
+        "2027-01-05T10:02:00Z  2027-01-05T10:03:00Z  unknown",
+        "2027-01-05T10:04:00Z  2027-01-05T10:06:00Z      *20  2027-01-05T10:04:00Z",
+        "* partial: worked out with some data missing",
+        "host  from                  to                    peak  at",
+        "web1  2027-01-05T10:01:00Z  2027-01-05T10:04:00Z  *120  2027-01-05T10:02:00Z",
+        "* partial: worked out with some data missing",
+      ])
+  })
+}
+
+test "`when` works across many steps, at one moment, and on a metric called when" with scenarios {
+  with_tool(() => {
+    save_minutely([(`gauge when{host="web1"}`, "7 9 8 1 1")])
+    script: List<Str> = [
+      ":step 1s",
+      "when when > 5",
+      ":at 2027-01-05T10:02:00Z",
+      "when when > 5",
+      "when when > 8",
+      `when when{host="db1"} > 5`,
+      "when - 5",
+    ]
+    result = run_command("m.txt", input: script.join("\n") + "\n")
+    expect result.exit_code == 0
+      and result.stdout.lines() == [
+        "host  from                  to                    peak  at",
+        "web1  2027-01-05T10:00:00Z  2027-01-05T10:02:59Z     9  2027-01-05T10:01:00Z",
+        "host  from                  to                    peak  at",
+        "web1  2027-01-05T10:02:00Z  2027-01-05T10:02:00Z     8  2027-01-05T10:02:00Z",
+        "no episodes",
+        "no series",
+        "host  2027-01-05T10:02:00Z",
+        "web1                     3",
+      ]
+  })
+}
+
+test "a table of episodes only has columns for the labels of its rows" with scenarios {
+  with_tool(() => {
+    save_minutely([(`gauge load{canary="yes", host="a"}`, "1"), (`gauge load{host="b"}`, "9")])
+    expect ask_each("", ["when load > 5"]) == prints([
+      "host  from                  to                    peak  at",
+      "b     2027-01-05T10:00:00Z  2027-01-05T10:00:00Z     9  2027-01-05T10:00:00Z",
+    ])
+  })
+}
+
 fn read_csv(output: Str) -> List<(Int, Text, model.Cell)> {
   csv.rows(output, ',')[1..].map(row => {
     now = time.parse(row[0]) else panic("the first column is a time")

@@ -5,6 +5,19 @@ pub type Step = Duration where it > 0s, "must be above zero"
 pub data Period { start: Moment, end: Moment, step: Step } where start <= end
 pub type When = moment(Moment) | period(Period)
 
+// One moment counts as a period of one step, whose length makes no difference.
+pub fn When.as_period(self) -> Period {
+  claim match self {
+    :moment(now) => result.start == now and result.step_count() == 1
+    :period(period) => result == period
+  }
+
+  match self {
+    :moment(now) => Period { start: now, end: now, step: 1s }
+    :period(period) => period
+  }
+}
+
 pub data EndsBeforeStart { start: Moment, end: Moment }
 
 pub fn EndsBeforeStart.message(self) -> Text {

@@ -1,7 +1,7 @@
 // Runs a query in two stages. Planning works out from labels alone which series the result has and
 // where each comes from, and is the only stage that can fail. The plan then gives their values at
 // any moment.
-part plan_rules
+part plan_condition, plan_rules
 
 import glob
 import ./command { Lookback }
@@ -12,8 +12,10 @@ import ./labels { Labels, are_distinct, have_only, names_in }
 import ./matching
 import ./pairing { Pair, Sides, Unpaired }
 import ./query {
-  Expression, Filter, LabelChoice, Name, Operation, Selector, Term, Window, check_names, listed,
+  Condition, Expression, Filter, Inequality, LabelChoice, Name, Operation, Selector, Term, Window,
+  check_names, listed,
 }
+import ./state { Relation, State }
 import ./timeline { Finite, Sample, Timeline, has_no_gap_over, has_no_negatives }
 import ./value { Aggregate, Operator, Value }
 

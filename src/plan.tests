@@ -29,11 +29,16 @@ fn load(saved: Str) -> Dataset {
   loader.finish()
 }
 
+fn expression_of(text: Str) -> Expression {
+  :values(expression) = query.parse(text) else panic("this isn't a `when` query")
+  expression
+}
+
 // Returns the answer in one line: any warnings and then each series, or else the error.
 fn ask(text: Str, second: Int = 20, saved: Str = file, lookback: Lookback = 15s) -> Text {
   var warnings = List<Diagnostic>()
   measurements = load(saved)
-  plan = Plan.of(query.parse(text), measurements, edit warnings) catch e {
+  plan = Plan.of(expression_of(text), measurements, edit warnings) catch e {
     return "error at {e.span.start}: {e.message}"
   }
 
@@ -206,7 +211,7 @@ fn outcome(edit rng: Rng, all: [model.Series], text: Str) -> List<Text> {
   var warnings = List<Diagnostic>()
   (one, two) = model.make_files(edit rng, all)
   measurements = load(one + two)
-  plan = Plan.of(query.parse(text), measurements, edit warnings) catch e {
+  plan = Plan.of(expression_of(text), measurements, edit warnings) catch e {
     return ["error at {e.span.start}"]
   }
 
@@ -236,7 +241,7 @@ test "lacking a label is the same as having some other value for it" (seed: u64)
 // Returns the value of each series, or none if the query is refused.
 fn values_of(text: Str, measurements: Dataset) -> Map<Labels, Value>? {
   var warnings = List<Diagnostic>()
-  plan = Plan.of(query.parse(text), measurements, edit warnings) catch _ { return none }
+  plan = Plan.of(expression_of(text), measurements, edit warnings) catch _ { return none }
   values = plan.values_at(Moment.from_seconds(6), 6s)
   Map.of_pairs(List.filled_by(values.size, at => (plan.labels[at], values[at])))
 }
@@ -328,7 +333,7 @@ test "a label that an aggregate has dropped no longer keeps a left-out series fr
 test "a long list of series is cut short" {
   var loader = Loader.new(), warnings = List<Diagnostic>()
   for host in 0..10 { loader.add_line("gauge up\{host=\"{host}\"}") }
-  _ = Plan.of(query.parse(`up / up{host="3"}`), loader.finish(), edit warnings)
+  _ = Plan.of(expression_of(`up / up{host="3"}`), loader.finish(), edit warnings)
   expect warnings.map(warning => warning.details)
     == [[0, 1, 2, 4, 5, 6, 7, 8].map(host => "  \{host=\"{host}\"}") + ["  and 1 more"]]
 }

@@ -3,9 +3,22 @@ import scan { Scanner }
 import time
 import ./counter { Measure }
 import ./diagnostic { Diagnostic, Span }
+import ./state { Relation }
 import ./syntax
 import ./timeline { Finite }
 import ./value { Aggregate, Operator }
+
+pub type Query = values(Expression) | episodes(Condition)
+
+// What follows `when`.
+pub data Condition { first: Inequality }
+
+pub data Inequality {
+  left: Expression,
+  relation: Relation,
+  operation: Operation,
+  right: Expression,
+}
 
 pub type Expression =
   | number(Finite)
@@ -79,23 +92,65 @@ pub table Comparison | symbol: Str {
 // Keeps a query from overflowing the stack, here or when it's run.
 const max_nesting = 200
 
-pub fn parse(text: Str) -> Expression {
-  var input = scan.new(text, syntax.comments)
-  read_query(edit input) catch e {
+pub fn parse(text: Str) -> Query {
+  read_query(text) catch e {
     fail Diagnostic { span: Span { start: e.offset, end: e.offset }, message: e.message }
   }
 }
 
-fn read_query(edit input: Scanner) -> Expression {
-  expression = read_sum(edit input) catch TooDeep {} {
+// A metric may be called `when`, so that's only a keyword if the text isn't an ordinary query. If
+// it can't be read either way, the error is from the reading that got further.
+fn read_query(text: Str) -> Query {
+  var plain = scan.new(text, syntax.comments), input = scan.new(text, syntax.comments)
+  Query.values(read_values(edit plain)) catch plain_error {
+    if not input.eat_keyword("when", syntax.name_bytes) { fail plain_error }
+
+    Query.episodes(read_condition(edit input)) catch error {
+      fail if input.offset() > plain.offset() { error } else { plain_error }
+    }
+  }
+}
+
+fn read_values(edit input: Scanner) -> Expression {
+  expression = read_outermost(edit input)
+  expect_end(edit input, "an operator or the end of the query")
+  expression
+}
+
+fn read_condition(edit input: Scanner) -> Condition {
+  first = read_inequality(edit input)
+  expect_end(edit input, "an operator or the end of the query")
+  Condition { first }
+}
+
+fn read_inequality(edit input: Scanner) -> Inequality {
+  left = read_outermost(edit input)
+  relation = Relation.all.first_where(relation => input.eat_token(relation.symbol))
+    else fail input.error("expected `>`, `>=`, `<` or `<=`")
+  operation = read_operation(edit input, relation.symbol)
+  Inequality { left, relation, operation, right: read_outermost(edit input) }
+}
+
+fn expect_end(edit input: Scanner, expected: Str) {
+  refuse_comparison(edit input)
+  if input.skip_to_token() is not none { fail input.error("expected {expected}") }
+}
+
+fn expect_close(edit input: Scanner) {
+  refuse_comparison(edit input)
+  input.expect_token(")")
+}
+
+fn refuse_comparison(edit input: Scanner) {
+  if input.skip_to_token() is some('<' | '>') {
+    fail input.error("a comparison can only go straight after `when`, as in: when load > 5")
+  }
+}
+
+fn read_outermost(edit input: Scanner) -> Expression {
+  read_sum(edit input) catch TooDeep {} {
     fail input.error("the query is nested more than {max_nesting} deep")
   }
-
-  if input.skip_to_token() is not none {
-    fail input.error("expected an operator or the end of the query")
-  }
-
-  expression
 }
 
 fn read_sum(edit input: Scanner) -> Expression {
@@ -143,7 +198,7 @@ fn read_operand(edit input: Scanner) -> Expression {
 
   if input.eat_token("(") {
     inner = read_sum(edit input)
-    input.expect_token(")")
+    expect_close(edit input)
     return inner
   }
 
@@ -185,7 +240,7 @@ fn read_aggregate(
 ) -> Expression {
   input.expect_token("(")
   operand = read_sum(edit input)
-  input.expect_token(")")
+  expect_close(edit input)
   choice = leading else read_label_choice(edit input, "by", "without") else LabelChoice.only([])
   :aggregate(aggregate, choice, operand)
 }
@@ -228,7 +283,7 @@ fn read_measure(edit input: Scanner, measure: Measure) -> Expression {
     "expected a duration above zero, such as 5m",
   )
   input.expect_token("]")
-  input.expect_token(")")
+  expect_close(edit input)
   :measure(measure, selector, window)
 }
 

@@ -3,7 +3,9 @@ import csv
 import printf
 import unicode { Align }
 import ./dataset { Dataset }
+import ./episode { Episode, Finding }
 import ./labels { Labels, names_in }
+import ./period { Period }
 import ./query { listed }
 import ./syntax
 import ./timeline { Finite }
@@ -73,12 +75,58 @@ pub fn csv_lines(labels: [Labels], step: Row) -> Text {
       :undefined => ("", "undefined")
     }
 
-    name = printf.replace_control_chars(series.written())
-    csv.add_exact_row(edit lines, [now, name, number, status], ',', line_ending: :lf)
+    csv.add_exact_row(edit lines, [now, csv_name(series), number, status], ',', line_ending: :lf)
   }
 
   lines
 }
+
+// A row for each episode, and a column for each label that those rows have.
+pub fn episodes_table(labels: [Labels], findings: [Finding], period: Period) -> Text {
+  shown = Set.of(findings.map(finding => finding.series))
+  names = names_in(shown.map(series => labels[series]))
+  var rows: List<List<Text>> = [names + ["from", "to", "peak", "at"]]
+  for Finding { series, episode } in findings {
+    times = [step_time(period, episode.first), step_time(period, episode.last)]
+    outcome: List<Text> = if episode.peak is some(peak) {
+      [cell(:known(peak.number, peak.coverage)), step_time(period, peak.step)]
+    } else {
+      ["unknown"]
+    }
+
+    rows.push(label_values(labels[series], names) + times + outcome)
+  }
+
+  unicode.format_table(rows, List.filled(names.size + 2, Align.left) + [Align.right])
+}
+
+pub const episodes_csv_header = "labels,from,to,peak,at,status"
+
+pub fn episode_csv_line(labels: Labels, episode: Episode, period: Period) -> Text {
+  (number, at, status): (Text, Text, Text) = if episode.peak is some(peak) {
+    ("{peak.number}", step_time(period, peak.step), peak.coverage.name)
+  } else {
+    ("", "", "unknown")
+  }
+
+  (first, last) = (step_time(period, episode.first), step_time(period, episode.last))
+  var line = ""
+  csv.add_exact_row(
+    edit line,
+    [csv_name(labels), first, last, number, at, status],
+    ',',
+    line_ending: :lf,
+  )
+  line
+}
+
+fn step_time(period: Period, step: Int) -> Text {
+  require 0 <= step < period.step_count()
+
+  syntax.format_time(period.moment(step))
+}
+
+fn csv_name(labels: Labels) -> Text { printf.replace_control_chars(labels.written()) }
 
 fn label_values(labels: Labels, names: [Text]) -> List<Text> {
   names.map(name => copy labels.value(name))

@@ -3,10 +3,12 @@ import io
 import ./command { BadCommand, Lookback }
 import ./dataset { Dataset }
 import ./diagnostic { Diagnostic }
+import ./episode { History }
 import ./period { EndsBeforeStart, Period, Step, When }
-import ./plan { Plan }
-import ./query
+import ./plan { ConditionPlan, Plan }
+import ./query { Condition, Expression }
 import ./report { Format, Row }
+import ./state { Relation }
 
 pub type Session {
   measurements: Dataset,
@@ -60,12 +62,23 @@ fn Session.interpret(edit self, line: Str) -> Outcome {
 }
 
 fn Session.answer(self, text: Str) {
+  match query.parse(text) {
+    :values(expression) => @show_values(expression, text)
+    :episodes(condition) => @list_episodes(condition, text)
+  }
+}
+
+fn print_warnings(warnings: [Diagnostic], text: Str) {
+  for warning in warnings { io.print_error(warning.render("warning", text)) }
+}
+
+fn Session.show_values(self, expression: Expression, text: Str) {
   claim before Session.print_moment(_, _, now) { @when == :moment(now) }
   claim before Session.print_period(_, _, period) { @when == :period(period) }
 
   var warnings = List<Diagnostic>()
-  plan = Plan.of(query.parse(text), @measurements, edit warnings)
-  for warning in warnings { io.print_error(warning.render("warning", text)) }
+  plan = Plan.of(expression, @measurements, edit warnings)
+  print_warnings(warnings, text)
   if @format == :csv { return @print_csv(plan) }
   if plan.labels.is_empty() { return print("no series") }
 
@@ -150,6 +163,46 @@ fn Session.print_csv(self, plan: Plan) {
       print(report.csv_lines(plan.labels, @row_at(plan, period.moment(index))))
     }
   }
+}
+
+fn Session.list_episodes(self, condition: Condition, text: Str) {
+  var warnings = List<Diagnostic>()
+  plan = ConditionPlan.of(condition, @measurements, edit warnings)
+  print_warnings(warnings, text)
+
+  period = @when.as_period()
+  findings = episode.findings_in(@histories(plan, condition.first.relation, period))
+  if @format == :csv {
+    print(report.episodes_csv_header)
+    for finding in findings {
+      print(report.episode_csv_line(plan.labels[finding.series], finding.episode, period))
+    }
+  } else if findings.is_empty() {
+    print(if plan.labels.is_empty() { "no series" } else { "no episodes" })
+  } else {
+    print(report.episodes_table(plan.labels, findings, period))
+    if findings.any(finding => finding.episode.peak?.coverage == :partial) {
+      print(report.partial_footnote)
+    }
+  }
+}
+
+// Returns a history for each of the plan's series.
+fn Session.histories(
+  self,
+  plan: ConditionPlan,
+  relation: Relation,
+  period: Period,
+) -> List<History> {
+  if plan.labels.is_empty() { return [] }
+
+  var histories = List.filled(plan.labels.size, History.new(relation))
+  for step in 0..period.step_count() {
+    states = plan.states_at(period.moment(step), @lookback)
+    for series in 0..histories.size { histories[series].add(states[series]) }
+  }
+
+  histories
 }
 
 fn print(lines: Str) { Console.print(lines.trim_suffix("\n")) }
