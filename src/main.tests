@@ -543,6 +543,61 @@ test "a table of episodes only has columns for the labels of its rows" with scen
   })
 }
 
+test "comparisons and `and` match series as arithmetic does, with its warning" with scenarios {
+  with_tool(() => {
+    save_minutely([
+      (`gauge failed{host="web1", region="eu"}`, "0 0 6 8 1"),
+      (`gauge jobs{host="web1", region="eu"}`, "0 0 10 10 10"),
+      (`gauge failed{host="web2", region="eu"}`, "1 5 9 9 9"),
+      (`gauge jobs{host="web2", region="eu"}`, "1 10 _ 12 10"),
+      (`gauge failed{host="web3", region="us"}`, "9 9 9 9 9"),
+      (`gauge jobs{host="web3", region="us"}`, "10 10 10 10 10"),
+      (`gauge limit{region="eu"}`, "0.5 0.5 0.5 0.5 0.5"),
+    ])
+    result = ask_each("--step 1m --lookback 30s", [
+      "when failed / jobs >= on (region) limit",
+      "when failed / jobs >= on (region) limit and jobs > 1",
+    ])
+    expect result.exit_code == 0
+      and result.stdout.lines() == [
+        "host  region  from                  to                       peak  at",
+        "web1  eu      2027-01-05T10:00:00Z  2027-01-05T10:01:00Z  unknown",
+        "web2  eu      2027-01-05T10:00:00Z  2027-01-05T10:01:00Z        1  2027-01-05T10:00:00Z",
+        "web1  eu      2027-01-05T10:02:00Z  2027-01-05T10:03:00Z      0.8  2027-01-05T10:03:00Z",
+        "web2  eu      2027-01-05T10:02:00Z  2027-01-05T10:02:00Z  unknown",
+        "web2  eu      2027-01-05T10:03:00Z  2027-01-05T10:04:00Z      0.9  2027-01-05T10:04:00Z",
+        "host  region  from                  to                       peak  at",
+        "web2  eu      2027-01-05T10:01:00Z  2027-01-05T10:01:00Z      0.5  2027-01-05T10:01:00Z",
+        "web1  eu      2027-01-05T10:02:00Z  2027-01-05T10:03:00Z      0.8  2027-01-05T10:03:00Z",
+        "web2  eu      2027-01-05T10:02:00Z  2027-01-05T10:02:00Z  unknown",
+        "web2  eu      2027-01-05T10:03:00Z  2027-01-05T10:04:00Z      0.9  2027-01-05T10:04:00Z",
+      ]
+    expect result.stderr.lines().filter(line => line.starts_with("warning")) == [
+      "warning at 1:20: `>=` leaves out 1 series on its left with no partner on (region)",
+      "warning at 1:20: `>=` leaves out 1 series on its left with no partner on (region)",
+      "warning at 1:41: `and` leaves out 1 series on its right with no partner on (host, region)",
+    ]
+  })
+}
+
+test "a clash is blamed on its own comparison or `and`" with scenarios {
+  with_tool(() => {
+    save_minutely([
+      (`gauge errors{code="500", host="web1"}`, "3"),
+      (`gauge errors{code="503", host="web1"}`, "4"),
+      (`gauge requests{host="web1", method="GET"}`, "50"),
+      (`gauge requests{host="web1", method="POST"}`, "20"),
+    ])
+    for (query, error) in [
+      ("when 2 * errors > 1 and requests > 10", "error at 1:21: `and` is ambiguous"),
+      ("when 2 > 1 and errors <= requests", "error at 1:23: `<=` is ambiguous"),
+    ] {
+      result = ask_each("", [query])
+      expect result.exit_code == 1 and result.stdout == "" and result.stderr.starts_with(error)
+    }
+  })
+}
+
 fn read_csv(output: Str) -> List<(Int, Text, model.Cell)> {
   csv.rows(output, ',')[1..].map(row => {
     now = time.parse(row[0]) else panic("the first column is a time")

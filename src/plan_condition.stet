@@ -2,10 +2,13 @@
 part of plan
 
 // Like a Plan, but it gives each series a state in place of a value.
-pub type ConditionPlan { pub readonly labels: List<Labels>, first: Check }
+pub type ConditionPlan { pub readonly labels: List<Labels>, first: Check, clauses: List<Clause> }
 
 // A comparison that has been planned.
 data Check { left: Operand, relation: Relation, right: Operand, pairing: Pairing }
+
+// An `and`. The pairing's left side is all that comes before it, and its right side is the check.
+data Clause { pairing: Pairing, check: Check }
 
 pub fn ConditionPlan.of(
   condition: Condition,
@@ -14,16 +17,34 @@ pub fn ConditionPlan.of(
 ) -> ConditionPlan {
   from measurements
 
-  (first, labels) = plan_check(condition.first, measurements, edit warnings)
-  ConditionPlan { labels, first }
+  start = plan_check(condition.first, measurements, edit warnings)
+  var labels = take start.labels, names = take start.names, clauses = List<Clause>()
+  for (operation, inequality) in condition.rest {
+    next = plan_check(inequality, measurements, edit warnings)
+    sides = Sides {
+      operation,
+      left: labels,
+      right: next.labels,
+      left_names: names,
+      right_names: next.names,
+    }
+
+    joined = join(sides, edit warnings)
+    clauses.push(Clause { pairing: joined.pairing, check: next.check })
+    labels = joined.labels
+    names = joined.names
+  }
+
+  ConditionPlan { labels, first: take start.check, clauses }
 }
 
-// Also returns the labels of the comparison's series.
+data CheckPlan { check: Check, labels: List<Labels>, names: List<Text> }
+
 fn plan_check(
   inequality: Inequality,
   measurements: Dataset,
   edit warnings: List<Diagnostic>,
-) -> (Check, List<Labels>) {
+) -> CheckPlan {
   from measurements
 
   left = Plan.of(inequality.left, measurements, edit warnings)
@@ -44,12 +65,18 @@ fn plan_check(
     pairing: joined.pairing,
   }
 
-  (check, joined.labels)
+  CheckPlan { check, labels: joined.labels, names: joined.names }
 }
 
 // Returns a state for each of `labels`.
 pub fn ConditionPlan.states_at(self, now: Moment, lookback: Lookback) -> List<State> {
-  @first.states_at(now, lookback)
+  var states = @first.states_at(now, lookback)
+  for clause in @clauses {
+    next = clause.check.states_at(now, lookback)
+    states = clause.pairing.pairs.map(pair => state.both(states[pair.0], next[pair.1]))
+  }
+
+  states
 }
 
 fn Check.states_at(self, now: Moment, lookback: Lookback) -> List<State> {

@@ -10,8 +10,8 @@ import ./value { Aggregate, Operator }
 
 pub type Query = values(Expression) | episodes(Condition)
 
-// What follows `when`.
-pub data Condition { first: Inequality }
+// What follows `when`. Each operation is an `and`, and they're applied from left to right.
+pub data Condition { first: Inequality, rest: List<(Operation, Inequality)> }
 
 pub data Inequality {
   left: Expression,
@@ -119,8 +119,14 @@ fn read_values(edit input: Scanner) -> Expression {
 
 fn read_condition(edit input: Scanner) -> Condition {
   first = read_inequality(edit input)
-  expect_end(edit input, "an operator or the end of the query")
-  Condition { first }
+  var rest = List<(Operation, Inequality)>()
+  while input.eat_keyword("and", syntax.name_bytes) {
+    operation = read_operation(edit input, "and")
+    rest.push((operation, read_inequality(edit input)))
+  }
+
+  expect_end(edit input, "an operator, `and` or the end of the query")
+  Condition { first, rest }
 }
 
 fn read_inequality(edit input: Scanner) -> Inequality {
@@ -143,7 +149,7 @@ fn expect_close(edit input: Scanner) {
 
 fn refuse_comparison(edit input: Scanner) {
   if input.skip_to_token() is some('<' | '>') {
-    fail input.error("a comparison can only go straight after `when`, as in: when load > 5")
+    fail input.error("a comparison can only go after `when` or `and`, as in: when a > 1 and a < 9")
   }
 }
 

@@ -21,17 +21,21 @@ test "a comparison in the wrong place is pointed at" {
     "when (load > 5)",
     "when -(load > 5)",
     "when 9 > load > 1",
+    "when load < 9 and (load > 1)",
     "when 0 < count(load > 5)",
     "when rate(c[5m] > 5)",
   )
   expect error_of(text)
-    .starts_with("{text.find_last('>') else -1}: a comparison can only go straight after `when`")
+    .starts_with("{text.find_last('>') else -1}: a comparison can only go after `when`")
 }
 
 test "a mistake in a comparison is pointed at" {
   expect error_of(each("when load ", "when load == 5", "when load != 5"))
     == "10: expected `>`, `>=`, `<` or `<=`"
   expect error_of("when load >") == "11: expected a metric, a function or a number"
+  expect error_of("when load > 1 and load") == "22: expected `>`, `>=`, `<` or `<=`"
+  expect error_of("when load > 1 " + each("or", "android") + " load > 2")
+    .starts_with("14: expected an operator, `and`")
   expect error_of("when rat(c[5m]) > 1") == "5: there's no function called rat"
   expect error_of("when " + "(".repeat(999)).ends_with("the query is nested more than 200 deep")
 }

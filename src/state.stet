@@ -48,6 +48,23 @@ pub fn Relation.compare(self, left: Value, right: Value) -> State {
   if holds { :met(a, coverage) } else if coverage == :complete { :clear } else { :unknown }
 }
 
+// This is `and`.
+pub fn both(left: State, right: State) -> State {
+  claim (result is :clear) == (left is :clear or right is :clear)
+  claim (result is :met(_, _)) == (left is :met(_, _) and right is :met(_, _))
+  claim if result is :met(number, coverage) {
+    left is :met(first, _)
+      and identical(number, first)
+      and (coverage == :complete) == (left is :met(_, :complete) and right is :met(_, :complete))
+  }
+
+  match (left, right) {
+    (:clear, _) | (_, :clear) => :clear
+    (:unknown, _) | (_, :unknown) => :unknown
+    (:met(number, coverage), :met(_, other)) => :met(number, coverage.along_with(other))
+  }
+}
+
 test "a comparison goes by all the digits" {
   five = Value.of(5.0)
   for (number, holding) in [(5.0000001, ">= >"), (5.0, ">= <="), (4.9999999, "<= <")] {
@@ -74,4 +91,12 @@ test "a partial side can meet a comparison, but never clear it" {
   (left, right): (Coverage, Coverage) = each((:partial, :complete), (:complete, :partial))
   expect Relation.above.compare(Value.of(2.0, left), Value.of(1.0, right)) == :met(2.0, :partial)
   expect Relation.below.compare(Value.of(2.0, left), Value.of(1.0, right)) == :unknown
+}
+
+test "`and` is clear if either side is, and keeps the first number and any mark" {
+  met = State.met(1.0, :complete)
+  other = each(met, State.clear, State.unknown)
+  expect both(:clear, other) == :clear and both(other, :clear) == :clear
+  expect both(met, :unknown) == :unknown and both(:unknown, met) == :unknown
+  expect both(met, :met(2.0, :partial)) == :met(1.0, :partial)
 }
