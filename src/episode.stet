@@ -23,7 +23,7 @@ fn Peak.followed_by(self, later: Peak, relation: Relation) -> Peak {
 pub type History {
   relation: Relation,  // the first comparison's
   step_count: Int = 0,
-  pub readonly episodes: List<Episode> = [],
+  episodes: List<Episode> = [],
 }
 
 pub fn History.new(relation: Relation) -> History { History { relation } }
@@ -50,14 +50,28 @@ pub fn History.add(edit self, state: State) {
   }
 }
 
+// Returns the episodes of each stretch whose last step is at least `least` steps after its first. A
+// stretch is the episodes that have no clear step between them.
+fn History.lasting(self, least: Int) -> List<Episode> {
+  var kept = List<Episode>(), start = 0
+  for at, episode in @episodes {
+    if @episodes.get(at + 1)?.first == episode.last + 1 { continue }
+    if episode.last - @episodes[start].first >= least { kept.extend(@episodes[start..at + 1]) }
+    start = at + 1
+  }
+
+  kept
+}
+
 // An episode, and the position of its series.
 pub data Finding { series: Size, episode: Episode }
 
-// Puts the episodes of all the series in order of their first steps, and then of their series.
-pub fn findings_in(histories: [History]) -> List<Finding> {
+// Returns the lasting episodes of all the series, in order of their first steps and then their
+// series.
+pub fn findings_in(histories: [History], least: Int) -> List<Finding> {
   var findings = List<Finding>()
   for series, history in histories {
-    for episode in history.episodes { findings.push(Finding { series, episode }) }
+    for episode in history.lasting(least) { findings.push(Finding { series, episode }) }
   }
 
   findings.sort_by(finding => (finding.episode.first, finding.series))

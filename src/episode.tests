@@ -49,3 +49,11 @@ test "a step is in no episode if it's clear, and otherwise in one of its own kin
     expect around.all(episode => (episode.peak is none) == (state is :unknown))
   }
 }
+
+test "a stretch is kept or removed whole, and a gap doesn't cut it up" {
+  history = history_of("1.23.4?5.???")
+  expect history.lasting(0) == history.episodes
+  expect shown(history.lasting(1)) == "2-3:3@3 5-5:4@5 6-6:? 7-7:5@7 9-11:?"
+  expect shown(history.lasting(2)) == "5-5:4@5 6-6:? 7-7:5@7 9-11:?"
+  expect history.lasting(3).is_empty()
+}

@@ -598,6 +598,63 @@ test "a clash is blamed on its own comparison or `and`" with scenarios {
   })
 }
 
+test "`for` keeps whole stretches, gaps and all, if they last long enough" with scenarios {
+  with_tool(() => {
+    save_minutely([
+      (`gauge load{host="web1"}`, "1 9 8 9 1 9 9 1"),
+      (`gauge load{host="web2"}`, "1 1 7 _ _ 8 1 1"),
+      (`gauge load{host="web3"}`, "_ 1 1 1 1"),
+      (`gauge load{host="web4"}`, "9 9 1 1 1 1 1 9"),
+    ])
+    expect ask_each("--step 1m --lookback 30s --format csv", [
+      "when load > 5 for 2m",
+      "when load > 5 for 121s",
+      "when load > 5 for 7m",
+    ])
+      == prints([
+        "labels,from,to,peak,at,status",
+        `"{host=""web1""}",2027-01-05T10:01:00Z,2027-01-05T10:03:00Z,9,2027-01-05T10:01:00Z,complete`,
+        `"{host=""web2""}",2027-01-05T10:02:00Z,2027-01-05T10:02:00Z,7,2027-01-05T10:02:00Z,complete`,
+        `"{host=""web2""}",2027-01-05T10:03:00Z,2027-01-05T10:04:00Z,,,unknown`,
+        `"{host=""web2""}",2027-01-05T10:05:00Z,2027-01-05T10:05:00Z,8,2027-01-05T10:05:00Z,complete`,
+        `"{host=""web3""}",2027-01-05T10:05:00Z,2027-01-05T10:07:00Z,,,unknown`,
+        "labels,from,to,peak,at,status",
+        `"{host=""web2""}",2027-01-05T10:02:00Z,2027-01-05T10:02:00Z,7,2027-01-05T10:02:00Z,complete`,
+        `"{host=""web2""}",2027-01-05T10:03:00Z,2027-01-05T10:04:00Z,,,unknown`,
+        `"{host=""web2""}",2027-01-05T10:05:00Z,2027-01-05T10:05:00Z,8,2027-01-05T10:05:00Z,complete`,
+        "labels,from,to,peak,at,status",
+      ])
+  })
+}
+
+test "a misplaced comparison or an impossible `for` prints nothing but its error" with scenarios {
+  with_tool(() => {
+    save_minutely([(`gauge load{host="web1"}`, "9 9 9 9")])
+    result = ask_each("--step 2m --format csv", [
+      "load > 5",
+      "when load",
+      "when 1 < load < 10",
+      "when count(load > 5) > 0",
+      "when (load > 5)",
+      "when load > 5 for -1m",
+      "when load > 5 for 3m",
+      "when load > 5 for 2m",
+      ":at",
+      "when load > 5 for 1s",
+    ])
+    expect result.exit_code == 1
+      and result.stdout.lines() == [
+        "labels,from,to,peak,at,status",
+        `"{host=""web1""}",2027-01-05T10:00:00Z,2027-01-05T10:02:00Z,9,2027-01-05T10:00:00Z,complete`,
+      ]
+    errors = result.stderr.lines().filter_map(line => line.strip_prefix("error at "))
+    expect errors.map(error => error.cut(' ').0).join(" ")
+      == "1:6: 1:10: 1:15: 1:17: 1:12: 1:19: 1:19: 1:19:"
+    expect errors[6]
+      == "1:19: `for` is longer than the 120s from the period's first step to its last"
+  })
+}
+
 fn read_csv(output: Str) -> List<(Int, Text, model.Cell)> {
   csv.rows(output, ',')[1..].map(row => {
     now = time.parse(row[0]) else panic("the first column is a time")

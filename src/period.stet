@@ -47,6 +47,21 @@ pub fn Period.moment(self, index: Int) -> Moment {
   @start + @step * index
 }
 
+// The time from the first step to the last.
+pub fn Period.reach(self) -> Duration {
+  claim result.micros() == (@step_count() - 1) * @step.micros()
+
+  @step * (@step_count() - 1)
+}
+
+// Returns how far apart two steps' indexes have to be for the steps to be at least `length` apart.
+pub fn Period.steps_to_cover(self, length: Duration) -> Int {
+  claim result * @step.micros() >= length.micros()
+  claim (result - 1) * @step.micros() < length.micros()
+
+  length.micros().ceil_div(@step.micros())
+}
+
 test "the last step never passes the end" {
   period = Period.between(Moment.from_seconds(10), Moment.from_seconds(each(30, 39)), 10s)
   expect List.filled_by(period.step_count(), index => period.moment(index).seconds())

@@ -11,7 +11,10 @@ import ./value { Aggregate, Operator }
 pub type Query = values(Expression) | episodes(Condition)
 
 // What follows `when`. Each operation is an `and`, and they're applied from left to right.
-pub data Condition { first: Inequality, rest: List<(Operation, Inequality)> }
+pub data Condition { first: Inequality, rest: List<(Operation, Inequality)>, minimum: Minimum? }
+
+// The duration after `for`.
+pub data Minimum { length: Duration, span: Span } where length >= 0s
 
 pub data Inequality {
   left: Expression,
@@ -125,8 +128,24 @@ fn read_condition(edit input: Scanner) -> Condition {
     rest.push((operation, read_inequality(edit input)))
   }
 
-  expect_end(edit input, "an operator, `and` or the end of the query")
-  Condition { first, rest }
+  if not input.eat_keyword("for", syntax.name_bytes) {
+    expect_end(edit input, "an operator, `and`, `for` or the end of the query")
+    return Condition { first, rest, minimum: none }
+  }
+
+  minimum = read_minimum(edit input)
+  expect_end(edit input, "the end of the query")
+  Condition { first, rest, minimum }
+}
+
+fn read_minimum(edit input: Scanner) -> Minimum {
+  if input.skip_to_token() is some('-') { fail input.error("`for` can't be negative") }
+
+  word = input.eat_word(syntax.name_bytes)
+  span = span_of_last(input, word)
+  length = time.parse_duration(word)
+    else fail input.error_at(span.start, "expected a duration, such as 2m")
+  Minimum { length, span }
 }
 
 fn read_inequality(edit input: Scanner) -> Inequality {

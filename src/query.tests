@@ -6,8 +6,15 @@ fn error_of(text: Str) -> Text {
 test "`when` is a metric's name wherever that makes a whole query" {
   expect parse(each("when", "when - 5", "when -load", "when\{a=\"1\"} * 2", "when - (x)", "whenx"))
     is :values(_)
-  expect parse(each("when when > 5", "when -5 < x", "when(x)>=1", " # late\nwhen when-1<=when"))
-    is :episodes(_)
+  expect parse(
+    each(
+      "when when > 5",
+      "when -5 < x",
+      "when(x)>=1",
+      "when and < for and for < and for 0s",
+      " # late\nwhen when-1<=when",
+    )
+  ) is :episodes(_)
 }
 
 test "a comparison in the wrong place is pointed at" {
@@ -23,6 +30,7 @@ test "a comparison in the wrong place is pointed at" {
     "when 9 > load > 1",
     "when load < 9 and (load > 1)",
     "when 0 < count(load > 5)",
+    "when load < 9 for 2m > 1",
     "when rate(c[5m] > 5)",
   )
   expect error_of(text)
@@ -38,4 +46,12 @@ test "a mistake in a comparison is pointed at" {
     .starts_with("14: expected an operator, `and`")
   expect error_of("when rat(c[5m]) > 1") == "5: there's no function called rat"
   expect error_of("when " + "(".repeat(999)).ends_with("the query is nested more than 200 deep")
+}
+
+test "a mistake in `for` is pointed at" {
+  expect error_of("when x > 1 for " + each("-1m", "-1ns")) == "15: `for` can't be negative"
+  expect error_of("when x > 1 for " + each("", "2", "ever"))
+    == "15: expected a duration, such as 2m"
+  expect error_of("when x > 1 for 2m " + each("for 3m", "and x > 2"))
+    == "18: expected the end of the query"
 }

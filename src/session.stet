@@ -6,7 +6,7 @@ import ./diagnostic { Diagnostic }
 import ./episode { History }
 import ./period { EndsBeforeStart, Period, Step, When }
 import ./plan { ConditionPlan, Plan }
-import ./query { Condition, Expression }
+import ./query { Condition, Expression, Minimum }
 import ./report { Format, Row }
 import ./state { Relation }
 
@@ -168,10 +168,11 @@ fn Session.print_csv(self, plan: Plan) {
 fn Session.list_episodes(self, condition: Condition, text: Str) {
   var warnings = List<Diagnostic>()
   plan = ConditionPlan.of(condition, @measurements, edit warnings)
+  period = @when.as_period()
+  least = least_steps(condition.minimum, period)
   print_warnings(warnings, text)
 
-  period = @when.as_period()
-  findings = episode.findings_in(@histories(plan, condition.first.relation, period))
+  findings = episode.findings_in(@histories(plan, condition.first.relation, period), least)
   if @format == :csv {
     print(report.episodes_csv_header)
     for finding in findings {
@@ -185,6 +186,20 @@ fn Session.list_episodes(self, condition: Condition, text: Str) {
       print(report.partial_footnote)
     }
   }
+}
+
+// A `for` that no stretch could meet would always give `no episodes`, so it's refused.
+fn least_steps(minimum: Minimum?, period: Period) -> Int {
+  Minimum { length, span } = minimum else return 0
+  if length > period.reach() {
+    fail Diagnostic {
+      span,
+      message: "`for` is longer than the {period.reach()} from the period's first step to its last",
+      details: ["to ask about a longer period, use --step or :step"],
+    }
+  }
+
+  period.steps_to_cover(length)
 }
 
 // Returns a history for each of the plan's series.
