@@ -667,6 +667,7 @@ fn expect_refusal(result: CommandResult, refusal: model.Refusal, query: Str) {
   match refusal {
     :unknown_label => expect result.stderr.contains("has the label")
     :rate_of_gauge => expect result.stderr.contains("needs a counter, but g is a gauge")
+    :for_too_long => expect result.stderr.contains("`for` is longer than")
     :ambiguous(clash) => expect result.stderr == clash.text("error", query)
   }
 }
@@ -725,6 +726,58 @@ test "the made-up queries reach every kind of answer" with scenarios {
   ]
 }
 
+// Runs a made-up `when` query across a period or at one moment. Returns the kinds of answer that
+// came up.
+fn compare_episodes_with_model(seed: u64) -> List<Text> {
+  var rng = random.new(seed), kinds = List<Text>()
+  series = model.make_series(edit rng)
+  search = model.make_search(edit rng)
+  (one, two) = model.make_files(edit rng, series)
+  (start, step, lookback) = (rng.below(8), 1 + rng.below(3), rng.below(4))
+  is_moment = rng.below(5) == 0
+  moments =
+    List.filled_by(if is_moment { 1 } else { (13 - start) / step + 1 }, at => start + at * step)
+  query = search.text()
+  times = if is_moment { "--at {start}" } else { "--from {start} --to 13 --step {step}s" }
+  options = "one two {times} --lookback {lookback}s " + shlex.join(["-q", query])
+
+  scenarios.run(main, autostart: false, files: [("one", one.bytes), ("two", two.bytes)], () => {
+    as_csv = run_command("{options} --format csv")
+    as_table = run_command(options)
+    listing = search.listing(series, moments, lookback) catch refusal {
+      for result in [as_csv, as_table] { expect_refusal(result, refusal, query) }
+      if refusal is :for_too_long { kinds.push("too long") }
+      if refusal is :ambiguous(_) { kinds.push("ambiguous") }
+      return
+    }
+
+    stderr = listing.warnings.map(warning => warning.text("warning", query)).join("")
+    expect as_table == CommandResult { stdout: listing.table_text(), stderr }
+    expect as_csv.exit_code == 0 and as_csv.stderr == stderr
+    expect listing.csv_rows() == csv.rows(as_csv.stdout, ',')[1..]
+      .map(row => (row[..3] + [row[4]], model.Cell { number: row[3].to_float(), status: row[5] }))
+
+    kinds = listing.episodes.map(episode => episode.peak.status)
+    if listing.episodes.is_empty() { kinds.push(as_table.stdout.trim()) }
+    if stderr.contains("`and` leaves out") { kinds.push("no partner") }
+  })
+
+  kinds
+}
+
+test "episodes match the model's" (seed: u64) with scenarios {
+  _ = compare_episodes_with_model(seed)
+}
+
+test "the made-up `when` queries reach every kind of answer" with scenarios {
+  var kinds = Set<Text>()
+  for seed in 0..200 { kinds.extend(compare_episodes_with_model(u64(seed))) }
+  expect kinds.keys().sorted() == [
+    "ambiguous", "complete", "no episodes", "no partner", "no series", "partial", "too long",
+    "unknown",
+  ]
+}
+
 // Changes one byte of the text, or cuts the text off there.
 fn damaged(text: Str, position: u16, new_byte: u8?) -> List<u8> {
   var bytes = copy text.bytes
@@ -734,7 +787,10 @@ fn damaged(text: Str, position: u16, new_byte: u8?) -> List<u8> {
 }
 
 test "a damaged query is answered or refused" (position: u16, new_byte: u8?) with scenarios {
-  query = `-1.5e-1 * sum by (host) (rate(errors{code!~"é\"*"}[1m])) / on (host) requests # é`
+  query = each(
+    `-1.5e-1 * sum by (host) (rate(errors{code!~"é\"*"}[1m])) / on (host) requests # é`,
+    `when -errors{code!="é"} <= on () 1 and on (host) sum by (host) (requests) > 0 for 0s # é`,
+  )
   with_tool(() => {
     result = run_command("web", input: damaged(query, position, new_byte))
     expect result.exit_code

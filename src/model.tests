@@ -120,6 +120,42 @@ pub fn make_tree(edit rng: Rng, depth: Int) -> Tree {
   }
 }
 
+fn make_join(edit rng: Rng, symbol: Str, left: Tree, right: Tree) -> Tree {
+  clause = if rng.below(8) == 0 { some(pick(edit rng, ["on", "ignoring"])) } else { none }
+  :binary(symbol, clause, some_labels(edit rng), left, right)
+}
+
+fn make_comparison(edit rng: Rng, symbol: Str) -> Tree {
+  (left_depth, right_depth) = (rng.below(2), rng.below(2))
+  left = make_tree(edit rng, left_depth)
+  right: Tree = if rng.below(2) == 0 {
+    :number(rng.below(4))
+  } else {
+    make_tree(edit rng, right_depth)
+  }
+
+  make_join(edit rng, symbol, left, right)
+}
+
+// A `when` query. Its tree has comparisons and `and` as binary operators.
+pub data Search { tree: Tree, first_symbol: Text, seconds: Int? }
+
+pub fn make_search(edit rng: Rng) -> Search {
+  symbols = List.filled_by(max(rng.below(4), 1), _ => pick(edit rng, [">", ">=", "<", "<="]))
+  var tree = make_comparison(edit rng, symbols[0])
+  for symbol in symbols[1..] {
+    next = make_comparison(edit rng, symbol)
+    tree = make_join(edit rng, "and", tree, next)
+  }
+
+  seconds = if rng.below(2) == 0 { some(rng.below(8)) } else { none }
+  Search { tree, first_symbol: symbols[0], seconds }
+}
+
+pub fn Search.text(self) -> Text {
+  "when {@tree.text()}" + (@seconds.map(seconds => " for {seconds}s") else "")
+}
+
 // Puts the query inside an aggregate, and often some arithmetic, in which it's on the left.
 pub fn make_wrapper(edit rng: Rng, inner: Str) -> Text {
   clause = pick(edit rng, ["", "on ()", "on (a)", "ignoring (a)"])
@@ -181,10 +217,10 @@ pub data Cell { number: F64?, status: Text }
 
 pub data Line { tags: Tags, cell: Cell }
 
-// An error or a warning about one character of a query.
-pub data Remark { column: Int, message: Text, details: List<Text> }
+// An error or a warning about a part of a query.
+pub data Remark { column: Int, width: Int = 1, message: Text, details: List<Text> }
 
-pub type Refusal = unknown_label | rate_of_gauge | ambiguous(Remark)
+pub type Refusal = unknown_label | rate_of_gauge | for_too_long | ambiguous(Remark)
 
 fn cell_of(number: F64, is_complete: Bool = true) -> Cell {
   if not number.is_finite() { return Cell { number: none, status: "undefined" } }
@@ -292,7 +328,21 @@ fn aggregate(
   })
 }
 
+// A state is a cell too. One that's met has a number, and the others are "clear" or "unknown".
+fn judge(symbol: Str, left: Cell, right: Cell) -> Cell {
+  statuses = [left.status, right.status]
+  is_complete = statuses.all(status => status == "complete")
+  (clear, unknown) =
+    (Cell { number: none, status: "clear" }, Cell { number: none, status: "unknown" })
+  if statuses.has("clear") { return clear }
+
+  (some(a), some(b)) = (left.number, right.number) else return unknown
+  holds = symbol == "and" or symbol.has(if a == b { '=' } else if a < b { '<' } else { '>' })
+  if holds { cell_of(a, is_complete) } else if is_complete { clear } else { unknown }
+}
+
 fn calculate(symbol: Str, left: Cell, right: Cell) -> Cell {
+  if not "+-*/".contains(symbol) { return judge(symbol, left, right) }
   if left == missing() or right == missing() { return missing() }
 
   (a, b) = (left.number else F64.nan(), right.number else F64.nan())
@@ -332,6 +382,7 @@ fn clash(symbol: Str, column: Int, compared: [Int], left: [Line], right: [Line])
   key = List.filled_by(3, at => if compared.has(at) { left[0].tags[at] } else { 0 })
   Remark {
     column,
+    width: symbol.size,
     message: "`{symbol}` is ambiguous: {left.size} series on its left match {right.size} on its right",
     details: ["they match on {tags_text(key)}"]
       + clash_side("left", left)
@@ -358,6 +409,7 @@ fn left_out(
 
     remarks.push(Remark {
       column,
+      width: symbol.size,
       message: "`{symbol}` leaves out {alone.size} series on its {side} with no partner on "
         + list_text(compared),
       details: examples(alone),
@@ -478,9 +530,9 @@ fn Run.evaluate(edit self, tree: Tree, column: Int) -> List<Line> {
 
 pub data Answer { now: Int, lines: List<Line>, warnings: List<Remark> }
 
-pub fn answer(tree: Tree, all: [Series], now: Int, lookback: Int) -> Answer {
+pub fn answer(tree: Tree, all: [Series], now: Int, lookback: Int, column: Int = 1) -> Answer {
   var run = Run { all, now, lookback }
-  lines = run.evaluate(tree, 1)
+  lines = run.evaluate(tree, column)
   Answer { now, lines, warnings: run.warnings }
 }
 
@@ -496,32 +548,38 @@ fn Cell.text(self) -> Text {
   mark + if number.abs() < 1e5 { printf.format_double(number, 'g', 6) } else { number.to_fixed(0) }
 }
 
-fn Answer.time_text(self) -> Text { "1970-01-01T00:00:{@now.zero_pad(2)}Z" }
+fn time_text(second: Int) -> Text { "1970-01-01T00:00:{second.zero_pad(2)}Z" }
 
-// The first `left_columns` columns are aligned left, and the rest right.
-fn table_text(rows: [List<Text>], left_columns: Int, answers: [Answer]) -> Text {
-  if answers[0].lines.is_empty() { return "no series\n" }
-
+fn aligned(rows: [List<Text>], is_right: fn(Int) -> Bool) -> Text {
   var text = ""
   for row in rows {
     cells = List.filled_by(row.size, at => {
       width = rows.map(other => other[at].size).max() else 0
-      if at < left_columns { row[at].pad_end(width) } else { row[at].pad_start(width) }
+      if is_right(at) { row[at].pad_start(width) } else { row[at].pad_end(width) }
     })
 
     text.add("{cells.join("  ").trim_end()}\n")
   }
 
-  if answers.any(answer => answer.lines.any(line => line.cell.status == "partial")) {
-    text.add("* partial: worked out with some data missing\n")
-  }
-
   text
+}
+
+fn footnote(cells: [Cell]) -> Text {
+  if cells.all(cell => cell.status != "partial") { return "" }
+  "* partial: worked out with some data missing\n"
+}
+
+// The first `left_columns` columns are aligned left, and the rest right.
+fn table_text(rows: [List<Text>], left_columns: Int, answers: [Answer]) -> Text {
+  if answers[0].lines.is_empty() { return "no series\n" }
+
+  aligned(rows, at => at >= left_columns)
+    + footnote(answers.flat_map(answer => answer.lines.map(line => line.cell)))
 }
 
 pub fn moment_table(answer: Answer) -> Text {
   used = [0, 1, 2].filter(at => has_label(answer.lines, at))
-  heading = used.map(at => names[at]) + [answer.time_text()]
+  heading = used.map(at => names[at]) + [time_text(answer.now)]
   rows = answer.lines.map(line => used.map(at => tag_text(line.tags[at])) + [line.cell.text()])
   table_text([heading] + rows, used.size, [answer])
 }
@@ -531,13 +589,92 @@ pub fn period_table(answers: [Answer]) -> Text {
   headings = [0, 1, 2]
     .filter(at => has_label(lines, at))
     .map(at => [names[at]] + lines.map(line => tag_text(line.tags[at])))
-  rows = answers.map(answer => [answer.time_text()] + answer.lines.map(line => line.cell.text()))
+  rows = answers.map(answer => [time_text(answer.now)] + answer.lines.map(line => line.cell.text()))
   table_text(headings + rows, 1, answers)
 }
 
 pub fn Remark.text(self, severity: Str, query: Str) -> Text {
   "{severity} at 1:{@column}: {@message}\n"
     + "  | {query}\n"
-    + "  | {" ".repeat(@column - 1)}^\n"
+    + "  | {" ".repeat(@column - 1)}{"^".repeat(@width)}\n"
     + @details.map(detail => "  {detail}\n").join("")
+}
+
+// The times are in seconds.
+pub data Episode { tags: Tags, from: Int, to: Int, peak: Cell, at: Int? }
+
+pub data Listing { episodes: List<Episode>, series_count: Int, warnings: List<Remark> }
+
+// Returns the first and last of the cells around `at` that all pass the test.
+fn run_around(cells: [Cell], at: Int, belongs: fn(Cell) -> Bool) -> (Int, Int) {
+  var first = at, last = at
+  while first > 0 and belongs(cells[first - 1]) { first -= 1 }
+  while last < cells.size - 1 and belongs(cells[last + 1]) { last += 1 }
+  (first, last)
+}
+
+// Asks about each moment by itself, and then looks both ways from each step of each series.
+pub fn Search.listing(self, all: [Series], moments: [Int], lookback: Int) -> Listing {
+  answers = moments.map(now => answer(@tree, all, now, lookback, "when ".size + 1))
+  least = @seconds else 0
+  if least > moments[moments.size - 1] - moments[0] { fail Refusal.for_too_long }
+
+  var episodes = List<Episode>()
+  for step, now in moments {
+    for series, line in answers[step].lines {
+      if line.cell.status == "clear" { continue }
+
+      cells = answers.map(other => other.lines[series].cell)
+      is_met = line.cell.number is not none
+      (first, last) = run_around(cells, step, cell => if is_met {
+        cell.number is not none
+      } else {
+        cell.status == "unknown"
+      })
+
+      (start, end) = run_around(cells, step, cell => cell.status != "clear")
+      if first != step or moments[end] - moments[start] < least { continue }
+
+      own = cells[first..last + 1]
+      numbers = own.filter_map(cell => cell.number)
+      number = if @first_symbol.has('>') { numbers.max() } else { numbers.min() }
+      status = if own.any(cell => cell.status == "partial") { "partial" } else { line.cell.status }
+      at = numbers.find_where(other => other == number).map(offset => moments[first + offset])
+      episodes.push(Episode {
+        tags: line.tags,
+        from: now,
+        to: moments[last],
+        peak: Cell { number, status },
+        at,
+      })
+    }
+  }
+
+  Listing { episodes, series_count: answers[0].lines.size, warnings: answers[0].warnings }
+}
+
+// Returns the labels and the three times of each episode, and its peak.
+pub fn Listing.csv_rows(self) -> List<(List<Text>, Cell)> {
+  @episodes.map(episode => {
+    at = episode.at.map(second => time_text(second)) else ""
+    ([tags_text(episode.tags), time_text(episode.from), time_text(episode.to), at], episode.peak)
+  })
+}
+
+pub fn Listing.table_text(self) -> Text {
+  if @series_count == 0 { return "no series\n" }
+  if @episodes.is_empty() { return "no episodes\n" }
+
+  used = [0, 1, 2].filter(at => @episodes.any(episode => episode.tags[at] != 0))
+  rows = @episodes.map(
+    episode => used.map(at => tag_text(episode.tags[at])) + [
+      time_text(episode.from),
+      time_text(episode.to),
+      if episode.at is none { "unknown" } else { episode.peak.text() },
+      episode.at.map(second => time_text(second)) else "",
+    ]
+  )
+  heading = used.map(at => names[at]) + ["from", "to", "peak", "at"]
+  aligned([heading] + rows, at => at == used.size + 2)
+    + footnote(@episodes.map(episode => episode.peak))
 }
