@@ -20,11 +20,29 @@ expect_equal "$(grep -c 'T00:.*,500,partial$' out)" 216
 expect_equal "$(grep -c ',500,complete$' out)" 5544
 expect_equal "$(grep -c . out)" 5761
 
+# Ten hosts restart each minute. At the first step, no window has two samples yet.
+"$PROGRAM" day --format csv --step 1m -q 'when resets(requests[1m]) > 0' > out
+expect_equal "$(grep -c ',1,1970.*,complete$' out)" 14400
+expect_equal "$(grep -c ',,,unknown$' out)" 1000
+expect_equal "$(grep -c . out)" 15401
+
+# A counter is this high for its last ten steps, unless an end of the day cuts them short.
+"$PROGRAM" day --step 1m -q 'when requests > 10800 and rate(requests[1h]) >= 0 for 9m' > out
+expect_equal "$(grep -c '12000  1970' out)" 14320
+expect_equal "$(grep -c '^host' out)" 1
+
+# An episode of 8.6 million steps is one row.
+expect_equal "$("$PROGRAM" day --format csv --step 10ms -q 'when max(requests{host="h0"}) > 0' | tail -n +2)" \
+  '{},1970-01-01T00:00:00Z,1970-01-02T00:00:00Z,12000,1970-01-01T01:39:00Z,complete'
+
 awk 'BEGIN {
   for (host = 0; host < 100000; host++) printf "gauge load{host=\"h%d\"}\n0 %d\n", host, host + 1
 }' > wide
 expect_equal "$("$PROGRAM" wide --format csv -q 'sum(load / load)' | tail -n 1)" \
   '1970-01-01T00:00:00Z,{},100000,complete'
+
+"$PROGRAM" wide -q 'when load > avg(load) and load <= 90000' > out
+expect_equal "$(grep -c '^h[0-9]' out)" 40000
 
 # Nine hosts in ten lose their partners, which marks the total, but none of the other hosts.
 by_host='sum by (host) (load / load{host~"*0"})'
