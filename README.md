@@ -2,6 +2,7 @@
 
 A query language for saved server measurements. It selects series by label, computes rates that allow
 for counter resets, aggregates, and does arithmetic between results, at one moment or across a period.
+It also lists which series crossed a limit, and when.
 
 Build it with `stet release -o out/lmq`, and try it on the sample outage:
 
@@ -72,6 +73,7 @@ increase of 600 can read as 0.
 | `sum by (region) (…)` | One series for each region. There are also `avg`, `min`, `max` and `count`, and `without (host)`. With no labels, everything is one group. |
 | `a / b`, `100 * a` | Arithmetic with `+ - * /`, numbers and parentheses. |
 | `a / on (host) b`, `a / ignoring (code) b` | The same, with a choice of labels to match on. |
+| `when a > b and c <= d for 2m` | The episodes in which a series crossed a limit, as described below. |
 
 **Windows** include both edges, so `[5m]` at 10:05 sees the samples at 10:00 and at 10:05. A rate is the
 growth from the window's first sample to its last, divided by the time between those two. Nothing is
@@ -92,7 +94,8 @@ out, with a warning. All this goes by labels alone, whether or not a series has 
 **Missing data** prints as `no data`, and arithmetic on it gives `no data`. Division by zero and
 overflow give `undefined`. An aggregate uses the series that have a number, and is partial if it had to
 leave any out. A partial number has a `*` in a table and the status `partial` in CSV, and whatever is
-computed from it is partial too. A mark never changes a number, or which series an answer has.
+computed from it is partial too. A mark never changes a number, or which series an answer has,
+except that it can add a row to a list of episodes.
 
 An aggregate is also partial if an operator anywhere inside it left out a series with no partner that
 may belong to its group, even if a filter took the partner away. Such a series is only known not to
@@ -100,6 +103,44 @@ belong if it differs from the group in a label that the operator compared, and t
 as does every aggregate between the two. So if only web3 has no `used`, and it's in `us`, then
 `sum by (region) (total - used)` leaves `eu` complete, but `sum by (region) (total - on (host) used)`
 marks every region. `total - used` itself has no marks for this, only the warning.
+
+## Episodes
+```console
+$ out/lmq examples/outage.txt --from 2027-01-05T10:01:00Z --step 1m -q 'when 100 * sum by (host) (rate(errors[1m])) / sum by (host) (rate(requests[1m])) > 1 for 2m'
+host  from                  to                       peak  at
+web2  2027-01-05T10:02:00Z  2027-01-05T10:04:00Z       50  2027-01-05T10:03:00Z
+web3  2027-01-05T10:03:00Z  2027-01-05T10:05:00Z  unknown
+```
+After `when` come one or more comparisons, joined by `and` from left to right, and then `for` and a
+duration if you like. A comparison is two queries with `>`, `>=`, `<` or `<=` between them, and can't go
+anywhere else, even in parentheses. Comparisons and `and` match and label series as arithmetic does, and
+take `on` and `ignoring`.
+
+**States.** At each step, going by all the digits, a comparison is:
+- *met* if both sides have numbers and it holds
+- *clear* if both have complete numbers and it fails
+- *unknown* if a side is `no data` or `undefined`, or if it fails with a partial side, which may be hiding
+  trouble.
+
+`and` is clear if either side is clear, met if both are met, and otherwise unknown.
+
+**Rows.** An episode is a whole run of a series' met steps, or of its unknown ones, and `from` and `to`
+are its first and last steps. One moment counts as a period of one step. A met episode's `peak` is the
+highest number on the left of the first comparison, or the lowest if that's `<` or `<=`, and `at` is the
+earliest step with that number. The peak is partial if any side of any comparison was, at any of the
+episode's steps. Rows are sorted by `from`, and then by labels.
+
+With no rows, it prints `no episodes`, or `no series` if there are none, and still exits with 0. The CSV's
+columns are `labels,from,to,peak,at,status`. The status is `complete`, `partial` or `unknown`, and the
+last leaves `peak` and `at` empty.
+
+**`for`.** A series' episodes with no clear step between them form a stretch. `for 2m` keeps a stretch's
+rows just if its last step is at least 2m after its first, so a gap can't hide a long outage by cutting it
+up. A `for` that's negative, or longer than the time from the period's first step to its last, is an error.
+
+**Limits.** Nothing between steps is seen, and only the period's steps count, so `for` may drop a long
+outage that the period only catches the end of. A series with no partner only gets the warning: it has no
+row, not even an unknown one.
 
 ## What's proved, and what's only tested
 The proofs run from the loaded samples and the parsed query to the rows that are handed to printing.
@@ -157,4 +198,6 @@ preconditions are checked at run time.
 
 The samples are held in memory. Eleven million of them load in about 1.3 s and take 200 MB. A period
 takes time in proportion to its steps and to the samples in each window. On that data, 1,440 steps take
-3 s with a window of 5m, and 24 s with one of 6h.
+3 s with a window of 5m, and 24 s with one of 6h. A `when` query takes about as long as its sides do, and
+holds its episodes in memory until the period ends. 1.4 million of them take 200 MB more as CSV, and 600 MB
+more as a table.

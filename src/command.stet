@@ -24,6 +24,8 @@ pub const help = """
     sum by (region) (QUERY)             also avg, min, max and count, and `without`
     QUERY / QUERY                       also + - *, and numbers
     QUERY / on (host) QUERY             choose the labels to match on; also `ignoring`
+    when QUERY > QUERY                  list the episodes in which it's met or unknown; also >= < <=
+    when A > B and C < D for 2m         need both, and leave out stretches shorter than 2m
   Commands
     :at [TIME]                          ask about one moment
     :step DURATION [FROM [TO]]          ask about a period

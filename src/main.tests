@@ -369,6 +369,7 @@ test "commands can be given as arguments too" with scenarios {
       "                  -1",
     ])
     expect run_command("web -q :help").stdout.contains(":step DURATION")
+    expect run_command("web -q :help").stdout.contains("when QUERY > QUERY")
   })
 }
 
