@@ -17,9 +17,19 @@ pub fn ConditionPlan.of(
 ) -> ConditionPlan {
   from measurements
 
+  claim if succeeds { result.answers(condition, measurements) }
+
   start = plan_check(condition.first, measurements, edit warnings)
+  first = take start.check
   var labels = take start.labels, names = take start.names, clauses = List<Clause>()
-  for (operation, inequality) in condition.rest {
+  for done, (operation, inequality) in condition.rest {
+    invariant clauses.size == done, labels == labels_before(first, clauses, done)
+    invariant are_distinct(labels), have_only(labels, names)
+    invariant are_names_before(names, condition, done, measurements)
+    invariant every at, clause in clauses {
+      clause.follows(labels_before(first, clauses, at), condition, at, measurements)
+    }
+
     next = plan_check(inequality, measurements, edit warnings)
     sides = Sides {
       operation,
@@ -35,7 +45,7 @@ pub fn ConditionPlan.of(
     names = joined.names
   }
 
-  ConditionPlan { labels, first: take start.check, clauses }
+  ConditionPlan { labels, first, clauses }
 }
 
 data CheckPlan { check: Check, labels: List<Labels>, names: List<Text> }
@@ -46,6 +56,14 @@ fn plan_check(
   edit warnings: List<Diagnostic>,
 ) -> CheckPlan {
   from measurements
+
+  claim if succeeds {
+    result.check.answers(inequality, measurements)
+      and result.labels == result.check.pairing.labels()
+      and are_distinct(result.labels)
+      and have_only(result.labels, result.names)
+      and are_names_in(result.names, inequality, measurements)
+  }
 
   left = Plan.of(inequality.left, measurements, edit warnings)
   right = Plan.of(inequality.right, measurements, edit warnings)
@@ -70,8 +88,12 @@ fn plan_check(
 
 // Returns a state for each of `labels`.
 pub fn ConditionPlan.states_at(self, now: Moment, lookback: Lookback) -> List<State> {
+  claim identical(result, @states(now, lookback))
+
   var states = @first.states_at(now, lookback)
-  for clause in @clauses {
+  for done, clause in @clauses {
+    invariant identical(states, @states_after(done, now, lookback))
+
     next = clause.check.states_at(now, lookback)
     states = clause.pairing.pairs.map(pair => state.both(states[pair.0], next[pair.1]))
   }
@@ -80,6 +102,8 @@ pub fn ConditionPlan.states_at(self, now: Moment, lookback: Lookback) -> List<St
 }
 
 fn Check.states_at(self, now: Moment, lookback: Lookback) -> List<State> {
+  claim identical(result, @states(now, lookback))
+
   left = @left.source.values_at(now, lookback)
   right = @right.source.values_at(now, lookback)
   @pairing.pairs.map(pair => @relation.compare(left[pair.0], right[pair.1]))

@@ -272,3 +272,88 @@ spec fn chained(
     pair => link.operator.apply(value_in(left, pair.0), value_in(right, pair.1))
   )
 }
+
+// Whether each comparison and each `and` is planned as the condition asks.
+spec fn ConditionPlan.answers(self, condition: Condition, measurements: Dataset) -> Bool {
+  @first.answers(condition.first, measurements)
+    and @labels == labels_before(@first, @clauses, @clauses.size)
+    and @clauses.size == condition.rest.size
+    and every at, clause in @clauses {
+      clause.follows(labels_before(@first, @clauses, at), condition, at, measurements)
+    }
+}
+
+spec fn Check.answers(self, inequality: Inequality, measurements: Dataset) -> Bool {
+  @relation == inequality.relation
+    and @left.answers(inequality.left, measurements)
+    and @right.answers(inequality.right, measurements)
+    and @pairing.joins(@left.labels, inequality.operation, @right.labels)
+    and are_names_of(@pairing.sides.left_names, inequality.left, measurements)
+    and are_names_of(@pairing.sides.right_names, inequality.right, measurements)
+}
+
+// Whether it's the `and` at that position in the condition.
+spec fn Clause.follows(
+  self,
+  left: [Labels],
+  condition: Condition,
+  at: Int,
+  measurements: Dataset,
+) -> Bool {
+  condition.rest.get(at) is some((operation, inequality))
+    and @check.answers(inequality, measurements)
+    and @pairing.joins(left, operation, @check.pairing.labels())
+    and are_names_before(@pairing.sides.left_names, condition, at, measurements)
+    and are_names_in(@pairing.sides.right_names, inequality, measurements)
+}
+
+// The labels on the left of the `and` at that position, or past the last one, of the result.
+spec fn labels_before(first: Check, clauses: [Clause], at: Int) -> [Labels] {
+  if clauses.get(at - 1) is some(clause) { clause.pairing.labels() } else { first.pairing.labels() }
+}
+
+spec fn has_label_in(inequality: Inequality, measurements: Dataset, name: Text) -> Bool {
+  has_label(inequality.left, measurements, name) or has_label(inequality.right, measurements, name)
+}
+
+spec fn are_names_in(names: [Text], inequality: Inequality, measurements: Dataset) -> Bool {
+  every name: Text {
+    names.has(name) == has_label_in(inequality, measurements, name)
+  }
+}
+
+spec fn are_names_before(
+  names: [Text],
+  condition: Condition,
+  count: Int,
+  measurements: Dataset,
+) -> Bool {
+  every name: Text {
+    names.has(name)
+      == (has_label_in(condition.first, measurements, name) or any at in 0..condition.rest.size {
+        at < count and has_label_in(condition.rest[at].1, measurements, name)
+      })
+  }
+}
+
+pub spec fn state_in(states: [State], at: Int) -> State { states.get(at) else State.unknown }
+
+// `relation.compare` and `state.both` have claims of their own.
+pub spec fn ConditionPlan.states(self, now: Moment, lookback: Duration) -> [State] {
+  @states_after(@clauses.size, now, lookback)
+}
+
+spec fn ConditionPlan.states_after(self, count: Int, now: Moment, lookback: Duration) -> [State] {
+  if not (0 < count <= @clauses.size) { return @first.states(now, lookback) }
+
+  clause = @clauses[count - 1]
+  left = @states_after(count - 1, now, lookback)
+  right = clause.check.states(now, lookback)
+  clause.pairing.pairs.map(pair => state.both(state_in(left, pair.0), state_in(right, pair.1)))
+}
+
+spec fn Check.states(self, now: Moment, lookback: Duration) -> [State] {
+  left = @left.source.values(now, lookback)
+  right = @right.source.values(now, lookback)
+  @pairing.pairs.map(pair => @relation.compare(value_in(left, pair.0), value_in(right, pair.1)))
+}
