@@ -1,4 +1,6 @@
 // Turns each series' states across a period into episodes. A step is known by its index.
+part episode_rules
+
 import ./state { Relation, State }
 import ./timeline { Finite }
 import ./value { Coverage }
@@ -21,17 +23,23 @@ fn Peak.followed_by(self, later: Peak, relation: Relation) -> Peak {
 
 // One series' episodes so far. It takes no room for each step, so a period can be of any length.
 pub type History {
-  relation: Relation,  // the first comparison's
+  pub readonly relation: Relation,  // the first comparison's
   step_count: Int = 0,
   episodes: List<Episode> = [],
+  pub readonly states: ProofOnly<List<State>> = proof_only([]),
 }
+  claim @step_count == @states.size
+  claim are_episodes_of(@episodes, @states, @relation)
 
 pub fn History.new(relation: Relation) -> History { History { relation } }
 
 // Takes the state of the next step.
 pub fn History.add(edit self, state: State) {
+  claim identical(@states, old @states + [state]) and @relation == old @relation
+
   step = @step_count
   @step_count += 1
+  @states = proof_only(@states + [state])
   peak: Peak? = match state {
     :met(number, coverage) => Peak { number, step, coverage }
     :unknown => none
