@@ -61,8 +61,31 @@ pub fn History.add(edit self, state: State) {
 // Returns the episodes of each stretch whose last step is at least `least` steps after its first. A
 // stretch is the episodes that have no clear step between them.
 fn History.lasting(self, least: Int) -> List<Episode> {
+  claim @keeps(result, least)
+
   var kept = List<Episode>(), start = 0
   for at, episode in @episodes {
+    invariant 0 <= start <= at, at < @episodes.size or start == at
+    invariant if start < @episodes.size {
+      spec first = @episodes[start].first
+      (first == 0 or @states[first - 1] is :clear)
+        and has_no_clear(@states, first, @episodes[at].last)
+    }
+
+    invariant are_in_order(kept),
+      every done in kept {
+        done.is_in(@states, @relation)
+          and is_lasting(@states, done.first, least)
+          and (start == @episodes.size or done.last < @episodes[start].first)
+      }
+
+    invariant every step in 0..@states.size {
+      if is_lasting(@states, step, least)
+          and (start == @episodes.size or step < @episodes[start].first) {
+        any done in kept { done.covers(step) }
+      }
+    }
+
     if @episodes.get(at + 1)?.first == episode.last + 1 { continue }
     if episode.last - @episodes[start].first >= least { kept.extend(@episodes[start..at + 1]) }
     start = at + 1

@@ -43,3 +43,27 @@ spec fn are_episodes_of(episodes: [Episode], states: [State], relation: Relation
       state is :clear or any episode in episodes { episode.covers(step) }
     }
 }
+
+spec fn has_no_clear(states: [State], first: Int, last: Int) -> Bool {
+  0 <= first <= last < states.size and every step in first..=last { states[step] is not :clear }
+}
+
+// Whether the step is in a stretch whose last step is at least `least` steps after its first.
+spec fn is_lasting(states: [State], step: Int, least: Int) -> Bool {
+  any first in 0..=step {
+    any last in step..states.size { last - first >= least and has_no_clear(states, first, last) }
+  }
+}
+
+// Whether they're the episodes of just the stretches that last, each whole and unchanged.
+spec fn History.keeps(self, kept: [Episode], least: Int) -> Bool {
+  (every episode in kept {
+    episode.is_in(@states, @relation) and is_lasting(@states, episode.first, least)
+  })
+    and are_in_order(kept)
+    and every step in 0..@states.size {
+      if is_lasting(@states, step, least) {
+        any episode in kept { episode.covers(step) }
+      }
+    }
+}
