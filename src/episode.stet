@@ -100,9 +100,38 @@ pub data Finding { series: Size, episode: Episode }
 // Returns the lasting episodes of all the series, in order of their first steps and then their
 // series.
 pub fn findings_in(histories: [History], least: Int) -> List<Finding> {
+  claim every finding in result { finding.is_in(histories, least) }
+  claim are_apart(result)
+  claim every at in 1..result.size { result[at - 1].episode.first <= result[at].episode.first }
+  claim every series, history in histories {
+    every step in 0..history.states.size {
+      if is_lasting(history.states, step, least) { has_step(result, series, step) }
+    }
+  }
+
+  // With no `for`, only a step that's clear goes unreported.
+  claim if least == 0 {
+    every series, history in histories {
+      every step, state in history.states {
+        has_step(result, series, step) == (state is not :clear)
+      }
+    }
+  }
+
   var findings = List<Finding>()
   for series, history in histories {
-    for episode in history.lasting(least) { findings.push(Finding { series, episode }) }
+    invariant are_apart(findings)
+    invariant every finding in findings {
+      finding.series < series and finding.is_in(histories, least)
+    }
+
+    invariant every done in 0..series {
+      every step in 0..histories[done].states.size {
+        if is_lasting(histories[done].states, step, least) { has_step(findings, done, step) }
+      }
+    }
+
+    findings.append(history.lasting(least).map(episode => Finding { series, episode }))
   }
 
   findings.sort_by(finding => (finding.episode.first, finding.series))

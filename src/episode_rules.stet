@@ -67,3 +67,25 @@ spec fn History.keeps(self, kept: [Episode], least: Int) -> Bool {
       }
     }
 }
+
+spec fn Finding.is_in(self, histories: [History], least: Int) -> Bool {
+  histories.get(@series) is some(history)
+    and @episode.is_in(history.states, history.relation)
+    and is_lasting(history.states, @episode.first, least)
+}
+
+spec fn Finding.is_apart_from(self, other: Finding) -> Bool {
+  @series != other.series
+    or @episode.last < other.episode.first
+    or other.episode.last < @episode.first
+}
+
+spec fn are_apart(findings: [Finding]) -> Bool {
+  every later in 0..findings.size {
+    every earlier in 0..later { findings[earlier].is_apart_from(findings[later]) }
+  }
+}
+
+spec fn has_step(findings: [Finding], series: Int, step: Int) -> Bool {
+  any finding in findings { finding.series == series and finding.episode.covers(step) }
+}

@@ -336,7 +336,7 @@ spec fn are_names_before(
   }
 }
 
-pub spec fn state_in(states: [State], at: Int) -> State { states.get(at) else State.unknown }
+spec fn state_in(states: [State], at: Int) -> State { states.get(at) else State.unknown }
 
 // `relation.compare` and `state.both` have claims of their own.
 pub spec fn ConditionPlan.states(self, now: Moment, lookback: Duration) -> [State] {

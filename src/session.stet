@@ -166,6 +166,10 @@ fn Session.print_csv(self, plan: Plan) {
 }
 
 fn Session.list_episodes(self, condition: Condition, text: Str) {
+  claim before Session.histories(_, _, relation, period) {
+    relation == condition.first.relation and period == @when.as_period()
+  }
+
   var warnings = List<Diagnostic>()
   plan = ConditionPlan.of(condition, @measurements, edit warnings)
   period = @when.as_period()
@@ -190,6 +194,11 @@ fn Session.list_episodes(self, condition: Condition, text: Str) {
 
 // A `for` that no stretch could meet would always give `no episodes`, so it's refused.
 fn least_steps(minimum: Minimum?, period: Period) -> Int {
+  claim fails == (minimum is some(given) and given.length > period.reach())
+  claim if succeeds {
+    result == if minimum is some(given) { period.steps_to_cover(given.length) } else { 0 }
+  }
+
   Minimum { length, span } = minimum else return 0
   if length > period.reach() {
     fail Diagnostic {
@@ -202,6 +211,22 @@ fn least_steps(minimum: Minimum?, period: Period) -> Int {
   period.steps_to_cover(length)
 }
 
+// Whether the history has the first `count` steps, each with the series' state at that moment
+// alone.
+spec fn Session.has_states(
+  self,
+  history: History,
+  plan: ConditionPlan,
+  series: Int,
+  period: Period,
+  count: Int,
+) -> Bool {
+  history.states.size == count <= period.step_count() and every step, state in history.states {
+    plan.states(period.moment(step), @lookback).get(series) is some(expected)
+      and identical(state, expected)
+  }
+}
+
 // Returns a history for each of the plan's series.
 fn Session.histories(
   self,
@@ -209,12 +234,30 @@ fn Session.histories(
   relation: Relation,
   period: Period,
 ) -> List<History> {
+  claim result.size == plan.labels.size
+  claim every series, history in result {
+    history.relation == relation and @has_states(history, plan, series, period, period.step_count())
+  }
+
   if plan.labels.is_empty() { return [] }
 
   var histories = List.filled(plan.labels.size, History.new(relation))
   for step in 0..period.step_count() {
+    invariant histories.size == plan.labels.size
+    invariant every series, history in histories {
+      history.relation == relation and @has_states(history, plan, series, period, step)
+    }
+
     states = plan.states_at(period.moment(step), @lookback)
-    for series in 0..histories.size { histories[series].add(states[series]) }
+    for series in 0..histories.size {
+      invariant histories.size == plan.labels.size
+      invariant every at, history in histories {
+        history.relation == relation
+          and @has_states(history, plan, at, period, if at < series { step + 1 } else { step })
+      }
+
+      histories[series].add(states[series])
+    }
   }
 
   histories
