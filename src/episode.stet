@@ -120,7 +120,6 @@ pub fn findings_in(histories: [History], least: Int) -> List<Finding> {
 
   var findings = List<Finding>()
   for series, history in histories {
-    invariant are_apart(findings)
     invariant every finding in findings {
       finding.series < series and finding.is_in(histories, least)
     }

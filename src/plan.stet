@@ -126,6 +126,8 @@ fn plan_chain(
   for done, term in rest {
     invariant are_distinct(labels), labels == labels_after(head, links, done), links.size == done
     invariant have_only(labels, names), are_names_after(names, first, rest, done, measurements)
+
+    // Each link joins the result of the links before it to its own operand.
     invariant every at, link in links {
       link.follows(labels_after(head, links, at), rest[at])
         and link.operand.answers(rest[at].operand, measurements)

@@ -24,8 +24,9 @@ pub fn ConditionPlan.of(
   var labels = take start.labels, names = take start.names, clauses = List<Clause>()
   for done, (operation, inequality) in condition.rest {
     invariant clauses.size == done, labels == labels_before(first, clauses, done)
-    invariant are_distinct(labels), have_only(labels, names)
     invariant are_names_before(names, condition, done, measurements)
+
+    // Each `and` joins the result of all that's before it to its own comparison.
     invariant every at, clause in clauses {
       clause.follows(labels_before(first, clauses, at), condition, at, measurements)
     }

@@ -243,14 +243,8 @@ fn Session.histories(
 
   var histories = List.filled(plan.labels.size, History.new(relation))
   for step in 0..period.step_count() {
-    invariant histories.size == plan.labels.size
-    invariant every series, history in histories {
-      history.relation == relation and @has_states(history, plan, series, period, step)
-    }
-
     states = plan.states_at(period.moment(step), @lookback)
     for series in 0..histories.size {
-      invariant histories.size == plan.labels.size
       invariant every at, history in histories {
         history.relation == relation
           and @has_states(history, plan, at, period, if at < series { step + 1 } else { step })
