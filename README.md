@@ -144,7 +144,7 @@ row, not even an unknown one.
 
 ## What's proved, and what's only tested
 The proofs run from the loaded samples and the parsed query to the rows that are handed to printing.
-src/plan_rules.stet and src/pairing_rules.stet define their terms.
+src/plan_rules.stet, src/pairing_rules.stet and src/episode_rules.stet define their terms.
 
 **Proved**
 - **Samples.** Putting a series in order loses no sample and invents none, and fails just when it has two
@@ -171,8 +171,16 @@ src/plan_rules.stet and src/pairing_rules.stet define their terms.
 - **Clashes.** A query in which several series match several gets no numbers. Matching only fails for
   that or for an unknown label. A clash's error has the position of the operator that was being matched,
   and is made from all the series of one clash, and no others.
-- **Periods.** A period has as many steps as fit. Each is handed to the table or the CSV once and in
-  order, at the start plus a whole number of steps, with the answer for that moment alone.
+- **Periods.** A period has as many steps as fit. In a query without `when`, each is handed to the table
+  or the CSV once and in order, at the start plus a whole number of steps, with the answer for that moment
+  alone.
+- **States.** Comparisons and `and` are operators for all that's said above of matching and clashes. They're
+  met, clear or unknown just as described, so a comparison is never clear with a side that's partial or has
+  no number. At each step of a period, a series has its state for that moment alone.
+- **Episodes.** Each is a whole run of met steps or of unknown ones. Its peak, `at` and mark are as
+  described. Without `for`, a step is in no episode if it's clear, and otherwise in exactly one. `for`
+  keeps just the episodes of the stretches that are long enough, unchanged, and is refused if it's longer
+  than the period. Episodes are in order of their first steps.
 
 **Only tested**
 - Reading files, queries, options and commands. That includes putting each sample in the right series,
@@ -184,13 +192,15 @@ src/plan_rules.stet and src/pairing_rules.stet define their terms.
   partners away never changes an aggregate's number that's still called complete.
 - That a session passes each query on to be planned, and its plan on to be printed, and that an
   operator's error and warnings are passed on unchanged.
+- That a `when` query's `for` and its series' states are passed on to be listed, and the list on to be
+  printed, with each episode's labels and times. The order of episodes that start together.
 - Which side's labels a result keeps, the order of series, which series a warning names, and the warning
   for filters that leave no series.
 - Printing: the text of errors and warnings and that they're shown, rounding, `no data`, the `*` mark, its
   footnote and the CSV's status.
 
 Besides examples, whole runs on small generated files and queries are compared with a separate plain
-model, in src/model.tests. That compares the CSV, both kinds of table, the warnings and the clashes.
+model, in src/model.tests. That compares the CSV, each kind of table, the warnings and the clashes.
 
 The proofs take the library's exact sum and wildcard matching as right, and their arithmetic is that of
 64-bit floats. They don't show that a query ends, or that it doesn't panic: some indexes, sizes and
