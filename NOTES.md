@@ -1,10 +1,13 @@
 # Notes
 
 ## Open questions about the spec
-None.
+- What should `slope` give for a counter that drops inside its window? Its ticket asks for the last sample
+  minus the first, of any metric, but that would show a restart as a fall, against SPEC.md and rule 1. So
+  in just those windows the rule wins, and `slope` gives what `rate` does, even if the counter ends higher
+  than it began. Is that what you want, or should `slope` be an exception to rule 1?
 
 ## Rules that must always hold
-1. A restart never gives me a negative rate: a counter that drops has started again from zero.
+1. A restart never gives me a negative rate or slope: a counter that drops has started again from zero.
 2. Missing data is never shown or counted as zero, and I'm told when an answer leaves some out.
 3. Arithmetic only combines series whose labels match, and misses no such pair. A filter never changes
    which series match.
@@ -23,6 +26,8 @@ None.
 11. Without `for`, each step of each series is in no row if it's clear, and otherwise in exactly one.
     Missing data never passes for all clear.
 12. `for` removes only whole stretches that are too short, and never changes a row.
+13. A gauge that ends a window where it began has a slope of 0, whatever it did in between.
+14. A metric may be called `slope`, or have any other function's name, and I can still ask about it.
 
 ## Other rules
 - A table shows six significant digits, or all of the whole part below 10^15.
@@ -37,7 +42,8 @@ None.
   space. So two series that differ only in those look alike.
 - In a wildcard, a backslash makes the next character literal, so `~"a\\*"` only matches `a*`.
 - A metric has one kind across all the files. Files with no samples at all are refused.
-- An unknown metric is an error, and so is a rate of a gauge or of anything but a selector.
+- An unknown metric is an error, and so is a rate or a slope of anything but a selector with a window.
+- A slope is `undefined` if the change itself overflows, even if the change per second would fit.
 - Naming a label that the metrics in question don't have, or that an aggregate has dropped, is an error.
   Filters that leave no series only give a warning.
 - The lookback includes both of its edges. A period's end is only included if a step lands on it.
