@@ -5,11 +5,11 @@ part plan_condition, plan_rules
 
 import glob
 import ./command { Lookback }
-import ./counter { Measure }
 import ./dataset { Dataset, Metric }
 import ./diagnostic { Diagnostic }
 import ./labels { Labels, are_distinct, have_only, names_in }
 import ./matching
+import ./measure { Measure }
 import ./pairing { Pair, Sides, Unpaired }
 import ./query {
   Condition, Expression, Filter, Inequality, LabelChoice, Name, Operation, Selector, Term, Window,

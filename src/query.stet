@@ -1,8 +1,8 @@
 // The syntax of a query.
 import scan { Scanner }
 import time
-import ./counter { Measure }
 import ./diagnostic { Diagnostic, Span }
+import ./measure { Measure }
 import ./state { Relation }
 import ./syntax
 import ./timeline { Finite }
