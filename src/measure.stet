@@ -1,20 +1,24 @@
-// What a counter's samples in one window say about its growth.
+// What a series' samples in one window say about how it changed.
+import ./dataset { Kind }
 import ./timeline { Finite, Sample, has_no_negatives, is_in_order }
 import ./value { Value }
 
-pub type Measure = rate | increase | resets
+pub type Measure = rate | increase | resets | slope
+
+pub fn Measure.takes(self, kind: Kind) -> Bool { self == :slope or kind == :counter }
 
 // Nothing is extrapolated to the window's edges: a rate is the growth between the first and last
 // samples, over the time between them.
-pub fn Measure.over(self, window: [Sample]) -> Value {
-  proved require is_in_order(window), has_no_negatives(window)
+pub fn Measure.over(self, kind: Kind, window: [Sample]) -> Value {
+  proved require if self is :rate | :increase | :resets { kind == :counter }
+  proved require is_in_order(window), kind == :gauge or has_no_negatives(window)
 
   // One sample says nothing about growth, so that isn't a rate of zero.
   claim (result is :missing) == (window.size < 2)
-  claim if result is :known(number, _) { number >= 0.0 }
+  claim if kind == :counter and result is :known(number, _) { number >= 0.0 }
 
   claim if window.size >= 2 {
-    spec expected = measured(self, window)
+    spec expected = measured(self, kind, window)
     if result is :known(number, coverage) {
       number == expected and coverage == :complete
     } else {
@@ -29,15 +33,19 @@ pub fn Measure.over(self, window: [Sample]) -> Value {
     :rate => per_second(increase(window), elapsed)
     :increase => increase(window)
     :resets => F64(resets(window))
+    :slope => per_second(change(kind, window), elapsed)
   })
 }
 
-spec fn measured(measure: Measure, window: [Sample]) -> F64 {
+spec fn measured(measure: Measure, kind: Kind, window: [Sample]) -> F64 {
   (some(first), some(last)) = (window.first(), window.last()) else return 0.0
+  seconds = (last.time - first.time).float_seconds()
   match measure {
-    :rate => grown(window) / (last.time - first.time).float_seconds()
+    :rate => grown(window) / seconds
     :increase => grown(window)
     :resets => F64(drops(window))
+    :slope if kind == :counter and drops(window) > 0 => grown(window) / seconds
+    :slope => (last.value - first.value) / seconds
   }
 }
 
@@ -60,6 +68,15 @@ fn per_second(amount: F64, elapsed: Duration) -> F64 {
   claim if amount >= 0.0 { result >= 0.0 }
 
   amount / elapsed.float_seconds()
+}
+
+// A counter that dropped has restarted, so its two ends don't tell how much it changed.
+fn change(kind: Kind, window: [Sample]) -> F64 {
+  require not window.is_empty()
+
+  if kind == :counter and resets(window) > 0 { return increase(window) }
+
+  window[window.size - 1].value - window[0].value
 }
 
 fn increase(window: [Sample]) -> F64 {

@@ -5,7 +5,7 @@ part plan_condition, plan_rules
 
 import glob
 import ./command { Lookback }
-import ./dataset { Dataset, Metric }
+import ./dataset { Dataset, Kind, Metric }
 import ./diagnostic { Diagnostic }
 import ./labels { Labels, are_distinct, have_only, names_in }
 import ./matching
@@ -29,7 +29,7 @@ pub type Plan { pub readonly labels: List<Labels>, names: List<Text>, source: So
 type Source =
   | number(Finite)
   | newest(Selection)
-  | measure(Measure, Counters, Window)
+  | measure(Measured)
   | aggregate(Aggregate, kept: List<Text>, List<Group>, Operand)
   | chain(Operand, List<Link>)
 
@@ -59,8 +59,8 @@ data Pairing {
 // Positions in a metric's list of series.
 data Selection { metric: read Metric, positions: List<Size> }
 
-type Counters { selection: Selection }
-  claim @selection.metric.kind == :counter
+type Measured { measure: Measure, selection: Selection, window: Window }
+  claim @measure.takes(@selection.metric.kind)
 
 // Adds to `warnings` whatever may make the result smaller than its author expects.
 pub fn Plan.of(
@@ -86,7 +86,7 @@ pub fn Plan.of(
     }
     :measure(measure, selector, window) => {
       metric = find_metric(selector.metric, measurements)
-      if metric.kind != :counter {
+      if not measure.takes(metric.kind) {
         fail Diagnostic {
           span: selector.metric.span,
           message: "`{measure.name}` needs a counter, but {selector.metric.text} is a gauge",
@@ -96,7 +96,7 @@ pub fn Plan.of(
 
       names = metric.label_names()
       (labels, selection) = select(selector, metric, names, edit warnings)
-      Plan { labels, names, source: :measure(measure, Counters { selection }, window) }
+      Plan { labels, names, source: :measure(Measured { measure, selection, window }) }
     }
     :aggregate(aggregate, choice, operand) =>
       plan_aggregate(aggregate, choice, Plan.of(operand, measurements, edit warnings))
@@ -226,7 +226,7 @@ fn Source.lacking_groups(self, groups: [Labels], kept: [Text]) -> Set<Labels> {
   claim every group in groups { result.has(group) == @may_lack(group, kept) }
 
   match self {
-    :number(_) | :newest(_) | :measure(_, _, _) => Set()
+    :number(_) | :newest(_) | :measure(_) => Set()
     // A label that's dropped here may be brought back further out, with some other value.
     :aggregate(_, kept_here, _, operand) =>
       operand.source.lacking_groups(groups, kept.filter(name => kept_here.has(name)))
@@ -329,8 +329,9 @@ fn Source.values_at(self, now: Moment, lookback: Lookback) -> List<Value> {
   match self {
     :number(number) => [Value.of(number)]
     :newest(selection) => selection.map(timeline => newest_value(timeline, now, lookback))
-    :measure(measure, counters, window) =>
-      counters.selection.map(timeline => measured_value(measure, timeline, now, window, lookback))
+    :measure(Measured { measure, selection, window }) => selection.map(
+      timeline => measured_value(measure, selection.metric.kind, timeline, now, window, lookback)
+    )
     :aggregate(aggregate, _, groups, operand) => {
       values = operand.source.values_at(now, lookback)
       groups.map(
@@ -366,17 +367,21 @@ fn newest_value(timeline: Timeline, now: Moment, lookback: Lookback) -> Value {
 
 fn measured_value(
   measure: Measure,
+  kind: Kind,
   timeline: Timeline,
   now: Moment,
   window: Window,
   lookback: Lookback,
 ) -> Value {
-  proved require has_no_negatives(timeline.samples)
+  proved require measure.takes(kind), kind == :gauge or has_no_negatives(timeline.samples)
 
-  claim identical(result, measure_of(measure, seen(timeline, now, window), now, window, lookback))
+  claim identical(
+    result,
+    measure_of(measure, kind, seen(timeline, now, window), now, window, lookback),
+  )
 
   samples = timeline.between(now - window, now)
-  measure.over(samples)
+  measure.over(kind, samples)
     .marked_if(is_interrupted(samples, timeline.longest_gap, now, window, lookback))
 }
 

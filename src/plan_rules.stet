@@ -14,11 +14,12 @@ spec fn Source.answers(
     :select(selector) => self is :newest(selection)
       and measurements.metrics.get(selector.metric.text) is some(metric)
       and selection.is_of(selector, metric, labels)
-    :measure(asked, selector, asked_window) => self is :measure(measure, counters, window)
+    :measure(asked, selector, asked_window) => self
+        is :measure(Measured { measure, selection, window })
       and measure == asked
       and window == asked_window
       and measurements.metrics.get(selector.metric.text) is some(metric)
-      and counters.selection.is_of(selector, metric, labels)
+      and selection.is_of(selector, metric, labels)
     :aggregate(asked, choice, inner) => self is :aggregate(aggregate, kept, groups, operand)
       and aggregate == asked
       and operand.answers(inner, measurements)
@@ -135,7 +136,7 @@ spec fn Source.marks(self, groups: [Group], labels: [Labels], kept: [Text]) -> B
 // labels that every aggregate keeps on the way from here out to the group.
 spec fn Source.may_lack(self, group: Labels, kept: [Text]) -> Bool {
   match self {
-    :number(_) | :newest(_) | :measure(_, _, _) => false
+    :number(_) | :newest(_) | :measure(_) => false
     :aggregate(_, kept_here, _, operand) =>
       operand.source.may_lack(group, kept.filter(name => kept_here.has(name)))
     :chain(first, links) => first.source.may_lack(group, kept)
@@ -214,12 +215,13 @@ spec fn marked(value: Value, is_partial: Bool) -> Value {
 
 spec fn measure_of(
   measure: Measure,
+  kind: Kind,
   samples: [Sample],
   now: Moment,
   window: Duration,
   lookback: Duration,
 ) -> Value {
-  marked(measure.over(samples), has_long_silence(samples, now, window, lookback))
+  marked(measure.over(kind, samples), has_long_silence(samples, now, window, lookback))
 }
 
 spec fn Selection.timelines(self) -> [Timeline] {
@@ -239,8 +241,12 @@ spec fn Source.values(self, now: Moment, lookback: Duration) -> [Value] {
     :number(number) => [:known(number, :complete)]
     :newest(selection) =>
       selection.timelines().map(timeline => newest_of(seen(timeline, now, lookback)))
-    :measure(measure, counters, window) => counters.selection.timelines()
-      .map(timeline => measure_of(measure, seen(timeline, now, window), now, window, lookback))
+    :measure(Measured { measure, selection, window }) => {
+      kind = selection.metric.kind
+      selection.timelines().map(
+        timeline => measure_of(measure, kind, seen(timeline, now, window), now, window, lookback)
+      )
+    }
     :aggregate(aggregate, _, groups, operand) => {
       values = operand.source.values(now, lookback)
       groups.map(
