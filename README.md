@@ -2,7 +2,7 @@
 
 A query language for saved server measurements. It selects series by label, computes rates that allow
 for counter resets, aggregates, and does arithmetic between results, at one moment or across a period.
-It also lists which series crossed a limit, and when.
+It also shows how fast a metric rose or fell, and lists which series crossed a limit, and when.
 
 Build it with `stet release -o out/lmq`, and try it on the sample outage:
 
@@ -70,6 +70,7 @@ increase of 600 can read as 0.
 |-|-|
 | `requests{region="eu", host!="web1"}` | Each series' newest sample within the lookback. `~` and `!~` take the wildcards `*` and `?`. A label that a series lacks reads as `""`. |
 | `rate(requests[5m])` | A counter's growth per second. `increase` gives the growth itself, and `resets` the number of drops. |
+| `slope(disk_used[10m])` | How fast any metric rose or fell, per second. It's negative if a gauge fell. |
 | `sum by (region) (…)` | One series for each region. There are also `avg`, `min`, `max` and `count`, and `without (host)`. With no labels, everything is one group. |
 | `a / b`, `100 * a` | Arithmetic with `+ - * /`, numbers and parentheses. |
 | `a / on (host) b`, `a / ignoring (code) b` | The same, with a choice of labels to match on. |
@@ -80,9 +81,14 @@ growth from the window's first sample to its last, divided by the time between t
 extrapolated, and it takes two samples. After a drop, the new value counts as growth from zero. A
 restart can't be seen if the counter has caught up with its old value by the next sample.
 
-A `rate`, `increase` or `resets` is partial if its window holds a silence that's longer than the lookback:
-from its start to its first sample, from one sample to the next, or from its last sample to its end. A
-silence of the lookback or less goes unmarked, so it takes a shorter lookback to find one.
+**A slope** is the change from the window's first sample to its last, divided by the seconds between those
+two. Nothing is fitted, so a gauge that ends where it began has a slope of 0, whatever it did in between.
+It takes two samples too. A counter's drop is still a restart, and not a fall: in a window where a counter
+drops, its slope is its `rate`.
+
+A `rate`, `increase`, `resets` or `slope` is partial if its window holds a silence that's longer than the
+lookback: from its start to its first sample, from one sample to the next, or from its last sample to its
+end. A silence of the lookback or less goes unmarked, so it takes a shorter lookback to find one.
 
 **Matching** compares the labels that both sides have. A side has every label of its metrics that no
 aggregate has dropped, whatever its filters, so if both metrics have a `canary` label, then

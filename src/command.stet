@@ -21,6 +21,7 @@ pub const help = """
   Queries
     requests\{region="eu", host~"web*"}  select by label, with = != ~ !~
     rate(requests[5m])                  also increase and resets
+    slope(disk_used[10m])               rise or fall per second; a counter's drop is a restart
     sum by (region) (QUERY)             also avg, min, max and count, and `without`
     QUERY / QUERY                       also + - *, and numbers
     QUERY / on (host) QUERY             choose the labels to match on; also `ignoring`

@@ -370,6 +370,7 @@ test "commands can be given as arguments too" with scenarios {
     ])
     expect run_command("web -q :help").stdout.contains(":step DURATION")
     expect run_command("web -q :help").stdout.contains("when QUERY > QUERY")
+    expect run_command("web -q :help").stdout.contains("slope(disk_used[10m])")
   })
 }
 
@@ -746,6 +747,31 @@ test "a slope takes a counter too, and never shows its restart as a fall" with s
       "web1                  -0.2",
       "host  2027-01-05T10:02:00Z",
       "web1                   1.5",
+    ])
+  })
+}
+
+test "the other measures refuse a gauge, and suggest `slope`" with scenarios {
+  name = each("rate", "increase", "resets")
+  with_tool(() => {
+    save_disk_used()
+    expect ask_each("", ["{name}(disk_used[4m])"]) == refuses(1, [
+      "error at 1:{name.size + 2}: `{name}` needs a counter, but disk_used is a gauge",
+      "  | {name}(disk_used[4m])",
+      "  | {" ".repeat(name.size)} ^^^^^^^^^",
+      "  a gauge may fall at any time, and each fall would be read as a reset",
+      "  to see how fast it rose or fell, use `slope`",
+    ])
+  })
+}
+
+test "a slope of an aggregate is refused" with scenarios {
+  with_tool(() => {
+    save_disk_used()
+    expect ask_each("", ["slope(sum(disk_used)[4m])"]) == refuses(1, [
+      "error at 1:7: `slope` needs a metric itself, so work from it: sum(slope(disk_used[5m]))",
+      "  | slope(sum(disk_used)[4m])",
+      "  |       ^",
     ])
   })
 }

@@ -90,7 +90,10 @@ pub fn Plan.of(
         fail Diagnostic {
           span: selector.metric.span,
           message: "`{measure.name}` needs a counter, but {selector.metric.text} is a gauge",
-          details: ["a gauge may fall at any time, and each fall would be read as a reset"],
+          details: [
+            "a gauge may fall at any time, and each fall would be read as a reset",
+            "to see how fast it rose or fell, use `slope`",
+          ],
         }
       }
 

@@ -120,6 +120,19 @@ test "a mistake in a rate is pointed at" {
     == "error at 14: expected a duration above zero, such as 5m"
 }
 
+test "a mistake in a slope is pointed at, with no talk of counters" {
+  expect ask(each("slope(errors)", "slope(errors*2[5m])"))
+    == "error at 12: expected a metric with a window, as in slope(disk_used[5m])"
+  expect ask(each("slope()", "slope(5[5m])", "slope(-errors[5m])", "slope((errors)[5m])"))
+    == "error at 6: expected a metric's name"
+  expect ask(
+    "slope(" + each("sum(errors)", "sum by (host) (errors)", "slope(errors[1m])") + "[5m])"
+  ) == "error at 6: `slope` needs a metric itself, so work from it: sum(slope(disk_used[5m]))"
+  expect ask("slope(errors[0s])") == "error at 13: expected a duration above zero, such as 5m"
+  expect ask("errors[5m]")
+    == "error at 6: a window can only go inside `rate`, `increase`, `resets` or `slope`"
+}
+
 test "an aggregate groups by the chosen labels" {
   expect ask("sum(requests)", 10) == "=690"
   expect ask(

@@ -251,7 +251,7 @@ fn read_operand(edit input: Scanner) -> Expression {
 
   selector = read_selector(edit input, name)
   if input.skip_to_token() is some('[') {
-    fail input.error("a window can only go inside `rate`, `increase` or `resets`")
+    fail input.error("a window can only go inside `rate`, `increase`, `resets` or `slope`")
   }
 
   :select(selector)
@@ -288,18 +288,29 @@ fn read_label_names(edit input: Scanner) -> List<Name> {
 }
 
 fn read_measure(edit input: Scanner, measure: Measure) -> Expression {
-  metric = read_name(edit input, "a counter's name")
+  (wanted, sample_name) = if measure.takes(:gauge) {
+    ("metric", "disk_used")
+  } else {
+    ("counter", "requests")
+  }
+
+  example = "{measure.name}({sample_name}[5m])"
+
+  metric = read_name(edit input, "a {wanted}'s name")
   if input.skip_to_token() is some('(') or input.eat_keyword("by", syntax.name_bytes) {
     // A sum of counters falls when one of them restarts, but not to zero.
-    fail input.error_at(
-      metric.span.start,
-      "resets only show in a counter itself, so work from it: sum({measure.name}(requests[5m]))",
-    )
+    reason = if measure == :slope {
+      "`slope` needs a metric itself"
+    } else {
+      "resets only show in a counter itself"
+    }
+
+    fail input.error_at(metric.span.start, "{reason}, so work from it: sum({example})")
   }
 
   selector = read_selector(edit input, metric)
   if not input.eat_token("[") {
-    fail input.error("expected a counter with a window, as in {measure.name}(requests[5m])")
+    fail input.error("expected a {wanted} with a window, as in {example}")
   }
 
   word = input.eat_word(syntax.name_bytes)
