@@ -842,6 +842,11 @@ fn compare_with_model(seed: u64) -> List<Text> {
     }
 
     kinds = rows.map(row => row.2.status)
+    if rows.any(row => row.2.number is not none) {
+      if query.contains("slope(x") { kinds.push("slope of a counter") }
+      if query.contains("slope(g") { kinds.push("slope of a gauge") }
+    }
+
     for warning in warnings {
       kinds.push(if warning.details.is_empty() { "no series" } else { "no partner" })
     }
@@ -856,7 +861,8 @@ test "the made-up queries reach every kind of answer" with scenarios {
   var kinds = Set<Text>()
   for seed in 0..200 { kinds.extend(compare_with_model(u64(seed))) }
   expect kinds.keys().sorted() == [
-    "ambiguous", "complete", "gauge", "missing", "no partner", "no series", "partial", "undefined",
+    "ambiguous", "complete", "gauge", "missing", "no partner", "no series", "partial",
+    "slope of a counter", "slope of a gauge", "undefined",
   ]
 }
 

@@ -94,6 +94,8 @@ pub fn make_tree(edit rng: Rng, depth: Int) -> Tree {
   match if depth == 0 { rng.below(3) } else { rng.below(11) } {
     0 if rng.below(2) == 0 => :number(rng.below(3))
     0 | 1 => :select(pick(edit rng, ["x", "y", "g"]), make_filters(edit rng), none, 0)
+    2 if rng.below(3) == 0 =>
+      :select(pick(edit rng, ["x", "g"]), make_filters(edit rng), "slope", 1 + rng.below(6))
     2 => :select(
       if rng.below(12) == 0 { "g" } else { pick(edit rng, ["x", "y"]) },
       make_filters(edit rng),
@@ -236,10 +238,12 @@ fn read_series(series: Series, measure: Text?, window: Int, now: Int, lookback: 
   name = measure else return cell_of(F64(last.1))
   if seen.size == 1 { return missing() }
 
-  // Each restart loses what the counter held just before it.
+  // Each restart loses what the counter held just before it. A gauge never restarts.
   var lost = List<Int>()
   for at in 1..seen.size {
-    if seen[at].1 < seen[at - 1].1 { lost.push(seen[at - 1].1) }
+    if kind_of(series.metric) == "counter" and seen[at].1 < seen[at - 1].1 {
+      lost.push(seen[at - 1].1)
+    }
   }
 
   grown = F64(last.1 - seen[0].1 + lost.sum())
@@ -474,7 +478,9 @@ fn Run.evaluate(edit self, tree: Tree, column: Int) -> List<Line> {
   in_order(match tree {
     :number(number) => [Line { tags: [0, 0, 0], cell: cell_of(F64(number)) }]
     :select(metric, filters, measure, window) => {
-      if measure is not none and kind_of(metric) == "gauge" { fail Refusal.rate_of_gauge }
+      if measure is some(name) and name != "slope" and kind_of(metric) == "gauge" {
+        fail Refusal.rate_of_gauge
+      }
 
       lines = @all.filter(series => series.metric == metric).map(series => Line {
         tags: series.tags,
