@@ -20,6 +20,16 @@ expect_equal "$(grep -c 'T00:.*,500,partial$' out)" 216
 expect_equal "$(grep -c ',500,complete$' out)" 5544
 expect_equal "$(grep -c . out)" 5761
 
+# A counter's slope allows for its restarts too.
+"$PROGRAM" day --format csv --from 60 --step 1m -q 'sum by (region) (slope(requests[1h]))' > slopes
+cmp out slopes
+
+# In a gauge, the same drops are falls.
+sed 's/^counter requests/gauge queue/' day > queues
+"$PROGRAM" queues --format csv --from 60 --step 1m -q 'when slope(queue[1m]) < 0' > out
+expect_equal "$(grep -c ',-198,1970.*,complete$' out)" 14400
+expect_equal "$(grep -c . out)" 14401
+
 # Ten hosts restart each minute. At the first step, no window has two samples yet.
 "$PROGRAM" day --format csv --step 1m -q 'when resets(requests[1m]) > 0' > out
 expect_equal "$(grep -c ',1,1970.*,complete$' out)" 14400
