@@ -156,16 +156,19 @@ src/plan_rules.stet, src/pairing_rules.stet and src/episode_rules.stet define th
 - **Samples.** Putting a series in order loses no sample and invents none, and fails just when it has two
   values for one time. No counter that's loaded has a negative sample.
 - **Windows.** A selector gives the newest sample from the moment asked about back through the lookback,
-  and a rate uses just the samples back through the query's window, both to the microsecond. They're of
-  just the series that pass the filters.
+  and a rate or a slope uses just the samples back through the query's window, both to the microsecond.
+  They're of just the series that pass the filters.
 - **Counters.** `rate`, `increase` and `resets` are only ever taken of a counter, and are never negative.
   Their numbers are as described above, and they're missing just when the window has under two samples.
+- **Slopes.** A slope's number is as described above, and it's missing just when the window has under two
+  samples. A counter's is never negative. A gauge's is 0 if it ends the window where it began, is never
+  negative if it ends higher, and is never positive if it ends lower.
 - **Aggregates.** Each series is in the one group that has its chosen labels. A group's number is the sum,
   average, minimum, maximum or count of the members that have a number, so a gap never moves it. It's
   missing just when all its members are. An average is never outside the range of its members.
 - **Arithmetic** gives its operator's number, and is missing just when either side is.
-- **Marks.** A `rate`, `increase` or `resets` is partial just when its window holds a silence longer than
-  the lookback, to the microsecond. An operator's number is partial just when either side is. An
+- **Marks.** A `rate`, `increase`, `resets` or `slope` is partial just when its window holds a silence
+  longer than the lookback, to the microsecond. An operator's number is partial just when either side is. An
   aggregate's is partial just when a member is partial or has no number, or an operator inside it left
   out a series that may belong to its group, by the rule above. A selector's never is. A mark changes no
   number, and `no data` and `undefined` stay as they are.
@@ -192,7 +195,8 @@ src/plan_rules.stet, src/pairing_rules.stet and src/episode_rules.stet define th
 - Reading files, queries, options and commands. That includes putting each sample in the right series,
   the warning for a file that's cut off, precedence, recording each operator's position, and that the
   order of files makes no difference.
-- That a valid file or query is accepted, and that an unknown metric or label is refused outside matching.
+- That a valid file or query is accepted, even with a metric called `slope`, and that an unknown metric or
+  label is refused outside matching.
 - The average of numbers whose sum overflows.
 - That the rule for which groups a left-out series may belong to is enough: on generated queries, taking
   partners away never changes an aggregate's number that's still called complete.
@@ -214,6 +218,7 @@ preconditions are checked at run time.
 
 The samples are held in memory. Eleven million of them load in about 1.3 s and take 200 MB. A period
 takes time in proportion to its steps and to the samples in each window. On that data, 1,440 steps take
-3 s with a window of 5m, and 24 s with one of 6h. A `when` query takes about as long as its sides do, and
+3 s with a window of 5m, and 24 s with one of 6h. A counter's slope takes a little longer than its rate, and
+a gauge's hardly depends on the window's length. A `when` query takes about as long as its sides do, and
 holds its episodes in memory until the period ends. 1.4 million of them take 200 MB more as CSV, and 600 MB
 more as a table.

@@ -26,6 +26,17 @@ pub fn Measure.over(self, kind: Kind, window: [Sample]) -> Value {
     }
   }
 
+  // A gauge is never shown as moving the wrong way, or as moving at all if it ends where it began.
+  claim if kind == :gauge and window.size >= 2 {
+    spec first: F64 = window[0].value
+    spec last: F64 = window[window.size - 1].value
+    if result is :known(number, _) {
+      (if last >= first { number >= 0.0 }) and if last <= first { number <= 0.0 }
+    } else {
+      last != first
+    }
+  }
+
   if window.size < 2 { return :missing }
 
   elapsed = window[window.size - 1].time - window[0].time
@@ -44,9 +55,13 @@ spec fn measured(measure: Measure, kind: Kind, window: [Sample]) -> F64 {
     :rate => grown(window) / seconds
     :increase => grown(window)
     :resets => F64(drops(window))
-    :slope if kind == :counter and drops(window) > 0 => grown(window) / seconds
-    :slope => (last.value - first.value) / seconds
+    :slope => changed(kind, window) / seconds
   }
+}
+
+spec fn changed(kind: Kind, window: [Sample]) -> F64 {
+  (some(first), some(last)) = (window.first(), window.last()) else return 0.0
+  if kind == :gauge or drops(window) == 0 { last.value - first.value } else { grown(window) }
 }
 
 // A counter that has dropped is compared with zero, and not with its earlier value.
@@ -73,6 +88,9 @@ fn per_second(amount: F64, elapsed: Duration) -> F64 {
 // A counter that dropped has restarted, so its two ends don't tell how much it changed.
 fn change(kind: Kind, window: [Sample]) -> F64 {
   require not window.is_empty()
+
+  claim if kind == :counter and has_no_negatives(window) { result >= 0.0 }
+  claim identical(result, changed(kind, window))
 
   if kind == :counter and resets(window) > 0 { return increase(window) }
 
@@ -102,9 +120,12 @@ fn growth(before: Finite, after: Finite) -> F64 {
 
 fn resets(window: [Sample]) -> Size {
   claim result == drops(window)
+  claim if result == 0 and window.size > 0 { window[0].value <= window[window.size - 1].value }
 
   var count = 0
   for at in 1..window.size {
+    invariant if count == 0 and window.size > 0 { window[0].value <= window[at - 1].value }
+
     if window[at].value < window[at - 1].value { count += 1 }
   }
 
