@@ -1,0 +1,110 @@
+# Reviews
+
+## 2027-01-06, of 69d9aa2
+
+### What I tried
+I read the code and its claims, and ran the built program on:
+- the 24 given cases, precedence, keywords, wildcards, bad slopes, and chains of 100,000 operators
+- odd times, durations and numbers, CRLF, a byte order mark, and series with no samples
+- a file given twice, cut short, emptied during a session, linked or piped in, and lmq's own output
+- the prompt in a terminal, with history, Ctrl-C, pasted lines and redirected output
+- 300,000 series, 200,000 metrics, 10,000 label names, a 20 MB label and two million shuffled samples.
+  None took over 5 s.
+
+I found no panic, and nothing wrong in `slope` itself.
+
+### Bugs, worst first
+**1. A filter or a lost partner can put a number under another series' labels.** Later operators and
+aggregates then give wrong answers.
+
+*Input (a):*
+```text
+gauge written{cluster="a", host="a1"}
+0 1000
+gauge applied{cluster="a", host="a2"}
+0 100
+gauge applied{cluster="a", host="a3"}
+0 1000
+gauge load{host="a1"}
+0 1
+gauge load{host="a2"}
+0 9
+gauge load{host="a3"}
+0 1
+```
+`when written - on (cluster) applied > 500 and load > 5` lists a2, with a peak of 900. Now ask about
+just that host: `when written - on (cluster) applied{host="a2"} > 500 and load > 5`.
+- Right answer: the same row, since "a filter never changes which series match" (NOTES.md, rule 3).
+- It printed `no episodes`, having matched a2's lag with a1's load. It warned that a2's and a3's `load`
+  have no partner, much as the first query did of a1's.
+
+*Input (b):* on examples/outage.txt, `sum by (region) (memory_mb{host="web1"} - on () memory_mb)` gives
+`eu` 210 and `us` 179. Add `{region="us"}` to the second `memory_mb`.
+- Right answer: `us` 179, as before, since it's the same two series.
+- It printed `eu` 179, with no mark and no warning.
+
+*Input (c),* with no filter:
+```text
+gauge written{db="a", region="eu"}
+0 1000
+gauge written{db="b", region="eu"}
+0 10
+gauge applied{db="a", region="us"}
+0 100
+gauge applied{db="a", region="asia"}
+0 1000
+gauge applied{db="b", region="eu"}
+0 5
+gauge up{region="eu"}
+0 1
+gauge up{region="us"}
+0 1
+gauge up{region="asia"}
+0 1
+```
+`sum by (region) (written - on (db) (applied * up))` gives `asia` 0, `eu` 5 and `us` 900. Remove the
+file's last two lines, and ask again.
+- Right answer: `eu` 5 and `us` 900, since only `asia` lost a partner. README.md said that "taking partners
+  away never changes an aggregate's number that's still called complete".
+- It printed `eu` 905, unmarked, and no `us`. The warning named only the series in `asia`.
+
+README.md's sentence on a result's labels allows these answers, so it and rule 3 can't both stand.
+
+**2. A leap second can invent a restart.** Ask for `increase(a[1m])` and `resets(a[1m])` of:
+```text
+counter a
+2016-12-31T23:59:59.5Z 1000
+2016-12-31T23:59:60.5Z 1002
+2017-01-01T00:00:00Z 1003
+```
+- Right answer: 3 and 0, or else an error that leap seconds aren't taken. These are valid RFC 3339 times,
+  in order, and the counter only climbs.
+- It printed 1005 and 1, with no mark or warning. With different values at `23:59:60Z` and `00:00:00Z`,
+  it refused the file for having "two values at 2017-01-01T00:00:00Z".
+
+This is rare: it needs samples no more than a second apart, from a clock that writes `:60`.
+
+**3. The nesting limit is off by one.** The input is `1` inside 200 pairs of parentheses.
+- Right answer: 1, since NOTES.md says that "a query may be nested 200 deep".
+- It failed with "the query is nested more than 200 deep". 199 pairs work. This is harmless.
+
+### Known gaps, for the owner to decide
+README.md or NOTES.md names each of these. I tried them, and each could mislead someone.
+- **`when` can say `no episodes` of a host that it never checked.** With `used` at 1 for host a and 99 for
+  b, and a `limit` of 50 for a alone, `when used > limit` prints that and exits with 0. Only standard error
+  mentions b. Rule 11 says that missing data never passes for all clear.
+- **`for` drops an outage that began before the period.** On examples/outage.txt, with `--step 1m`,
+  `when memory_mb > 1000 for 2m` lists web2 from 10:01 to 10:03. From 10:03 on, it prints `no episodes`.
+- **Nothing between steps is seen.** With `--step 5m`, `when memory_mb > 1000` misses web2's 3980.
+- **A silence within the lookback isn't marked.** web3 is silent for the last three of five minutes, yet
+  `sum(rate(requests[5m]))` is a complete 264, and `count(memory_mb)` is 3.
+- **A script goes on after a bad command.** `-q ':at 10:02' -q memory_mb` prints an error, answers for
+  10:05, and exits with 1.
+- **A label that only one side has isn't compared.** A host's 10 `errors` are divided by its canary's 10
+  `requests` too, which shows the canary failing every time, with no warning.
+- **A number that's cut short is still used.** A counter at 90000, 96000 and a cut-off `10` shows a restart,
+  unmarked, after the warning about the line break.
+- **Large counters are rounded silently.** From 18446744073709000000 to 18446744073709000600, `increase` is 0.
+- **Labels that differ only in control characters print alike,** even in CSV.
+- **A counter's slope across a restart isn't the ticket's formula.** 300, 420, 60 over two minutes gives
+  1.5, and not -2. That's the open question in NOTES.md, and it agrees with SPEC.md.
