@@ -150,14 +150,15 @@ row, not even an unknown one.
 
 ## What's proved, and what's only tested
 The proofs run from the loaded samples and the parsed query to the rows that are handed to printing.
-src/plan_rules.stet, src/pairing_rules.stet and src/episode_rules.stet define their terms.
+src/plan_rules.stet, src/pairing_rules.stet and src/episode_rules.stet define their terms. "Missing" below
+is what prints as `no data`.
 
 **Proved**
 - **Samples.** Putting a series in order loses no sample and invents none, and fails just when it has two
   values for one time. No counter that's loaded has a negative sample.
-- **Windows.** A selector gives the newest sample from the moment asked about back through the lookback,
-  and a rate or a slope uses just the samples back through the query's window, both to the microsecond.
-  They're of just the series that pass the filters.
+- **Selectors and windows.** A selector picks just the series that pass its filters. For each, it gives the
+  newest sample within the lookback, and never one after the moment asked about. A rate or a slope uses
+  just the samples in its window. These edges are exact to the microsecond.
 - **Counters.** `rate`, `increase` and `resets` are only ever taken of a counter, and are never negative.
   Their numbers are as described above, and they're missing just when the window has under two samples.
 - **Slopes.** A slope's number is as described above, and it's missing just when the window has under two
@@ -167,16 +168,17 @@ src/plan_rules.stet, src/pairing_rules.stet and src/episode_rules.stet define th
   average, minimum, maximum or count of the members that have a number, so a gap never moves it. It's
   missing just when all its members are. An average is never outside the range of its members.
 - **Arithmetic** gives its operator's number, and is missing just when either side is.
-- **Marks.** A `rate`, `increase`, `resets` or `slope` is partial just when its window holds a silence
-  longer than the lookback, to the microsecond. An operator's number is partial just when either side is. An
-  aggregate's is partial just when a member is partial or has no number, or an operator inside it left
-  out a series that may belong to its group, by the rule above. A selector's never is. A mark changes no
-  number, and `no data` and `undefined` stay as they are.
+- **Marks.** A mark changes no number, and `no data` and `undefined` stay as they are. A number is partial
+  in just these cases:
+  - a `rate`, `increase`, `resets` or `slope` whose window holds a silence longer than the lookback
+  - arithmetic with a partial side
+  - an aggregate with a member that's partial or has no number
+  - an aggregate inside which an operator left out a series that may belong to the group, by the rule
+    under "Missing data".
 - **Matching.** An operator combines each two series that agree on the compared labels, once, and no
-  others. Which labels are compared depends on the metrics, the aggregates, `on` and `ignoring`, and
-  never on a filter. A result has the labels of one of the two, plus its partner's for any that its side
-  doesn't have. No two series of an answer have the same labels. If both sides have series, each side
-  that has one with no partner adds a warning.
+  others. A filter never changes the names of the labels that are compared. A result has the labels of one
+  of its two series, plus the partner's for any that its side doesn't have. No two series of an answer
+  have the same labels. If both sides have series, each side that has one with no partner adds a warning.
 - **Clashes.** A query in which several series match several gets no numbers. Matching only fails for
   that or for an unknown label. A clash's error has the position of the operator that was being matched,
   and is made from all the series of one clash, and no others.
@@ -189,17 +191,25 @@ src/plan_rules.stet, src/pairing_rules.stet and src/episode_rules.stet define th
 - **Episodes.** Each is a whole run of met steps or of unknown ones. Its peak, `at` and mark are as
   described. Without `for`, a step is in no episode if it's clear, and otherwise in exactly one. `for`
   keeps just the episodes of the stretches that are long enough, unchanged, and is refused if it's longer
-  than the period. Episodes are in order of their first steps.
+  than the time from the first step to the last. Episodes are in order of their first steps.
+
+**What that doesn't promise**
+- **That a result keeps its labels when other series go.** If a filter or a lost partner leaves one series
+  on an operator's right where several matched, the result takes the left side's labels instead. With `on`
+  or `ignoring`, those may name another host or region. The result can then match a different series at the
+  next operator, or be counted in a different group, with no mark. REVIEWS.md has examples.
+- **That `no episodes` covers every series.** States and episodes are only for series that found a partner.
 
 **Only tested**
 - Reading files, queries, options and commands. That includes putting each sample in the right series,
   the warning for a file that's cut off, precedence, recording each operator's position, and that the
   order of files makes no difference.
+- That a query is run with the moment, period and lookback that you set, or with their defaults.
 - That a valid file or query is accepted, even with a metric called `slope`, and that an unknown metric or
   label is refused outside matching.
 - The average of numbers whose sum overflows.
-- That the rule for which groups a left-out series may belong to is enough: on generated queries, taking
-  partners away never changes an aggregate's number that's still called complete.
+- That enough groups are marked when a series has no partner. On the generated queries, taking partners
+  away changes no number that's still called complete, but a change of labels, as above, can.
 - That a session passes each query on to be planned, and its plan on to be printed, and that an
   operator's error and warnings are passed on unchanged.
 - That a `when` query's `for` and its series' states are passed on to be listed, and the list on to be
