@@ -108,3 +108,49 @@ README.md or NOTES.md names each of these. I tried them, and each could mislead 
 - **Labels that differ only in control characters print alike,** even in CSV.
 - **A counter's slope across a restart isn't the ticket's formula.** 300, 420, 60 over two minutes gives
   1.5, and not -2. That's the open question in NOTES.md, and it agrees with SPEC.md.
+
+## 2027-01-07, of c624728
+
+The code is the same as at 69d9aa2, so this adds to the review above.
+
+### What I tried
+I read the code and its claims, and ran the built program on:
+- the 24 given cases, which pass, and each bug and gap above, which are all still there
+- 177,000 damaged queries and 3,000 damaged files, with no panic
+- the years 0 and 9999, durations from 1ns to 73,000 years, -0, sums that overflow, a file given three
+  times, a full disk and closed streams
+- the prompt, with lines pasted, typed while files load and typed during a query
+- 12 million samples, with and without a gap, and windows from 5m to 1d.
+
+### Bugs, worst first
+Bug 1 above is still the worst. This new one comes next, ahead of the leap second.
+
+**4. One gap in a gauge makes its slope take minutes instead of seconds.** The input is a week of samples
+from 20 hosts, which all go silent once, for ten minutes:
+```sh
+awk -v gap=600 'BEGIN { for (h = 0; h < 20; h++) { printf "gauge disk{host=\"h%d\"}\n", h
+  for (t = 0; t <= 604800; t++) if (t <= 600000 || t >= 600000 + gap) print t, t } }' > week
+tmp/main week --step 10s -q 'max(slope(disk[1d]))'
+```
+- Right answer: the table in about 2 s, which is what it takes with `gap=0`, or with `[5m]`. README.md says
+  that the time for a gauge's slope "hardly depends on the window's length", and files from an outage are
+  likely to have a gap.
+- It took 221 s. Asking about just the second day (`--from 86400 --to 172800`), where no window reaches the
+  gap, took 41 s. With `gap=0` that takes 1.6 s, and prints the same table.
+
+### Known gaps, for the owner to decide
+These are in addition to those above.
+- **A burst or a restart can fall between two windows, even if they touch.** Take a counter `errors` that's
+  0 at 7 and 52 seconds, and 5000 at 67 and 112. With `--from 60 --to 120 --step 1m`, `increase(errors[1m])`
+  is a complete 0 at both steps, and `when increase(errors[1m]) > 0` prints `no episodes`. If it drops from
+  9000 to 0 there instead, so does `when resets(errors[1m]) > 0`. That follows from rule 5 in NOTES.md, but
+  a window as long as the step is a natural thing to ask for, and README.md's examples use one.
+- **A restart isn't seen if the counter catches up.** One that's at 100, restarts, and reaches 150 by its
+  next sample has an `increase` of 50 and no `resets`, unmarked.
+- **A retired series never goes away.** If `used` and `size` have `v="1"` only at 0 seconds, and `v="2"`
+  only at 9000, then at 9000 `used / on (host) size` is refused as ambiguous. And `when sum(used) > 5` is
+  unknown where the one live series is 1, so after a deployment it can't be clear without a filter.
+- **With the limit on the left, the peak is the limit.** On examples/outage.txt, with `--step 1m`,
+  `when 1000 < memory_mb` shows a peak of 1000 at 10:01, where web2 reached 3980 at 10:03.
+- **A long window over a period is slow for counters too,** with no gap. With the samples above as a
+  counter and `gap=0`, `max(rate(disk[1d]))` takes 47 s at `--step 1m`. Ctrl-C then ends the whole session.
