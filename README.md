@@ -149,9 +149,9 @@ outage that the period only catches the end of. A series with no partner only ge
 row, not even an unknown one.
 
 ## What's proved, and what's only tested
-The proofs run from the loaded samples and the parsed query to the rows that are handed to printing.
-src/plan_rules.stet, src/pairing_rules.stet and src/episode_rules.stet define their terms. "Missing" below
-is what prints as `no data`.
+The proofs cover how an answer is worked out from the loaded samples and the parsed query. Reading, printing
+and some of the hand-overs between stages are only tested. src/plan_rules.stet, src/pairing_rules.stet and
+src/episode_rules.stet define the proofs' terms. "Missing" below is what prints as `no data`.
 
 **Proved**
 - **Samples.** Putting a series in order loses no sample and invents none, and fails just when it has two
@@ -178,16 +178,17 @@ is what prints as `no data`.
 - **Matching.** An operator combines each two series that agree on the compared labels, once, and no
   others. A filter never changes the names of the labels that are compared. A result has the labels of one
   of its two series, plus the partner's for any that its side doesn't have. No two series of an answer
-  have the same labels. If both sides have series, each side that has one with no partner adds a warning.
+  have the same labels. Leaving out a series with no partner adds a warning, unless the other side has no
+  series at all.
 - **Clashes.** A query in which several series match several gets no numbers. Matching only fails for
   that or for an unknown label. A clash's error has the position of the operator that was being matched,
   and is made from all the series of one clash, and no others.
 - **Periods.** A period has as many steps as fit. In a query without `when`, each is handed to the table
   or the CSV once and in order, at the start plus a whole number of steps, with the answer for that moment
   alone.
-- **States.** Comparisons and `and` are operators for all that's said above of matching and clashes. They're
-  met, clear or unknown just as described, so a comparison is never clear with a side that's partial or has
-  no number. At each step of a period, a series has its state for that moment alone.
+- **States.** The rules for matching and clashes hold for comparisons and `and` too. Both are met, clear or
+  unknown just as described, so a comparison is never clear with a side that's partial or has no number. At
+  each step of a period, a series has its state for that moment alone.
 - **Episodes.** Each is a whole run of met steps or of unknown ones. Its peak, `at` and mark are as
   described. Without `for`, a step is in no episode if it's clear, and otherwise in exactly one. `for`
   keeps just the episodes of the stretches that are long enough, unchanged, and is refused if it's longer
@@ -199,6 +200,9 @@ is what prints as `no data`.
   or `ignoring`, those may name another host or region. The result can then match a different series at the
   next operator, or be counted in a different group, with no mark. REVIEWS.md has examples.
 - **That `no episodes` covers every series.** States and episodes are only for series that found a partner.
+- **That a period sees every rise or restart.** A change between two samples only counts in a window that
+  holds both. So `increase(errors[1m])` at steps of 1m can miss a whole burst, with no mark, and so can a
+  `when` that uses it. To avoid that, make the window at least the step plus the time between samples.
 
 **Only tested**
 - Reading files, queries, options and commands. That includes putting each sample in the right series,
