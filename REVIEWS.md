@@ -154,3 +154,59 @@ These are in addition to those above.
   `when 1000 < memory_mb` shows a peak of 1000 at 10:01, where web2 reached 3980 at 10:03.
 - **A long window over a period is slow for counters too,** with no gap. With the samples above as a
   counter and `gap=0`, `max(rate(disk[1d]))` takes 47 s at `--step 1m`. Ctrl-C then ends the whole session.
+
+## 2027-01-07, of 034986a
+
+The code is still the same as at 69d9aa2. I looked where the two reviews above didn't, and didn't try their
+findings again.
+
+### What I tried
+I read the code, and checked the built program from Python. I found nothing wrong in:
+- 30,000 formulas of plain numbers, for precedence, signs and a table's rounding
+- 20,000 groups' sums and averages near overflow, against exact fractions
+- 30,000 times in both forms, with offsets, and 5,000 wildcards on labels with quotes, `#` and wide
+  characters, read back from CSV
+- 55,000 nested aggregates' numbers, before and after a partner was taken away, with no `on` or `ignoring`.
+  None changed and was still called complete.
+
+By hand, I tried habits from PromQL, other ways to write a time or a duration, files with CR line ends, and
+the prompt with Ctrl-Z, a resized window and pasted comments. I also tried series that come and go.
+
+### Bugs, worst first
+Bug 1 is still the worst. This new one ranks with bug 4.
+
+**5. Series that come and go make a period take minutes instead of seconds.** The input is a week of samples
+from 500 pods, which are replaced every hour by pods with new names:
+```sh
+awk -v life=3600 'BEGIN { for (p = 0; p < 500; p++) for (t = 0; t < 604800; t += 60) {
+  if (t % life == 0) printf "gauge memory{pod=\"p%d-%d\"}\n", p, t / life
+  print t, 1 } }' > pods
+tmp/main pods --step 1m --lookback 59s -q 'sum(memory)'
+```
+- Right answer: the table in a few seconds. With `life=604800` it takes 1.4 s, and has the same steps, the
+  same five million samples and the same 500 of them at each step. README.md says that "a period takes time
+  in proportion to its steps and to the samples in each window".
+- It took 179 s, or 152 s from `stet release`, though the file loads in 0.6 s. At `--step 15s` I stopped it
+  after ten minutes. The numbers were right.
+
+`sum(rate(requests[5m]))` at `--step 1m` does the same. On a week of 100 pods that live for ten minutes each,
+it took 66 s, against 0.3 s if they keep their names.
+
+### Known gaps, for the owner to decide
+These are in addition to those above.
+- **By default, a period can leave out the newest samples,** which is where an outage is likely to be. Take a
+  counter `errors` with a sample each minute from 0 to 110 minutes, which is 0 until minute 70 and then climbs
+  to 40000. With `--step 1h`, `when errors > 0` prints `no episodes`, with no warning, since the last step
+  is at minute 60. With `--from 3600` too, so does `when increase(errors[61m]) > 0`, whose window is as long
+  as README.md advises. NOTES.md says that the end is only included if a step lands on it, but README.md
+  says that by default a period "covers all the samples".
+- **`!~` with a regular expression silently excludes nothing.** On examples/outage.txt,
+  `sum(increase(errors{code!~"5.."}[5m]))` is 3540, all of it from codes 500 and 503, and
+  `count(memory_mb{host!~"web1|web2"})` is 3. Both are valid PromQL, where they mean something else. `=~`
+  gets an error that explains wildcards, but `!~` gets no word. Nor does a typo, as in `host!="wbe2"`.
+- **A new counter's first value is never counted.** Many exporters only create `errors{code="503"}` at its
+  first error. If it appears at 180 seconds with 5000, and is still 5000 at 300, then `increase(errors[5m])`
+  is a complete 0, and `when increase(errors[5m]) > 0` prints `no episodes`.
+- **One sample can satisfy `for 5m`.** Take a gauge `cpu` that's 10 at 0 seconds, 99 at 60 and 10 at 420.
+  With `--step 1m`, `when cpu > 90 for 5m` lists a five-minute episode, unmarked, since the lookback repeats
+  the one reading. So a spike just before a host goes silent passes for a long one.
