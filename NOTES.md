@@ -1,10 +1,7 @@
 # Notes
 
 ## Open questions about the spec
-- What should `slope` give for a counter that drops inside its window? Its ticket asks for the last sample
-  minus the first, of any metric, but that would show a restart as a fall, against SPEC.md and rule 1. So
-  in just those windows the rule wins, and `slope` gives what `rate` does, even if the counter ends higher
-  than it began. Is that what you want, or should `slope` be an exception to rule 1?
+None.
 
 ## Rules that must always hold
 1. A restart never gives me a negative rate or slope: a counter that drops has started again from zero.
