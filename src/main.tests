@@ -907,6 +907,7 @@ fn expect_refusal(result: CommandResult, refusal: model.Refusal, query: Str) {
     :rate_of_gauge => expect result.stderr.contains("needs a counter, but g is a gauge")
     :for_too_long => expect result.stderr.contains("`for` is longer than")
     :ambiguous(clash) => expect result.stderr == clash.text("error", query)
+    :in_doubt(doubts) => expect doubts.any(doubt => result.stderr == doubt.text("error", query))
   }
 }
 

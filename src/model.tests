@@ -222,7 +222,13 @@ pub data Line { tags: Tags, cell: Cell }
 // An error or a warning about a part of a query.
 pub data Remark { column: Int, width: Int = 1, message: Text, details: List<Text> }
 
-pub type Refusal = unknown_label | rate_of_gauge | for_too_long | ambiguous(Remark)
+// Where several labels or pairs of series are in doubt, the error may be about any of them.
+pub type Refusal =
+  | unknown_label
+  | rate_of_gauge
+  | for_too_long
+  | ambiguous(Remark)
+  | in_doubt(List<Remark>)
 
 fn cell_of(number: F64, is_complete: Bool = true) -> Cell {
   if not number.is_finite() { return Cell { number: none, status: "undefined" } }
@@ -456,6 +462,46 @@ fn combine(
   lines
 }
 
+// Two series that matched just each other, and a label that they differ in.
+data Doubt { label: Int, symbol: Text, column: Int, left: Tags, right: Tags }
+
+fn doubts_of(
+  symbol: Str,
+  column: Int,
+  compared: [Int],
+  left: [Line],
+  right: [Line],
+  shared: [Int],
+) -> List<Doubt> {
+  var doubts = List<Doubt>()
+  for line in left {
+    lefts = left.filter(other => compared.all(at => other.tags[at] == line.tags[at]))
+    rights = right.filter(other => compared.all(at => other.tags[at] == line.tags[at]))
+    ([a], [b]) = (lefts, rights) else continue
+    for label in shared.filter(at => a.tags[at] != b.tags[at]) {
+      doubts.push(Doubt { label, symbol, column, left: a.tags, right: b.tags })
+    }
+  }
+
+  doubts
+}
+
+fn refuse_doubts(doubts: [Doubt], used: [Int], use: Str) {
+  remarks = doubts.filter(doubt => used.has(doubt.label)).map(doubt => Remark {
+    column: doubt.column,
+    width: doubt.symbol.size,
+    message: "`{doubt.symbol}` leaves the label {names[doubt.label]} in doubt, and {use} it",
+    details: [
+      "it matches one series with just one, and they differ in {names[doubt.label]}:",
+      "  {tags_text(doubt.left)}",
+      "  {tags_text(doubt.right)}",
+      "to say whose {names[doubt.label]} you mean, drop it from one side with `sum without (...)`",
+    ],
+  })
+
+  if not remarks.is_empty() { fail Refusal.in_doubt(remarks) }
+}
+
 // Sorts by each label's name and then its value, as text.
 fn in_order(lines: [Line]) -> List<Line> {
   lines.sorted_by(
@@ -463,18 +509,21 @@ fn in_order(lines: [Line]) -> List<Line> {
   )
 }
 
-// Works out a query at one moment, and collects its warnings and the series that it leaves out.
+// Works out a query at one moment, and collects its warnings, the series that it leaves out and the
+// labels that are in doubt.
 data Run {
   all: List<Series>,
   now: Int,
   lookback: Int,
   warnings: List<Remark> = [],
   strays: List<Stray> = [],
+  doubts: List<Doubt> = [],
 }
 
 // `column` is where the tree's text starts in the query.
 fn Run.evaluate(edit self, tree: Tree, column: Int) -> List<Line> {
   end = column + tree.text().size
+  first_doubt = @doubts.size
   in_order(match tree {
     :number(number) => [Line { tags: [0, 0, 0], cell: cell_of(F64(number)) }]
     :select(metric, filters, measure, window) => {
@@ -505,6 +554,7 @@ fn Run.evaluate(edit self, tree: Tree, column: Int) -> List<Line> {
       lines = @evaluate(inner, end - 1 - inner.text().size)
       if listed.any(at => not inner.labels(@all).has(at)) { fail Refusal.unknown_label }
 
+      refuse_doubts(@doubts.split_off(first_doubt), tree.labels(@all), "`{name}` keeps")
       for edit stray in @strays[first_inside..] {
         stray.telling.retain(at => listed.has(at) != is_without)
       }
@@ -516,15 +566,19 @@ fn Run.evaluate(edit self, tree: Tree, column: Int) -> List<Line> {
       rights = @evaluate(right, end - right.text().size)
       (on_left, on_right) = (left.labels(@all), right.labels(@all))
       compared = compared_labels(clause, listed, on_left, on_right)
+      symbol_column = column + left.text().size + 1
+      lines = combine(symbol, symbol_column, compared, lefts, rights, on_left, on_right)
+      refuse_doubts(@doubts[first_doubt..], compared, "`{symbol}` compares")
       if lefts.is_empty() or rights.is_empty() { return [] }
 
-      symbol_column = column + left.text().size + 1
+      shared = on_left.filter(at => on_right.has(at))
+      @doubts.append(doubts_of(symbol, symbol_column, compared, lefts, rights, shared))
       @warnings.append(left_out(symbol, symbol_column, compared, lefts, rights))
       for line in unpaired(compared, lefts, rights) + unpaired(compared, rights, lefts) {
         @strays.push(Stray { tags: line.tags, telling: compared })
       }
 
-      combine(symbol, symbol_column, compared, lefts, rights, on_left, on_right)
+      lines
     }
     :negated(inner) => @evaluate(inner, column + 1).map(line => Line {
       ..line,

@@ -281,6 +281,117 @@ test "a complete number is the same as if no series had lost its partner" (seed:
   }
 }
 
+const bit_metrics: List<Text> = ["p", "q", "r", "s"]
+
+// Gives each series a bit of its own, so that adding them up shows which ones were matched.
+fn make_bits(edit rng: Rng) -> Dataset {
+  var saved = "", bit = 1
+  for metric in bit_metrics {
+    all = List.filled_by(3, _ => ["a", "b"].map(name => "{name}=\"{"1".repeat(rng.below(3))}\""))
+    for labels in Set.of(all[rng.below(3)..]) {
+      saved.add("gauge {metric}\{{labels.join(", ")}}\n6 {bit}\n")
+      bit *= 2
+    }
+  }
+
+  load(saved)
+}
+
+// Returns a query that adds up the metrics, and the same one with some filters.
+fn make_addition(edit rng: Rng, metrics: [Text]) -> (Text, Text) {
+  if metrics is [metric] {
+    filters = ["", "", `{a!="1"}`, `{b!="1"}`, `{a="1"}`, `{b=""}`]
+    return (metric, metric + filters[rng.below(filters.size)])
+  }
+
+  cut = 1 + rng.below(metrics.size - 1)
+  left = make_addition(edit rng, metrics[..cut])
+  right = make_addition(edit rng, metrics[cut..])
+  clause = ["", "on ()", "on (a)", "ignoring (a)"][rng.below(4)]
+  ("({left.0} + {clause} {right.0})", "({left.1} + {clause} {right.1})")
+}
+
+// This asks twice too, and knows nothing of labels in doubt. A filter inside one operator makes
+// series lose their partners at the next.
+test "a filter never makes a number match another series or count in another group" (seed: u64) {
+  var rng = random.new(seed)
+  measurements = make_bits(edit rng)
+  for _ in 0..100 {
+    (whole, filtered) = make_addition(edit rng, bit_metrics[rng.below(3)..])
+    all = values_of(whole, measurements) else continue
+    fewer = values_of(filtered, measurements) else continue
+    expect fewer.all((_, value) => all.values().has(value))
+
+    for name in ["a", "b"] {
+      groups = values_of("max by ({name}) ({filtered})", measurements) else continue
+      for group, highest in groups {
+        expect all.any(
+          (labels, value) => labels.only([name]) == group
+            and value.marked_if(true) == highest.marked_if(true)
+        )
+      }
+    }
+  }
+}
+
+fn planning_error(text: Str, measurements: Dataset) -> Text? {
+  var warnings = List<Diagnostic>()
+  {
+    match query.parse(text) {
+      :values(expression) => _ = Plan.of(expression, measurements, edit warnings)
+      :episodes(condition) => _ = ConditionPlan.of(condition, measurements, edit warnings)
+    }
+  } catch e {
+    return e.render("error", text)
+  }
+
+  none
+}
+
+// Few made-up queries use a label in doubt, so this plans many more than main.tests runs. Returns
+// the first line of each error about one.
+fn compare_doubts_with_model(seed: u64) -> List<Text> {
+  var rng = random.new(seed), errors = List<Text>()
+  all = model.make_series(edit rng)
+  (one, two) = model.make_files(edit rng, all)
+  measurements = load(one + two)
+  for _ in 0..50 {
+    (values, search) = (model.make_tree(edit rng, 3), model.make_search(edit rng))
+    for (start, tree) in [("", values), ("when ", search.tree)] {
+      text = start + tree.text()
+      error = planning_error(text, measurements)
+      _ = model.answer(tree, all, 6, 1, start.size + 1) catch refusal {
+        shown_error = error else ""
+        if refusal is :in_doubt(doubts) {
+          expect doubts.any(doubt => doubt.text("error", text) == shown_error + "\n")
+          errors.push(shown_error.cut('\n').0)
+        } else {
+          expect error is not none and not shown_error.contains("in doubt")
+        }
+
+        continue
+      }
+
+      expect error is none
+    }
+  }
+
+  errors
+}
+
+test "a label in doubt refuses just the queries that it does in the model" (seed: u64) {
+  _ = compare_doubts_with_model(seed)
+}
+
+test "the made-up queries reach each way to raise a doubt and to run into one" {
+  errors = List.filled_by(200, seed => compare_doubts_with_model(u64(seed))).join([])
+  for part in [
+    "`/` leaves", "`>` leaves", "`and` leaves", "`/` comp", "`>` comp", "`and` comp", "keeps",
+  ] {
+    expect errors.any(error => error.contains(part))
+  }
+}
+
 test "a series with no partner is left out, with a warning" {
   expect ask(`errors + requests{host!="a"}`)
     == "warning at 7: `+` leaves out 2 series on its left with no partner on (host) "
