@@ -25,6 +25,8 @@ None.
 12. `for` removes only whole stretches that are too short, and never changes a row.
 13. A gauge that ends a window where it began has a slope of 0, whatever it did in between.
 14. A metric may be called `slope`, or have any other function's name, and I can still ask about it.
+15. A filter or a lost partner never makes a number match a different series, or count in a different
+    group. At worst the query is refused.
 
 ## Other rules
 - A table shows six significant digits, or all of the whole part below 10^15.
@@ -47,6 +49,9 @@ None.
 - `count` of a group with no data is `no data`, and not 0.
 - A series with no data keeps its row or column. Series are sorted by their labels.
 - An ambiguous match reports the first set of series that clash, with up to 8 from each side.
+- A label is in doubt for a whole result, even once the series that raised the doubt has been left out. The
+  error is about the earliest doubt that's in the way. If the operator that compares the label also has a
+  clash, the error is about the clash.
 - A query may be nested 200 deep, so that it can't overflow the stack.
 - After an operator, a comparison's symbol or `and`, `on` and `ignoring` are keywords. A metric with such
   a name needs parentheses there.

@@ -97,6 +97,14 @@ several is an error. A result has the labels of the side with several series, or
 plus the single partner's for any labels that this side doesn't have. A series with no partner is left
 out, with a warning. All this goes by labels alone, whether or not a series has data at that moment.
 
+**Labels in doubt.** When an operator matches one series with just one, and they differ in a label that
+both sides have, nothing says whose label you meant, so it's in doubt. That takes `on` or `ignoring`. A
+lacking label reads as `""`, and comparisons and `and` are operators too. A label in doubt shows the left's
+value, and stays in doubt until an aggregate drops it. If before then an operator compares it, or an
+aggregate keeps it, the query fails, and the error points at the operator that matched the two series. So
+if `written` is on host a1, then `sum by (host) (written - on (cluster) applied{host="a2"})` is refused. To
+say that you mean a2, write `sum without (host) (written)` on the left.
+
 **Missing data** prints as `no data`, and arithmetic on it gives `no data`. Division by zero and
 overflow give `undefined`. An aggregate uses the series that have a number, and is partial if it had to
 leave any out. A partial number has a `*` in a table and the status `partial` in CSV, and whatever is
@@ -195,10 +203,6 @@ src/episode_rules.stet define the proofs' terms. "Missing" below is what prints 
   than the time from the first step to the last. Episodes are in order of their first steps.
 
 **What that doesn't promise**
-- **That a result keeps its labels when other series go.** If a filter or a lost partner leaves one series
-  on an operator's right where several matched, the result takes the left side's labels instead. With `on`
-  or `ignoring`, those may name another host or region. The result can then match a different series at the
-  next operator, or be counted in a different group, with no mark. REVIEWS.md has examples.
 - **That `no episodes` covers every series.** States and episodes are only for series that found a partner.
 - **That a period sees every rise or restart.** A change between two samples only counts in a window that
   holds both. So `increase(errors[1m])` at steps of 1m can miss a whole burst, with no mark, and so can a
@@ -213,7 +217,9 @@ src/episode_rules.stet define the proofs' terms. "Missing" below is what prints 
   label is refused outside matching.
 - The average of numbers whose sum overflows.
 - That enough groups are marked when a series has no partner. On the generated queries, taking partners
-  away changes no number that's still called complete, but a change of labels, as above, can.
+  away changes no number that's still called complete.
+- Which labels are in doubt, and that a filter never makes a number match a different series or count in
+  a different group.
 - That a session passes each query on to be planned, and its plan on to be printed, and that an
   operator's error and warnings are passed on unchanged.
 - That a `when` query's `for` and its series' states are passed on to be listed, and the list on to be

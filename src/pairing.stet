@@ -2,6 +2,7 @@
 part pairing_rules, pairing_proofs
 
 import ./diagnostic { Diagnostic }
+import ./doubt { Cause, Doubts }
 import ./labels { Labels, are_distinct, equal_by_values, has_only, have_only, names_in }
 import ./matching { Match }
 import ./query { Operation, check_names }
@@ -53,8 +54,9 @@ pub fn Sides.names(self) -> List<Text> {
   Set.of(@left_names + @right_names).keys().sorted()
 }
 
-// Returns the pairs in the order of their labels, which are all different.
-pub fn pair_up(sides: Sides, edit warnings: List<Diagnostic>) -> (List<Pair>, Unpaired) {
+// Returns the pairs in the order of their labels, which are all different, and the labels that this
+// operator puts in doubt.
+pub fn pair_up(sides: Sides, edit warnings: List<Diagnostic>) -> (List<Pair>, Unpaired, Doubts) {
   proved require sides.are_distinct(), sides.are_named()
 
   claim if succeeds { sides.are_paired_by(result.0) and sides.leaves_out(result.1) }
@@ -75,10 +77,11 @@ pub fn pair_up(sides: Sides, edit warnings: List<Diagnostic>) -> (List<Pair>, Un
 
   // Whatever left an operand empty has already been warned of.
   if left.is_empty() or right.is_empty() {
-    return ([], Unpaired { series: left + right, compared })
+    return ([], Unpaired { series: left + right, compared }, Doubts.empty())
   }
 
-  pairs = pairs_in(sides, find_matches(sides, compared))
+  matches = find_matches(sides, compared)
+  pairs = pairs_in(sides, matches)
   lone_left = series_not_at(pairs.map(pair => pair.left), left)
   lone_right = series_not_at(pairs.map(pair => pair.right), right)
   proof unpaired_are_lone(sides, pairs, lone_left, lone_right)
@@ -94,7 +97,11 @@ pub fn pair_up(sides: Sides, edit warnings: List<Diagnostic>) -> (List<Pair>, Un
     warnings.push(left_out(operation, "right", lone_right, compared))
   }
 
-  (pairs, Unpaired { series: lone_left + lone_right, compared })
+  (
+    pairs,
+    Unpaired { series: lone_left + lone_right, compared },
+    doubts_in(sides, matches, compared),
+  )
 }
 
 fn find_matches(sides: Sides, compared: [Text]) -> List<Match> {
@@ -161,6 +168,22 @@ fn pairs_in(sides: Sides, matches: [Match]) -> List<Pair> {
   prove every pair in pairs { sides.is_pair(pair) }
   prove every found in matches { has_pairs_of(pairs, found) }
   pairs
+}
+
+fn doubts_in(sides: Sides, matches: [Match], compared: [Text]) -> Doubts {
+  ignored = sides.left_names.filter(name => sides.right_names.has(name) and not compared.has(name))
+  var doubts = Doubts.empty()
+  for found in matches {
+    if found.left.size > 1 or found.right.size > 1 { continue }
+
+    (left, right) = (sides.left[found.left[0]], sides.right[found.right[0]])
+    names = ignored.filter(name => not doubts.has(name) and left.value(name) != right.value(name))
+    if not names.is_empty() {
+      doubts.add(names, Cause { operation: sides.operation, left, right })
+    }
+  }
+
+  doubts
 }
 
 fn series_at(positions: [Size], side: [Labels]) -> List<Labels> {

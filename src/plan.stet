@@ -7,6 +7,7 @@ import glob
 import ./command { Lookback }
 import ./dataset { Dataset, Kind, Metric }
 import ./diagnostic { Diagnostic }
+import ./doubt { Doubts }
 import ./labels { Labels, are_distinct, have_only, names_in }
 import ./matching
 import ./measure { Measure }
@@ -22,7 +23,12 @@ import ./value { Aggregate, Operator, Value }
 // A plan borrows the measurements that it was made for, so it can't be run on any others.
 // `names` has the labels that it would have with no series filtered out or left unpaired, so that
 // removing one series can't change how another is matched.
-pub type Plan { pub readonly labels: List<Labels>, names: List<Text>, source: Source }
+pub type Plan {
+  pub readonly labels: List<Labels>,
+  names: List<Text>,
+  doubts: Doubts = Doubts.empty(),
+  source: Source,
+}
   claim are_distinct(@labels)
   claim have_only(@labels, @names)
 
@@ -124,7 +130,8 @@ fn plan_chain(
   }
 
   start = Plan.of(first, measurements, edit warnings)
-  var labels = take start.labels, names = take start.names, links = List<Link>()
+  var labels = take start.labels, names = take start.names, doubts = take start.doubts
+  var links = List<Link>()
   head = Operand { source: take start.source, labels: proof_only(labels) }
   for done, term in rest {
     invariant are_distinct(labels), labels == labels_after(head, links, done), links.size == done
@@ -147,7 +154,8 @@ fn plan_chain(
       right_names: operand.names,
     }
 
-    joined = join(sides, edit warnings)
+    doubts.add_all(operand.doubts)
+    joined = join(sides, edit doubts, edit warnings)
     links.push(Link {
       operator: term.operator,
       pairing: joined.pairing,
@@ -158,13 +166,14 @@ fn plan_chain(
     names = joined.names
   }
 
-  Plan { labels, names, source: :chain(head, links) }
+  Plan { labels, names, doubts, source: :chain(head, links) }
 }
 
 // The series that an operator makes from its two sides.
 data Joined { pairing: Pairing, labels: List<Labels>, names: List<Text> }
 
-fn join(sides: Sides, edit warnings: List<Diagnostic>) -> Joined {
+// Takes the doubts of both sides, and adds the operator's own.
+fn join(sides: Sides, edit doubts: Doubts, edit warnings: List<Diagnostic>) -> Joined {
   proved require sides.are_distinct(), sides.are_named()
 
   claim if succeeds {
@@ -178,7 +187,10 @@ fn join(sides: Sides, edit warnings: List<Diagnostic>) -> Joined {
       }
   }
 
-  (pairs, unpaired) = pairing.pair_up(sides, edit warnings)
+  (pairs, unpaired, raised) = pairing.pair_up(sides, edit warnings)
+  doubts.check(unpaired.compared, "`{sides.operation.symbol}` compares")
+  doubts.add_all(raised)
+
   names = sides.names()
   proof pairing.pairs_are_named(sides, pairs, names)
   Joined {
@@ -215,6 +227,8 @@ fn plan_aggregate(aggregate: Aggregate, choice: LabelChoice, take operand: Plan)
   check_names(choice.names(), operand.names, "inside this `{aggregate.name}`")
 
   names = choice.among(operand.names)
+  operand.doubts.check(names, "`{aggregate.name}` keeps")
+
   keys = operand.labels.map(labels => labels.only(names))
   prove every at, key in keys { is_chosen_part(choice, key, operand.labels[at]) }
   members = matching.positions_by_key(keys)

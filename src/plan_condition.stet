@@ -21,7 +21,8 @@ pub fn ConditionPlan.of(
 
   start = plan_check(condition.first, measurements, edit warnings)
   first = take start.check
-  var labels = take start.labels, names = take start.names, clauses = List<Clause>()
+  var labels = take start.labels, names = take start.names, doubts = take start.doubts
+  var clauses = List<Clause>()
   for done, (operation, inequality) in condition.rest {
     invariant clauses.size == done, labels == labels_before(first, clauses, done)
     invariant are_names_before(names, condition, done, measurements)
@@ -40,7 +41,8 @@ pub fn ConditionPlan.of(
       right_names: next.names,
     }
 
-    joined = join(sides, edit warnings)
+    doubts.add_all(next.doubts)
+    joined = join(sides, edit doubts, edit warnings)
     clauses.push(Clause { pairing: joined.pairing, check: next.check })
     labels = joined.labels
     names = joined.names
@@ -49,7 +51,7 @@ pub fn ConditionPlan.of(
   ConditionPlan { labels, first, clauses }
 }
 
-data CheckPlan { check: Check, labels: List<Labels>, names: List<Text> }
+data CheckPlan { check: Check, labels: List<Labels>, names: List<Text>, doubts: Doubts }
 
 fn plan_check(
   inequality: Inequality,
@@ -76,7 +78,9 @@ fn plan_check(
     right_names: right.names,
   }
 
-  joined = join(sides, edit warnings)
+  var doubts = left.doubts
+  doubts.add_all(right.doubts)
+  joined = join(sides, edit doubts, edit warnings)
   check = Check {
     left: Operand.of(left),
     relation: inequality.relation,
@@ -84,7 +88,7 @@ fn plan_check(
     pairing: joined.pairing,
   }
 
-  CheckPlan { check, labels: joined.labels, names: joined.names }
+  CheckPlan { check, labels: joined.labels, names: joined.names, doubts }
 }
 
 // Returns a state for each of `labels`.
