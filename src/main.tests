@@ -361,6 +361,37 @@ test "a period has a row for each step, and covers all the samples by default" w
   })
 }
 
+const late_errors = "counter errors\n0 0\n3600 0\n4200 0\n5400 20000\n6600 40000\n"
+
+const short_period_warning = "warning: the period's last step is at 1970-01-01T01:00:00Z, "
+  + "but the newest sample is at 1970-01-01T01:50:00Z\n"
+
+test "a period with no end warns of samples after its last step" with scenarios {
+  with_tool(() => {
+    write_file("m.txt", late_errors)
+    expect ask_each("--step 1h", ["when errors > 0"])
+      == CommandResult { stdout: "no episodes\n", stderr: short_period_warning }
+    expect ask_each("--step 1h --to 6600", ["when errors > 0"]) == prints(["no episodes"])
+  })
+}
+
+test "only a query that's answered gets that warning, while that period stands" with scenarios {
+  with_tool(() => {
+    write_file("m.txt", late_errors)
+    for (lines, count) in [
+      ("errors; when errors > 0; errors / 0", 3),
+      (":metrics; errors +; error; when errors > 0 for 2h", 0),
+      (":step 1h 0 6600; errors; :step 1h 3600; errors", 1),
+      (":step 1h 7000 6999; errors", 1),
+      (":step 10m; errors; :at 0; errors", 0),
+    ] {
+      result = ask_each("--step 1h", lines.split(';').list())
+      expect result.stderr.count(short_period_warning) == count
+      expect result.stderr.count("warning") == count
+    }
+  })
+}
+
 test "a long period is split into tables, with no step lost or repeated" with scenarios {
   with_tool(() => {
     tables = run_command("web -q 1 --to 200 --step 1s").stdout
