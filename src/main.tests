@@ -392,6 +392,32 @@ test "only a query that's answered gets that warning, while that period stands" 
   })
 }
 
+// This goes by the steps that are printed, and not by how they're worked out.
+test "a period with no end reaches the newest sample, or says so once" (seed: u64) with scenarios {
+  var rng = random.new(seed)
+  newest = 250 * (4 + rng.below(20))
+  step = "{250 * (1 + rng.below(6))}ms"
+  start = ["", "0.25", "1"][rng.below(3)]
+  (options, commands): (Text, List<Str>) = if rng.below(2) == 0 {
+    ("--step {step}" + (if start == "" { "" } else { " --from {start}" }), [])
+  } else {
+    ("--step 1s --to 9", [":step {step} {start}"])
+  }
+
+  query = ["a", `a{x="2"}`, "when a > 0", `when a{x="2"} > 0`][rng.below(4)]
+  format = ["table", "csv"][rng.below(2)]
+  with_tool(() => {
+    write_file("m.txt", "gauge a\{x=\"1\"}\n0 1\ngauge b\n{F64(newest) / 1000.0} 1\n")
+    last_step = ask_each(options, commands + ["1"]).stdout.words().list().reversed()[1]
+    newest_time = syntax.format_time(Moment.from_ms(newest))
+
+    result = ask_each("{options} --format {format}", commands + [query])
+    warnings = result.stderr.lines().filter(line => line.starts_with("warning: "))
+    expect result.exit_code == 0 and warnings.size == if last_step == newest_time { 0 } else { 1 }
+    expect warnings.all(warning => warning.contains(last_step) and warning.contains(newest_time))
+  })
+}
+
 test "a long period is split into tables, with no step lost or repeated" with scenarios {
   with_tool(() => {
     tables = run_command("web -q 1 --to 200 --step 1s").stdout
