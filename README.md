@@ -39,10 +39,13 @@ or reads one from each line of standard input. Commands can go wherever queries 
 | Option | Command | Effect |
 |-|-|-|
 | `--at TIME` | `:at [TIME]` | Ask about one moment. The default is that of the last sample. |
-| `--step 1m`, with `--from TIME` and `--to TIME` if you like | `:step 1m [FROM [TO]]` | Ask about a period. By default it covers all the samples. |
+| `--step 1m`, with `--from TIME` and `--to TIME` if you like | `:step 1m [FROM [TO]]` | Ask about a period. By default it runs from the first sample to the newest. |
 | `--lookback 5m` | `:lookback 5m` | Set how long a sample stands for its series, and how long a silence in a window may be. The default is 5m. |
 | `--format csv` | | Print a line for each series and step, with all of a number's digits. |
 | | `:metrics`, `:help`, `:quit` | List what the files hold, recall the syntax, or leave. |
+
+A period stops at its last whole step. If you gave it no end, and the files' newest sample is after that
+step, each query that's answered gets one warning on standard error, with both times.
 
 It exits with 1 if a query or a command failed, with 2 for a bad option or file, and with 101 if its
 output can't be written, as on a full disk. If a pipe's reader has gone, as after `| head`, it exits
@@ -212,7 +215,8 @@ src/episode_rules.stet define the proofs' terms. "Missing" below is what prints 
 - Reading files, queries, options and commands. That includes putting each sample in the right series,
   the warning for a file that's cut off, precedence, recording each operator's position, and that the
   order of files makes no difference.
-- That a query is run with the moment, period and lookback that you set, or with their defaults.
+- That a query is run with the moment, period and lookback that you set, or with their defaults, and
+  the warning for a period that stops before the newest sample.
 - That a valid file or query is accepted, even with a metric called `slope`, and that an unknown metric or
   label is refused outside matching.
 - The average of numbers whose sum overflows.

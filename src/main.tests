@@ -344,7 +344,7 @@ test "a label stays in doubt until an aggregate drops it" with scenarios {
   })
 }
 
-test "a period has a row for each step, and covers all the samples by default" with scenarios {
+test "a period has a row for each step, and runs from the first sample by default" with scenarios {
   with_tool(() => {
     expect run_command("web -q 'rate(requests[1m])' --step 1m") == prints([
       "host                        a        a",

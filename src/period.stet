@@ -47,6 +47,8 @@ pub fn Period.moment(self, index: Int) -> Moment {
   @start + @step * index
 }
 
+pub fn Period.last_step(self) -> Moment { @moment(@step_count() - 1) }
+
 // The time from the first step to the last.
 pub fn Period.reach(self) -> Duration {
   claim result.micros() == (@step_count() - 1) * @step.micros()

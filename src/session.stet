@@ -9,12 +9,14 @@ import ./plan { ConditionPlan, Plan }
 import ./query { Condition, Expression, Minimum }
 import ./report { Format, Row }
 import ./state { Relation }
+import ./syntax { format_time }
 
 pub type Session {
   measurements: Dataset,
   first: Moment,  // the time of the earliest sample
   last: Moment,   // the time of the latest sample
   when: When,
+  is_end_given: Bool = false,  // whether the latest period was given an end
   lookback: Lookback,
   format: Format,
 }
@@ -31,6 +33,7 @@ pub fn Session.set_moment(edit self, now: Moment?) { @when = :moment(now else @l
 
 pub fn Session.set_period(edit self, step: Step, start: Moment?, end: Moment?) {
   @when = :period(Period.between(start else @first, end else @last, step))
+  @is_end_given = end is not none
 }
 
 // Carries out a query or a command, and prints the answer or the error.
@@ -68,8 +71,16 @@ fn Session.answer(self, text: Str) {
   }
 }
 
-fn print_warnings(warnings: [Diagnostic], text: Str) {
+// Call this once it's known that the query will be answered.
+fn Session.print_warnings(self, warnings: [Diagnostic], text: Str) {
   for warning in warnings { io.print_error(warning.render("warning", text)) }
+
+  if @when is :period(period) and not @is_end_given and period.last_step() < @last {
+    io.print_error(
+      "warning: the period's last step is at {format_time(period.last_step())}, "
+        + "but the newest sample is at {format_time(@last)}"
+    )
+  }
 }
 
 fn Session.show_values(self, expression: Expression, text: Str) {
@@ -78,7 +89,7 @@ fn Session.show_values(self, expression: Expression, text: Str) {
 
   var warnings = List<Diagnostic>()
   plan = Plan.of(expression, @measurements, edit warnings)
-  print_warnings(warnings, text)
+  @print_warnings(warnings, text)
   if @format == :csv { return @print_csv(plan) }
   if plan.labels.is_empty() { return print("no series") }
 
@@ -174,7 +185,7 @@ fn Session.list_episodes(self, condition: Condition, text: Str) {
   plan = ConditionPlan.of(condition, @measurements, edit warnings)
   period = @when.as_period()
   least = least_steps(condition.minimum, period)
-  print_warnings(warnings, text)
+  @print_warnings(warnings, text)
 
   findings = episode.findings_in(@histories(plan, condition.first.relation, period), least)
   if @format == :csv {
