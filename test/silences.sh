@@ -21,3 +21,17 @@ keep_pace week --step 10s -q 'max(slope(disk[1d]))'
 # A window is complete from five minutes short of a day, until the silence is five minutes old.
 expect_equal "$(grep -c ',1,complete$' out)" $(((600300 - 86100) / 10 + 1))
 expect_equal "$(grep -c ',1,partial$' out)" $(((86090 + 604800 - 600300) / 10))
+
+# The same goes for any window and any lookback, wherever the silences are and however many.
+write_week 2 1
+set_pace week --step 2s -q 'max(slope(disk[5m]))'
+early='t < 100 || t >= 700'
+daily='t % 90000 >= 600'
+ever_longer='t % 600 >= t / 2000'
+many_short_and_one_long='t % 10 < 8 && (t < 300000 || t >= 300600)'
+for kept in "$early" "$daily" "$ever_longer" "$many_short_and_one_long"; do
+  echo "with a sample where $kept"
+  write_week 2 "$kept"
+  keep_pace week --step 2s -q 'max(slope(disk[1d]))' -q 'when slope(disk[7d]) < 0' \
+    -q ':lookback 2s' -q 'max(slope(disk[6h]))'
+done
