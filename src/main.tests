@@ -896,6 +896,23 @@ test "a slope is marked if its window holds a long silence" with scenarios {
   })
 }
 
+test "a period marks a slope at just the steps whose windows hold the silence" with scenarios {
+  with_tool(() => {
+    save_minutely([("gauge disk", "0 120 240 360 _ _ 720 840 960 1080")])
+    options = "--format csv --step 1m --from 2027-01-05T10:03:00Z --lookback 1m"
+    expect ask_each(options, ["slope(disk[3m])"]) == prints([
+      "time,labels,value,status",
+      `2027-01-05T10:03:00Z,{},2,complete`,
+      `2027-01-05T10:04:00Z,{},2,complete`,
+      `2027-01-05T10:05:00Z,{},2,partial`,
+      `2027-01-05T10:06:00Z,{},2,partial`,
+      `2027-01-05T10:07:00Z,{},2,partial`,
+      `2027-01-05T10:08:00Z,{},2,complete`,
+      `2027-01-05T10:09:00Z,{},2,complete`,
+    ])
+  })
+}
+
 test "a slope takes a counter too, and never shows its restart as a fall" with scenarios {
   with_tool(() => {
     save_minutely([

@@ -17,7 +17,7 @@ import ./query {
   check_names, listed,
 }
 import ./state { Relation, State }
-import ./timeline { Finite, Sample, Timeline, has_no_gap_over, has_no_negatives }
+import ./timeline { Finite, Sample, Timeline, has_no_negatives }
 import ./value { Aggregate, Operator, Value }
 
 // A plan borrows the measurements that it was made for, so it can't be run on any others.
@@ -397,37 +397,32 @@ fn measured_value(
     measure_of(measure, kind, seen(timeline, now, window), now, window, lookback),
   )
 
-  samples = timeline.between(now - window, now)
-  measure.over(kind, samples)
-    .marked_if(is_interrupted(samples, timeline.longest_gap, now, window, lookback))
+  (first, past_last) = timeline.positions_between(now - window, now)
+  measure.over(kind, timeline.samples[first..past_last])
+    .marked_if(is_interrupted(timeline, first, past_last, now, window, lookback))
 }
 
-// Whether the window that ends `now` goes for longer than `lookback` without a sample.
+// Whether the window that ends `now`, which holds the samples at `first..past_last`, goes for
+// longer than `lookback` without one.
 fn is_interrupted(
-  samples: [Sample],
-  longest_gap: Duration,
+  timeline: Timeline,
+  first: Size,
+  past_last: Size,
   now: Moment,
   window: Window,
   lookback: Lookback,
 ) -> Bool {
-  proved require has_no_gap_over(samples, longest_gap),
-    every sample in samples { sample.time <= now }
+  proved require first <= past_last <= timeline.samples.size,
+    every sample in timeline.samples[first..past_last] { sample.time <= now }
 
-  claim result == has_long_silence(samples, now, window, lookback)
+  claim result == has_long_silence(timeline.samples[first..past_last], now, window, lookback)
 
-  (some(first), some(last)) = (samples.first(), samples.last()) else return window > lookback
+  if first == past_last { return window > lookback }
 
   // `now - window` would be cut short at the earliest Moment.
-  if window - (now - first.time) > lookback or now - last.time > lookback { return true }
-
-  // Most series have no long gap anywhere, which saves a second pass over each of their windows.
-  if longest_gap <= lookback { return false }
-
-  for at in 1..samples.size {
-    if samples[at].time - samples[at - 1].time > lookback { return true }
-  }
-
-  false
+  window - (now - timeline.samples[first].time) > lookback
+    or now - timeline.samples[past_last - 1].time > lookback
+    or timeline.has_gap_over(lookback, first, past_last)
 }
 
 fn Selection.map(self, value_of: fn(Timeline) -> Value) -> List<Value> {

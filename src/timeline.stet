@@ -1,20 +1,20 @@
 // One series' samples in order of time, and the rules for which of them a query sees.
+import ./maxima { Maxima }
 
 pub type Finite = F64 where it.is_finite()
 pub data Sample { time: Moment, value: Finite }
 
-pub type Timeline { pub readonly samples: List<Sample>, pub readonly longest_gap: Duration }
+// A gap runs from a sample to the next, and has the earlier one's position. They're taken in
+// blocks, and `longest_gaps` has the longest of each block, in microseconds.
+pub type Timeline { pub readonly samples: List<Sample>, longest_gaps: Maxima }
   claim is_in_order(@samples)
-  claim has_no_gap_over(@samples, @longest_gap)
+
+const gaps_per_block = 64
 
 pub spec fn is_in_order(samples: [Sample]) -> Bool {
   every later in 0..samples.size {
     every earlier in 0..later { samples[earlier].time < samples[later].time }
   }
-}
-
-pub spec fn has_no_gap_over(samples: [Sample], limit: Duration) -> Bool {
-  every at in 1..samples.size { samples[at].time - samples[at - 1].time <= limit }
 }
 
 pub spec fn has_no_negatives(samples: [Sample]) -> Bool {
@@ -62,25 +62,60 @@ pub fn Timeline.of(take samples: List<Sample>) -> Timeline {
     ordered.push(sample)
   }
 
-  Timeline { longest_gap: longest_gap(ordered), samples: ordered }
+  Timeline { longest_gaps: Maxima.of(longest_gaps(ordered)), samples: ordered }
 }
 
-fn longest_gap(samples: [Sample]) -> Duration {
-  claim has_no_gap_over(samples, result)
+fn gap_at(samples: [Sample], at: Size) -> Duration { samples[at + 1].time - samples[at].time }
 
-  var longest = 0s
-  for at in 1..samples.size {
-    longest = max(longest, samples[at].time - samples[at - 1].time)
+fn longest_gaps(samples: [Sample]) -> List<Int> {
+  var longest = List.filled(samples.size.ceil_div(gaps_per_block), 0)
+  for at in 0..samples.size - 1 {
+    block = at / gaps_per_block
+    longest[block] = max(longest[block], gap_at(samples, at).micros())
   }
 
   longest
+}
+
+// Whether two neighbors among `samples[first..past_last]` are more than `limit` apart. Only the
+// blocks that have such a gap are read, so this hardly depends on how many samples there are.
+pub fn Timeline.has_gap_over(self, limit: Duration, first: Size, past_last: Size) -> Bool {
+  require past_last <= @samples.size
+
+  end_block = past_last.ceil_div(gaps_per_block)
+  var next_block = first / gaps_per_block
+  while @longest_gaps.first_above(limit.micros(), next_block, end_block) is some(block) {
+    next_block = block + 1
+    for at in max(first, block * gaps_per_block)..min(past_last - 1, next_block * gaps_per_block) {
+      if gap_at(@samples, at) > limit { return true }
+    }
+  }
+
+  false
+}
+
+// Returns the position of the first sample from `start` to `end`, including both edges, and the
+// position after the last.
+pub fn Timeline.positions_between(self, start: Moment, end: Moment) -> (Size, Size) {
+  require start <= end
+
+  claim result.0 <= result.1 <= @samples.size
+  claim identical(
+    @samples[result.0..result.1],
+    @samples.filter(sample => start <= sample.time <= end),
+  )
+
+  (
+    @samples.partition_point(sample => sample.time < start),
+    @samples.partition_point(sample => sample.time <= end),
+  )
 }
 
 // Returns the samples from `start` to `end`, including both edges.
 pub fn Timeline.between(self, start: Moment, end: Moment) -> [Sample] {
   require start <= end
 
-  claim is_in_order(result), has_no_gap_over(result, @longest_gap)
+  claim is_in_order(result)
   claim identical(result, @samples.filter(sample => start <= sample.time <= end))
   claim every sample in result { start <= sample.time <= end }
   claim every sample in result {
@@ -93,8 +128,7 @@ pub fn Timeline.between(self, start: Moment, end: Moment) -> [Sample] {
     }
   }
 
-  first = @samples.partition_point(sample => sample.time < start)
-  past_last = @samples.partition_point(sample => sample.time <= end)
+  (first, past_last) = @positions_between(start, end)
   @samples[first..past_last]
 }
 

@@ -17,3 +17,15 @@ test "a window includes both of its edges" {
   expect window.map(found => found.time.seconds()) == [10, 15, 20]
   expect timeline.between(Moment.from_seconds(11), Moment.from_seconds(14)).is_empty()
 }
+
+test "a long gap is found in just the stretches that hold it, wherever it is in its block" {
+  (long, count) = (each(0, 1, 62, 63, 64, 127, 128, 191), each(193, 194, 256))
+  timeline =
+    Timeline.of(List.filled_by(count, at => sample(if at > long { at + 1 } else { at }, 0.0)))
+  for first in 0..=count {
+    for past_last in first..=count {
+      expect timeline.has_gap_over(2s - 1us, first, past_last) == (first <= long < past_last - 1)
+      expect not timeline.has_gap_over(2s, first, past_last)
+    }
+  }
+}
