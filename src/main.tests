@@ -592,6 +592,32 @@ fn ask_each(options: Str, queries: [Str]) -> CommandResult {
   run_command("m.txt {options} " + queries.map(query => shlex.join(["-q", query])).join(" "))
 }
 
+test "a series that has gone, or is yet to come, marks its group" with scenarios {
+  with_tool(() => {
+    save_minutely([
+      (`gauge memory{app="a", pod="a-0"}`, "10 11"),
+      (`gauge memory{app="a", pod="a-1"}`, "_ _ _ 20"),
+      (`gauge memory{app="b", pod="b-0"}`, "1 2 _ _ 3"),
+    ])
+    options = "--format csv --step 1m --to 2027-01-05T10:05:00Z --lookback 1m"
+    expect ask_each(options, ["sum by (app) (memory)"]) == prints([
+      "time,labels,value,status",
+      `2027-01-05T10:00:00Z,"{app=""a""}",10,partial`,
+      `2027-01-05T10:00:00Z,"{app=""b""}",1,complete`,
+      `2027-01-05T10:01:00Z,"{app=""a""}",11,partial`,
+      `2027-01-05T10:01:00Z,"{app=""b""}",2,complete`,
+      `2027-01-05T10:02:00Z,"{app=""a""}",11,partial`,
+      `2027-01-05T10:02:00Z,"{app=""b""}",2,complete`,
+      `2027-01-05T10:03:00Z,"{app=""a""}",20,partial`,
+      `2027-01-05T10:03:00Z,"{app=""b""}",,missing`,
+      `2027-01-05T10:04:00Z,"{app=""a""}",20,partial`,
+      `2027-01-05T10:04:00Z,"{app=""b""}",3,complete`,
+      `2027-01-05T10:05:00Z,"{app=""a""}",,missing`,
+      `2027-01-05T10:05:00Z,"{app=""b""}",3,complete`,
+    ])
+  })
+}
+
 test "`when` lists the episodes in order of time, and a gap as unknown" with scenarios {
   with_tool(() => {
     save_minutely([
