@@ -25,3 +25,19 @@ keep_pace week --step 1m --lookback 59s -q 'sum(memory)'
 # A sum is partial, since the pods of all the other hours have no data.
 expect_equal "$(grep -c ':02:00Z,{},60000,partial$' out)" 168
 expect_equal "$(grep -c ',partial$' out)" 10080
+
+# The same goes for every aggregate and function, wherever the aggregate is, and even if some pods
+# last all week among those that last for minutes.
+write_week 'counter requests' 100 604800
+set_pace week --step 1m -q 'sum(rate(requests[5m]))'
+write_week 'counter requests' 100 'p % 10 == 0 ? 604800 : 120 * (p % 10)'
+for query in \
+  'sum(rate(requests[5m]))' \
+  'avg by (app) (increase(requests[1h]))' \
+  'max without (pod) (resets(requests[5m]))' \
+  'min(slope(requests{app!="a0"}[5m]))' \
+  'max(sum by (app) (requests) / count(requests))' \
+  'when sum(requests) > 0 and count by (app) (requests) < 10'
+do
+  keep_pace week --step 1m -q "$query"
+done
