@@ -34,8 +34,7 @@ pub type Plan {
 
 type Source =
   | number(Finite)
-  | newest(Selection)
-  | measure(Measured)
+  | reading(Reading)
   | aggregate(Aggregate, kept: List<Text>, List<Group>, Operand)
   | chain(Operand, List<Link>)
 
@@ -65,8 +64,9 @@ data Pairing {
 // Positions in a metric's list of series.
 data Selection { metric: read Metric, positions: List<Size> }
 
-type Measured { measure: Measure, selection: Selection, window: Window }
-  claim @measure.takes(@selection.metric.kind)
+// Reads a measure of each series' window, or with none, its newest sample.
+type Reading { selection: Selection, measured: (Measure, Window)? }
+  claim if @measured is some((measure, _)) { measure.takes(@selection.metric.kind) }
 
 // Adds to `warnings` whatever may make the result smaller than its author expects.
 pub fn Plan.of(
@@ -88,7 +88,7 @@ pub fn Plan.of(
       metric = find_metric(selector.metric, measurements)
       names = metric.label_names()
       (labels, selection) = select(selector, metric, names, edit warnings)
-      Plan { labels, names, source: :newest(selection) }
+      Plan { labels, names, source: :reading(Reading { selection, measured: none }) }
     }
     :measure(measure, selector, window) => {
       metric = find_metric(selector.metric, measurements)
@@ -105,7 +105,7 @@ pub fn Plan.of(
 
       names = metric.label_names()
       (labels, selection) = select(selector, metric, names, edit warnings)
-      Plan { labels, names, source: :measure(Measured { measure, selection, window }) }
+      Plan { labels, names, source: :reading(Reading { selection, measured: (measure, window) }) }
     }
     :aggregate(aggregate, choice, operand) =>
       plan_aggregate(aggregate, choice, Plan.of(operand, measurements, edit warnings))
@@ -243,7 +243,7 @@ fn Source.lacking_groups(self, groups: [Labels], kept: [Text]) -> Set<Labels> {
   claim every group in groups { result.has(group) == @may_lack(group, kept) }
 
   match self {
-    :number(_) | :newest(_) | :measure(_) => Set()
+    :number(_) | :reading(_) => Set()
     // A label that's dropped here may be brought back further out, with some other value.
     :aggregate(_, kept_here, _, operand) =>
       operand.source.lacking_groups(groups, kept.filter(name => kept_here.has(name)))
@@ -345,10 +345,8 @@ fn Source.values_at(self, now: Moment, lookback: Lookback) -> List<Value> {
 
   match self {
     :number(number) => [Value.of(number)]
-    :newest(selection) => selection.map(timeline => newest_value(timeline, now, lookback))
-    :measure(Measured { measure, selection, window }) => selection.map(
-      timeline => measured_value(measure, selection.metric.kind, timeline, now, window, lookback)
-    )
+    :reading(reading) =>
+      List.filled_by(reading.selection.positions.size, at => reading.value_at(at, now, lookback))
     :aggregate(aggregate, _, groups, operand) => {
       values = operand.source.values_at(now, lookback)
       groups.map(
@@ -373,6 +371,16 @@ fn Source.values_at(self, now: Moment, lookback: Lookback) -> List<Value> {
       values
     }
   }
+}
+
+fn Selection.timeline(self, at: Size) -> read Timeline { @metric.series[@positions[at]].timeline }
+
+fn Reading.value_at(self, at: Size, now: Moment, lookback: Lookback) -> Value {
+  claim identical(result, @value_of(@selection.timeline(at), now, lookback))
+
+  timeline = @selection.timeline(at)
+  (measure, window) = @measured else return newest_value(timeline, now, lookback)
+  measured_value(measure, @selection.metric.kind, timeline, now, window, lookback)
 }
 
 fn newest_value(timeline: Timeline, now: Moment, lookback: Lookback) -> Value {
@@ -423,8 +431,4 @@ fn is_interrupted(
   window - (now - timeline.samples[first].time) > lookback
     or now - timeline.samples[past_last - 1].time > lookback
     or timeline.has_gap_over(lookback, first, past_last)
-}
-
-fn Selection.map(self, value_of: fn(Timeline) -> Value) -> List<Value> {
-  @positions.map(position => value_of(@metric.series[position].timeline))
 }

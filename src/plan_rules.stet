@@ -11,13 +11,11 @@ spec fn Source.answers(
   match expression {
     :number(asked) =>
       self is :number(number) and identical(number, asked) and labels == [Labels.empty()]
-    :select(selector) => self is :newest(selection)
+    :select(selector) => self is :reading(Reading { selection, measured: none })
       and measurements.metrics.get(selector.metric.text) is some(metric)
       and selection.is_of(selector, metric, labels)
-    :measure(asked, selector, asked_window) => self
-        is :measure(Measured { measure, selection, window })
-      and measure == asked
-      and window == asked_window
+    :measure(measure, selector, window) => self is :reading(Reading { selection, measured })
+      and measured == (measure, window)
       and measurements.metrics.get(selector.metric.text) is some(metric)
       and selection.is_of(selector, metric, labels)
     :aggregate(asked, choice, inner) => self is :aggregate(aggregate, kept, groups, operand)
@@ -136,7 +134,7 @@ spec fn Source.marks(self, groups: [Group], labels: [Labels], kept: [Text]) -> B
 // labels that every aggregate keeps on the way from here out to the group.
 spec fn Source.may_lack(self, group: Labels, kept: [Text]) -> Bool {
   match self {
-    :number(_) | :newest(_) | :measure(_) => false
+    :number(_) | :reading(_) => false
     :aggregate(_, kept_here, _, operand) =>
       operand.source.may_lack(group, kept.filter(name => kept_here.has(name)))
     :chain(first, links) => first.source.may_lack(group, kept)
@@ -224,6 +222,11 @@ spec fn measure_of(
   marked(measure.over(kind, samples), has_long_silence(samples, now, window, lookback))
 }
 
+spec fn Reading.value_of(self, timeline: Timeline, now: Moment, lookback: Duration) -> Value {
+  (measure, window) = @measured else return newest_of(seen(timeline, now, lookback))
+  measure_of(measure, @selection.metric.kind, seen(timeline, now, window), now, window, lookback)
+}
+
 spec fn Selection.timelines(self) -> [Timeline] {
   @positions.filter_map(at => @metric.series.get(at)?.timeline)
 }
@@ -239,14 +242,8 @@ pub spec fn Plan.has_values(self, now: Moment, lookback: Duration, values: [Valu
 spec fn Source.values(self, now: Moment, lookback: Duration) -> [Value] {
   match self {
     :number(number) => [:known(number, :complete)]
-    :newest(selection) =>
-      selection.timelines().map(timeline => newest_of(seen(timeline, now, lookback)))
-    :measure(Measured { measure, selection, window }) => {
-      kind = selection.metric.kind
-      selection.timelines().map(
-        timeline => measure_of(measure, kind, seen(timeline, now, window), now, window, lookback)
-      )
-    }
+    :reading(reading) =>
+      reading.selection.timelines().map(timeline => reading.value_of(timeline, now, lookback))
     :aggregate(aggregate, _, groups, operand) => {
       values = operand.source.values(now, lookback)
       groups.map(
