@@ -246,3 +246,15 @@ takes time in proportion to its steps and to the samples in each window. On that
 a gauge's hardly depends on the window's length, or on any silences. A `when` query takes about as long as its sides do, and
 holds its episodes in memory until the period ends. 1.4 million of them take 200 MB more as CSV, and 600 MB
 more as a table.
+
+**Series that come and go.** At each step, an aggregate of a selector, or of a function of one, skips the
+series whose samples all lie before its window or all after it. On a week of 500 pods that are renamed
+hourly, which makes 84,000 series, `sum(memory)` and `sum(rate(requests[5m]))` take a second or two at
+`--step 1m`, wherever they are in a query. Some queries are still slow there, since they visit every series
+at every step:
+- A selector, or a function of one, that isn't directly inside an aggregate. `when memory > 100` and
+  `sum(memory * 2)` take about five minutes, so write `2 * sum(memory)` if you can.
+- An aggregate that keeps a group for each pod. `when max by (pod) (memory) > 100` takes half a minute, and
+  a table of it has 850 million cells.
+
+A series that goes and later comes back under the same labels isn't skipped in between.

@@ -16,6 +16,7 @@ import ./query {
   Condition, Expression, Filter, Inequality, LabelChoice, Name, Operation, Selector, Term, Window,
   check_names, listed,
 }
+import ./roster { Roster }
 import ./state { Relation, State }
 import ./timeline { Finite, Sample, Timeline, has_no_negatives }
 import ./value { Aggregate, Operator, Value }
@@ -32,11 +33,16 @@ pub type Plan {
   claim are_distinct(@labels)
   claim have_only(@labels, @names)
 
-type Source =
-  | number(Finite)
-  | reading(Reading)
-  | aggregate(Aggregate, kept: List<Text>, List<Group>, Operand)
-  | chain(Operand, List<Link>)
+type Source = number(Finite) | reading(Reading) | aggregate(Grouping) | chain(Operand, List<Link>)
+
+// `group_of` has the position of the group that each of the operand's series is in.
+type Grouping {
+  aggregate: Aggregate,
+  kept: List<Text>,
+  groups: List<Group>,
+  group_of: List<Size>,
+  operand: Operand,
+}
 
 // The members are positions in the aggregate's operand.
 data Group { members: List<Size>, may_lack_series: Bool }
@@ -61,8 +67,8 @@ data Pairing {
   paired: ProofOnly<List<Pair>>,
 }
 
-// Positions in a metric's list of series.
-data Selection { metric: read Metric, positions: List<Size> }
+// Positions in a metric's list of series, and a roster of those series.
+type Selection { metric: read Metric, positions: List<Size>, roster: Roster }
 
 // Reads a measure of each series' window, or with none, its newest sample.
 type Reading { selection: Selection, measured: (Measure, Window)? }
@@ -209,7 +215,7 @@ fn plan_aggregate(aggregate: Aggregate, choice: LabelChoice, take operand: Plan)
   from operand
 
   claim if succeeds {
-    result.source is :aggregate(planned, kept, groups, inner)
+    result.source is :aggregate(Grouping { aggregate: planned, kept, groups, operand: inner, .. })
       and planned == aggregate
       and kept == result.names
       and identical(inner.source, old operand.source)
@@ -235,7 +241,18 @@ fn plan_aggregate(aggregate: Aggregate, choice: LabelChoice, take operand: Plan)
   labels = members.keys().sorted()
   lacking = operand.source.lacking_groups(labels, names)
   groups = labels.map(key => Group { members: members[key], may_lack_series: lacking.has(key) })
-  Plan { labels, names, source: :aggregate(aggregate, names, groups, Operand.of(operand)) }
+  group_of = group_of_each(groups, keys.size)
+  grouping = Grouping { aggregate, kept: names, groups, group_of, operand: Operand.of(operand) }
+  Plan { labels, names, source: :aggregate(grouping) }
+}
+
+fn group_of_each(groups: [Group], series_count: Size) -> List<Size> {
+  var group_of = List.filled(series_count, Size(0))
+  for at, group in groups {
+    for member in group.members { group_of[member] = at }
+  }
+
+  group_of
 }
 
 // Returns the groups that may have lost a series to an operator anywhere in this source.
@@ -245,7 +262,7 @@ fn Source.lacking_groups(self, groups: [Labels], kept: [Text]) -> Set<Labels> {
   match self {
     :number(_) | :reading(_) => Set()
     // A label that's dropped here may be brought back further out, with some other value.
-    :aggregate(_, kept_here, _, operand) =>
+    :aggregate(Grouping { kept: kept_here, operand, .. }) =>
       operand.source.lacking_groups(groups, kept.filter(name => kept_here.has(name)))
     :chain(first, links) => {
       var lacking = first.source.lacking_groups(groups, kept)
@@ -317,7 +334,8 @@ fn select(
     })
   }
 
-  (labels, Selection { metric, positions })
+  roster = Roster.of(positions.map(position => metric.series[position].timeline.span()))
+  (labels, Selection { metric, positions, roster })
 }
 
 fn passes(labels: Labels, filter: Filter) -> Bool {
@@ -347,13 +365,7 @@ fn Source.values_at(self, now: Moment, lookback: Lookback) -> List<Value> {
     :number(number) => [Value.of(number)]
     :reading(reading) =>
       List.filled_by(reading.selection.positions.size, at => reading.value_at(at, now, lookback))
-    :aggregate(aggregate, _, groups, operand) => {
-      values = operand.source.values_at(now, lookback)
-      groups.map(
-        group => aggregate.over(group.members.map(at => values[at]))
-          .marked_if(group.may_lack_series)
-      )
-    }
+    :aggregate(grouping) => grouping.values_at(now, lookback)
     :chain(first, links) => {
       var values = first.source.values_at(now, lookback)
       for done, link in links {
@@ -371,6 +383,35 @@ fn Source.values_at(self, now: Moment, lookback: Lookback) -> List<Value> {
       values
     }
   }
+}
+
+// A member with no data only marks its group, so it needn't be looked at.
+fn Grouping.values_at(self, now: Moment, lookback: Lookback) -> List<Value> {
+  (positions, values) = @operand.source.present_values(now, lookback)
+  var present = List.filled(@groups.size, List<Value>())
+  for at, position in positions { present[@group_of[position]].push(values[at]) }
+
+  List.filled_by(@groups.size, at => {
+    has_absent = present[at].size < @groups[at].members.size
+    @aggregate.over(present[at]).marked_if(has_absent or @groups[at].may_lack_series)
+  })
+}
+
+// Returns the series' positions and their values, but may skip some that are missing. That keeps a
+// step's time from depending on how many series have gone or are yet to come.
+fn Source.present_values(self, now: Moment, lookback: Lookback) -> (List<Size>, List<Value>) {
+  if self is :reading(reading) {
+    positions = reading.selection.roster.present(now - reading.reach(lookback), now)
+    return (positions, positions.map(at => reading.value_at(at, now, lookback)))
+  }
+
+  values = @values_at(now, lookback)
+  (List.filled_by(values.size, at => Size(at)), values)
+}
+
+// Returns how far back it looks for samples.
+fn Reading.reach(self, lookback: Lookback) -> Duration {
+  if @measured is some((_, window)) { window } else { lookback }
 }
 
 fn Selection.timeline(self, at: Size) -> read Timeline { @metric.series[@positions[at]].timeline }

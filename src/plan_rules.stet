@@ -18,7 +18,8 @@ spec fn Source.answers(
       and measured == (measure, window)
       and measurements.metrics.get(selector.metric.text) is some(metric)
       and selection.is_of(selector, metric, labels)
-    :aggregate(asked, choice, inner) => self is :aggregate(aggregate, kept, groups, operand)
+    :aggregate(asked, choice, inner) => self
+        is :aggregate(Grouping { aggregate, kept, groups, operand, .. })
       and aggregate == asked
       and operand.answers(inner, measurements)
       and are_names_of(kept, expression, measurements)
@@ -135,7 +136,7 @@ spec fn Source.marks(self, groups: [Group], labels: [Labels], kept: [Text]) -> B
 spec fn Source.may_lack(self, group: Labels, kept: [Text]) -> Bool {
   match self {
     :number(_) | :reading(_) => false
-    :aggregate(_, kept_here, _, operand) =>
+    :aggregate(Grouping { kept: kept_here, operand, .. }) =>
       operand.source.may_lack(group, kept.filter(name => kept_here.has(name)))
     :chain(first, links) => first.source.may_lack(group, kept)
       or any link in links { link.may_lack(group, kept) }
@@ -244,7 +245,7 @@ spec fn Source.values(self, now: Moment, lookback: Duration) -> [Value] {
     :number(number) => [:known(number, :complete)]
     :reading(reading) =>
       reading.selection.timelines().map(timeline => reading.value_of(timeline, now, lookback))
-    :aggregate(aggregate, _, groups, operand) => {
+    :aggregate(Grouping { aggregate, groups, operand, .. }) => {
       values = operand.source.values(now, lookback)
       groups.map(
         group => marked(

@@ -65,6 +65,11 @@ pub fn Timeline.of(take samples: List<Sample>) -> Timeline {
   Timeline { longest_gaps: Maxima.of(longest_gaps(ordered)), samples: ordered }
 }
 
+// Returns the times of the first and last samples, or none if there are no samples.
+pub fn Timeline.span(self) -> (Moment, Moment)? {
+  (try @samples.first()?.time, try @samples.last()?.time)
+}
+
 fn gap_at(samples: [Sample], at: Size) -> Duration { samples[at + 1].time - samples[at].time }
 
 fn longest_gaps(samples: [Sample]) -> List<Int> {

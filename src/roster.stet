@@ -1,0 +1,53 @@
+// Finds which of many series were around at a time, without looking at most of the others.
+import ./maxima { Maxima }
+
+// The times of a series' first and last samples, and its position in the list that it came from.
+data Stay { first: Moment, last: Moment, position: Size }
+
+// The stays are in order of their first times, and `lasts` has their last ones, in microseconds.
+pub type Roster { stays: List<Stay>, lasts: Maxima }
+
+// Takes each series' first and last times, or none if it has no samples.
+pub fn Roster.of(spans: [(Moment, Moment)?]) -> Roster {
+  var stays = List<Stay>()
+  for position, span in spans {
+    if span is some((first, last)) { stays.push(Stay { first, last, position }) }
+  }
+
+  stays.sort_by(stay => stay.first)
+  Roster { lasts: Maxima.of(stays.map(stay => stay.last.micros())), stays }
+}
+
+// Returns, in order, the positions of the series that had begun by `end` and not ended before
+// `start`.
+pub fn Roster.present(self, start: Moment, end: Moment) -> List<Size> {
+  begun = @stays.partition_point(stay => stay.first <= end)
+  var positions = List<Size>(), next = 0
+  while @lasts.first_above(start.micros() - 1, next, begun) is some(at) {
+    positions.push(@stays[at].position)
+    next = at + 1
+  }
+
+  positions.sort()
+  positions
+}
+
+test "a roster finds just the spans that touch the time asked about" (drawn: List<(u8, u8)?>) {
+  spans = drawn.map(
+    span => span.map(
+      ((first, length)) => (
+        Moment.from_seconds(first % 8),
+        Moment.from_seconds(first % 8 + length % 4),
+      )
+    )
+  )
+  roster = Roster.of(spans)
+  (offset, reach) = (each(0us, 1us), each(0s, 2s - 1us))
+  for second in 0..12 {
+    start = Moment.from_seconds(second) + offset
+    end = start + reach
+    expect roster.present(start, end) == List
+      .filled_by(spans.size, at => at)
+      .filter(at => spans[at] is some((first, last)) and first <= end and start <= last)
+  }
+}
