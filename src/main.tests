@@ -473,6 +473,27 @@ test "a bad file or option exits with 2" with scenarios {
   })
 }
 
+test "a leap second is refused in a file, an option or a command" with scenarios {
+  leap = "2016-12-31T23:59:60.5Z"
+  wanted = "a time whose seconds are below 60, since leap seconds aren't taken"
+  with_tool(() => {
+    write_file(
+      "m.txt",
+      "counter a\n2016-12-31T23:59:59.5Z 1000\n{leap} 1002\n2017-01-01T00:00:00Z 1003\n",
+    )
+    expect ask_each("", ["increase(a[1m])"]) == refuses(2, ["lmq: m.txt:3: expected {wanted}"])
+
+    for (before, option) in [("", "--at"), ("--step 1m", "--from"), ("--step 1m", "--to")] {
+      expect run_command("web -q 1 {before} {option} {leap}")
+        == refuses(2, ["lmq: {option} needs {wanted}"])
+    }
+
+    for start in [":at", ":step 1m", ":step 1m 0"] {
+      expect run_command("web -q '{start} {leap}'") == refuses(1, ["error: expected {wanted}"])
+    }
+  })
+}
+
 test "a file that's cut off in a number gets a warning" with scenarios {
   with_tool(() => {
     write_file("cut", "counter c\n0 1000\n60 2000\n120 30")
