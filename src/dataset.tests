@@ -51,3 +51,25 @@ test "damaged files are refused" {
   expect refusal(["gauge a\n1 1", "gauge a\n1 2"])
     == "a\{} has two values at 1970-01-01T00:00:01Z: 1 and 2"
 }
+
+// Each sample's value is its place in the order of the clock, which is tried in every second around
+// the end of a minute. Only 60 may be refused, and nothing may be moved.
+test "samples keep the order that their clock gave them, or else are refused" {
+  (minute, next_minute, zone) = each(
+    ("2016-12-31T23:59", "2017-01-01T00:00", "Z"),
+    ("2015-06-30t23:59", "2015-07-01t00:00", "z"),
+    ("2017-01-01T05:29", "2017-01-01T05:30", "+05:30"),
+    ("2016-12-31T15:59", "2016-12-31T16:00", "-0800"),
+    ("2027-01-05T10:00", "2027-01-05T10:01", "+00"),
+  )
+  fraction = each("", ".5", ".600", ".9999999999")
+  second = each(0..=60)
+  file = "gauge a\n{minute}:{second.zero_pad(2)}{fraction}{zone} 1\n{next_minute}:00{zone} 2"
+  measurements = load([file]) catch e {
+    expect second == 60 and e.message.ends_with("leap seconds aren't taken")
+    return
+  }
+
+  expect measurements.metrics["a"].series[0].timeline.samples.map(sample => sample.value)
+    == [1.0, 2.0]
+}
