@@ -60,7 +60,8 @@ counter requests{host="web1", region="eu"}
 gauge temperature
   2027-01-05T11:00:00+01:00 -3.5
 ```
-A time is RFC 3339, or seconds since 1970. Samples may be in any order, and a series may be spread over
+A time is RFC 3339, or seconds since 1970. Leap seconds aren't taken: a time whose seconds field is 60 is
+refused, here or in an option or a command. Samples may be in any order, and a series may be spread over
 several files. Where a value is missing, leave out its line. A negative counter is refused, and so are
 two different values for one series and time. A last line with no line break is read as it stands, but
 gets a warning, since its number may have been cut short.

@@ -56,7 +56,7 @@ pub fn parse(line: Str) -> Command {
 }
 
 fn parse_time(word: Str) -> Moment {
-  syntax.parse_time(word) else fail BadCommand { message: "expected {syntax.time_forms}" }
+  syntax.parse_time(word) catch e { fail BadCommand { message: "expected {e.expected}" } }
 }
 
 fn parse_duration(word: Str) -> Duration {

@@ -167,7 +167,7 @@ fn parse_sample(line: Str, kind: Kind) -> Sample {
   var words = line.cut('#').0.words()
   (some(time_text), some(value_text), none) = (words.next(), words.next(), words.next())
     else fail BadData { message: "expected a time and a value" }
-  time = syntax.parse_time(time_text) else fail BadData { message: "expected {syntax.time_forms}" }
+  time = syntax.parse_time(time_text) catch e { fail BadData { message: "expected {e.expected}" } }
   value: Finite = value_text.to_float()
     else fail BadData { message: "expected a number (if there's no value, leave the line out)" }
   if kind == :counter and value < 0.0 { fail BadData { message: "a counter can't be negative" } }

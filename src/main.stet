@@ -76,7 +76,7 @@ fn load_file(edit loader: Loader, file: cli.File) {
 
 fn parse_time_option(name: Str, given: Text?) -> Moment? {
   text = try given
-  syntax.parse_time(text) else fail CannotStart { message: "{name} needs {syntax.time_forms}" }
+  syntax.parse_time(text) catch e { fail CannotStart { message: "{name} needs {e.expected}" } }
 }
 
 fn start_session(options: Options) -> Session {

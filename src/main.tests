@@ -467,7 +467,8 @@ test "a bad file or option exits with 2" with scenarios {
     expect run_command("web bad -q up")
       == refuses(2, ["lmq: bad:3: expected a number (if there's no value, leave the line out)"])
     expect run_command("empty -q up") == refuses(2, ["lmq: the files have no samples"])
-    expect run_command("web -q up --at noon") == refuses(2, ["lmq: --at needs {syntax.time_forms}"])
+    expect run_command("web -q up --at noon")
+      == refuses(2, ["lmq: --at needs {syntax.BadTime.unreadable.expected}"])
     expect run_command("web -q up --lookback=-1s").exit_code == 2
     expect run_command("-q up").exit_code == 2
   })

@@ -50,10 +50,25 @@ pub fn read_list(
   }
 }
 
-pub const time_forms = "a time such as 2027-01-05T10:00:00Z, or seconds since 1970"
+pub table BadTime | expected: Str {
+  unreadable      | "a time such as 2027-01-05T10:00:00Z, or seconds since 1970"
+  leap_second     | "a time whose seconds are below 60, since leap seconds aren't taken"
+}
+
+// Where the seconds start in RFC 3339, along with their colon.
+const seconds_offset = "2027-01-05T10:00".size
+
+pub fn parse_time(text: Str) -> Moment {
+  // `time.parse` would read this as the next second, which has samples of its own.
+  if text.bytes.slice(seconds_offset, seconds_offset + 3) == ":60".bytes {
+    fail BadTime.leap_second
+  }
+
+  read_moment(text) else fail BadTime.unreadable
+}
 
 // Both forms are limited to the years 0 to 9999, which also refuses a count of milliseconds.
-pub fn parse_time(text: Str) -> Moment? {
+fn read_moment(text: Str) -> Moment? {
   if text.has(':') { return time.parse(text) }
 
   moment = try Moment.checked_from_micros(try decimal.read(text, 6))
@@ -65,9 +80,13 @@ pub fn format_time(moment: Moment) -> Text { "{time.Timestamp.of(moment)}" }
 test "a time has two forms" {
   expect parse_time("1970-01-01T01:01:00+01:00") == Moment.from_seconds(60)
   expect parse_time("60.25") == Moment.from_ms(60_250)
-  expect parse_time(each("", "noon", "10:00", "2027-01-05T10:00:00", "1799143200000")) is none
+  expect parse_time(
+    each("", "noon", "10:00", "2027-01-05T10:00:00", "1799143200000")
+  ) fails :unreadable
   expect parse_time("253402300799") == parse_time("9999-12-31T23:59:59Z")
-  expect parse_time(each("253402300800", "-62167219201", "9999-12-31T23:59:59-01:00")) is none
+  expect parse_time(
+    each("253402300800", "-62167219201", "9999-12-31T23:59:59-01:00")
+  ) fails :unreadable
   expect format_time(Moment.from_seconds(60)) == "1970-01-01T00:01:00Z"
 }
 
