@@ -5,11 +5,13 @@ import ./labels { Labels }
 pub fn positions_by_key(keys: [Labels]) -> Map<Labels, List<Size>> {
   claim every key in keys { result.has(key) }
   claim every key, positions in result { are_positions_of(key, keys, positions) }
+  claim every _, positions in result { positions.strictly_sorted((a, b) => a < b) }
 
   var groups = Map<Labels, List<Size>>()
   for at, key in keys {
     invariant every done in 0..at { groups.has(keys[done]) }
     invariant every seen, positions in groups { are_positions_of(seen, keys[..at], positions) }
+    invariant every _, positions in groups { positions.strictly_sorted((a, b) => a < b) }
 
     groups.get_or_insert(key, []).push(at)
   }

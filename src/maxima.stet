@@ -2,6 +2,12 @@
 
 // A run of numbers starts at each position, and can be skipped whole if none of them is high.
 pub type Maxima { pub readonly numbers: List<Int>, highest_in_run: List<Int> }
+  claim @highest_in_run.size == @numbers.size
+  claim every start, highest in @highest_in_run {
+    every at, number in @numbers {
+      if start <= at < start + run_length(start) { number <= highest }
+    }
+  }
 
 // As in a Fenwick tree, every second run has at least 2 numbers, every fourth at least 4, and so
 // on. So a search takes about the square of the logarithm of the list's size, at worst.
@@ -10,6 +16,8 @@ fn run_length(start: Size) -> Int {
 }
 
 pub fn Maxima.of(take numbers: List<Int>) -> Maxima {
+  claim result.numbers == old numbers
+
   highest_in_run = List.filled_by(numbers.size, start => {
     numbers[start..].first_items(run_length(start)).max() else panic("a run isn't empty")
   })
@@ -21,8 +29,13 @@ pub fn Maxima.of(take numbers: List<Int>) -> Maxima {
 pub fn Maxima.first_above(self, limit: Int, start: Size, end: Size) -> Size? {
   require end <= @numbers.size
 
+  claim if result is some(found) { start <= found < end and @numbers[found] > limit }
+  claim every at in start..(result else end) { @numbers[at] <= limit }
+
   var at: Int = start
   while at < end {
+    invariant start <= at, every passed in start..min(at, end) { @numbers[passed] <= limit }
+
     if @numbers[at] > limit { return at }
     at += if @highest_in_run[at] > limit { 1 } else { run_length(at) }
   }

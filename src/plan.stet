@@ -1,7 +1,7 @@
 // Runs a query in two stages. Planning works out from labels alone which series the result has and
 // where each comes from, and is the only stage that can fail. The plan then gives their values at
 // any moment.
-part plan_condition, plan_rules
+part plan_condition, plan_rules, plan_proofs
 
 import glob
 import ./command { Lookback }
@@ -43,6 +43,7 @@ type Grouping {
   group_of: List<Size>,
   operand: Operand,
 }
+  claim are_placed_by(@groups, @group_of)
 
 // The members are positions in the aggregate's operand.
 data Group { members: List<Size>, may_lack_series: Bool }
@@ -69,6 +70,9 @@ data Pairing {
 
 // Positions in a metric's list of series, and a roster of those series.
 type Selection { metric: read Metric, positions: List<Size>, roster: Roster }
+  claim @roster.spans.size == @positions.size and every at, position in @positions {
+    position < @metric.series.size and @roster.spans[at] == @metric.series[position].timeline.span()
+  }
 
 // Reads a measure of each series' window, or with none, its newest sample.
 type Reading { selection: Selection, measured: (Measure, Window)? }
@@ -247,9 +251,27 @@ fn plan_aggregate(aggregate: Aggregate, choice: LabelChoice, take operand: Plan)
 }
 
 fn group_of_each(groups: [Group], series_count: Size) -> List<Size> {
+  proved require are_a_partition(groups, series_count)
+
+  claim are_placed_by(groups, result)
+
   var group_of = List.filled(series_count, Size(0))
   for at, group in groups {
-    for member in group.members { group_of[member] = at }
+    invariant group_of.size == series_count
+    invariant every done in 0..at {
+      every member in groups[done].members { group_of[member] == done }
+    }
+
+    for index, member in group.members {
+      invariant group_of.size == series_count
+      invariant every done in 0..at {
+        every other in groups[done].members { group_of[other] == done }
+      }
+
+      invariant every other in group.members[..index] { group_of[other] == at }
+
+      group_of[member] = at
+    }
   }
 
   group_of
@@ -387,9 +409,31 @@ fn Source.values_at(self, now: Moment, lookback: Lookback) -> List<Value> {
 
 // A member with no data only marks its group, so it needn't be looked at.
 fn Grouping.values_at(self, now: Moment, lookback: Lookback) -> List<Value> {
+  claim identical(result, @values(now, lookback))
+
   (positions, values) = @operand.source.present_values(now, lookback)
+  spec all = @operand.source.values(now, lookback)
   var present = List.filled(@groups.size, List<Value>())
-  for at, position in positions { present[@group_of[position]].push(values[at]) }
+  for at, position in positions {
+    invariant present.size == @groups.size
+    invariant every index, group in @groups {
+      identical(
+        present[index],
+        values_in(all, positions[..at].filter(other => group.members.has(other))),
+      )
+    }
+
+    present[@group_of[position]].push(values[at])
+  }
+
+  prove every index, group in @groups {
+    identical(
+      marked(@aggregate.over(present[index]), present[index].size < group.members.size),
+      @aggregate.over(values_in(all, group.members)),
+    )
+  } by {
+    a_group_may_skip(@aggregate, group.members, positions, all)
+  }
 
   List.filled_by(@groups.size, at => {
     has_absent = present[at].size < @groups[at].members.size
@@ -400,18 +444,30 @@ fn Grouping.values_at(self, now: Moment, lookback: Lookback) -> List<Value> {
 // Returns the series' positions and their values, but may skip some that are missing. That keeps a
 // step's time from depending on how many series have gone or are yet to come.
 fn Source.present_values(self, now: Moment, lookback: Lookback) -> (List<Size>, List<Value>) {
-  if self is :reading(reading) {
-    positions = reading.selection.roster.present(now - reading.reach(lookback), now)
-    return (positions, positions.map(at => reading.value_at(at, now, lookback)))
-  }
+  claim has_all_with_data(result.0, @values(now, lookback))
+  claim identical(result.1, values_in(@values(now, lookback), result.0))
+
+  if self is :reading(reading) { return reading.present_values(now, lookback) }
 
   values = @values_at(now, lookback)
   (List.filled_by(values.size, at => Size(at)), values)
 }
 
-// Returns how far back it looks for samples.
-fn Reading.reach(self, lookback: Lookback) -> Duration {
-  if @measured is some((_, window)) { window } else { lookback }
+fn Reading.present_values(self, now: Moment, lookback: Lookback) -> (List<Size>, List<Value>) {
+  claim has_all_with_data(result.0, @values(now, lookback))
+  claim identical(result.1, values_in(@values(now, lookback), result.0))
+
+  reach: Duration = if @measured is some((_, window)) { window } else { lookback }
+  positions = @selection.roster.present(now - reach, now)
+  prove every at in positions { at < @selection.positions.size }
+  prove every at in 0..@selection.positions.size {
+    identical(
+      value_in(@values(now, lookback), at),
+      @value_of(@selection.timeline(at), now, lookback),
+    )
+  }
+
+  (positions, positions.map(at => @value_at(at, now, lookback)))
 }
 
 fn Selection.timeline(self, at: Size) -> read Timeline { @metric.series[@positions[at]].timeline }

@@ -229,11 +229,15 @@ spec fn Reading.value_of(self, timeline: Timeline, now: Moment, lookback: Durati
 }
 
 spec fn Selection.timelines(self) -> [Timeline] {
-  @positions.filter_map(at => @metric.series.get(at)?.timeline)
+  @positions.map(at => @metric.series[at].timeline)
 }
 
 // The code never reads past the end, but a spec needs a value for every position.
 spec fn value_in(values: [Value], at: Size) -> Value { values.get(at) else Value.missing }
+
+spec fn values_in(values: [Value], positions: [Size]) -> [Value] {
+  positions.map(at => value_in(values, at))
+}
 
 pub spec fn Plan.has_values(self, now: Moment, lookback: Duration, values: [Value]) -> Bool {
   identical(values, @source.values(now, lookback))
@@ -243,20 +247,22 @@ pub spec fn Plan.has_values(self, now: Moment, lookback: Duration, values: [Valu
 spec fn Source.values(self, now: Moment, lookback: Duration) -> [Value] {
   match self {
     :number(number) => [:known(number, :complete)]
-    :reading(reading) =>
-      reading.selection.timelines().map(timeline => reading.value_of(timeline, now, lookback))
-    :aggregate(Grouping { aggregate, groups, operand, .. }) => {
-      values = operand.source.values(now, lookback)
-      groups.map(
-        group => marked(
-          aggregate.over(group.members.map(at => value_in(values, at))),
-          group.may_lack_series,
-        )
-      )
-    }
+    :reading(reading) => reading.values(now, lookback)
+    :aggregate(grouping) => grouping.values(now, lookback)
     :chain(first, links) =>
       chained(first.source.values(now, lookback), links, links.size, now, lookback)
   }
+}
+
+spec fn Reading.values(self, now: Moment, lookback: Duration) -> [Value] {
+  @selection.timelines().map(timeline => @value_of(timeline, now, lookback))
+}
+
+spec fn Grouping.values(self, now: Moment, lookback: Duration) -> [Value] {
+  values = @operand.source.values(now, lookback)
+  @groups.map(
+    group => marked(@aggregate.over(values_in(values, group.members)), group.may_lack_series)
+  )
 }
 
 // The values after the first `count` links of a chain.

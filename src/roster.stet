@@ -5,25 +5,72 @@ import ./maxima { Maxima }
 data Stay { first: Moment, last: Moment, position: Size }
 
 // The stays are in order of their first times, and `lasts` has their last ones, in microseconds.
-pub type Roster { stays: List<Stay>, lasts: Maxima }
+pub type Roster {
+  stays: List<Stay>,
+  lasts: Maxima,
+  pub readonly spans: ProofOnly<List<(Moment, Moment)?>>,
+}
+  claim are_stays_of(@stays, @spans)
+  claim every later in 0..@stays.size {
+    every earlier in 0..later { @stays[earlier].first <= @stays[later].first }
+  }
+  claim @lasts.numbers == @stays.map(stay => stay.last.micros())
+
+spec fn are_stays_of(stays: [Stay], spans: [(Moment, Moment)?]) -> Bool {
+  stays.all_distinct(stay => stay.position)
+    and (every stay in stays {
+      stay.position < spans.size and spans[stay.position] == (stay.first, stay.last)
+    })
+    and every position, span in spans {
+      span is none or any stay in stays { stay.position == position }
+    }
+}
+
+pub spec fn touches(span: (Moment, Moment)?, start: Moment, end: Moment) -> Bool {
+  span is some((first, last)) and first <= end and start <= last
+}
 
 // Takes each series' first and last times, or none if it has no samples.
 pub fn Roster.of(spans: [(Moment, Moment)?]) -> Roster {
+  claim result.spans == spans
+
   var stays = List<Stay>()
   for position, span in spans {
+    invariant are_stays_of(stays, spans[..position])
+
     if span is some((first, last)) { stays.push(Stay { first, last, position }) }
   }
 
   stays.sort_by(stay => stay.first)
-  Roster { lasts: Maxima.of(stays.map(stay => stay.last.micros())), stays }
+  Roster {
+    lasts: Maxima.of(stays.map(stay => stay.last.micros())),
+    stays,
+    spans: proof_only(spans),
+  }
 }
 
 // Returns, in order, the positions of the series that had begun by `end` and not ended before
 // `start`.
 pub fn Roster.present(self, start: Moment, end: Moment) -> List<Size> {
+  claim result.strictly_sorted((a, b) => a < b)
+  claim every position: Size {
+    result.has(position) == (position < @spans.size and touches(@spans[position], start, end))
+  }
+
   begun = @stays.partition_point(stay => stay.first <= end)
   var positions = List<Size>(), next = 0
   while @lasts.first_above(start.micros() - 1, next, begun) is some(at) {
+    invariant 0 <= next <= begun, positions.all_distinct(position => position)
+    invariant every position in positions {
+      any done in 0..next {
+        @stays[done].position == position and start <= @stays[done].last
+      }
+    }
+
+    invariant every done in 0..next {
+      if start <= @stays[done].last { positions.has(@stays[done].position) }
+    }
+
     positions.push(@stays[at].position)
     next = at + 1
   }

@@ -8,12 +8,19 @@ pub data Sample { time: Moment, value: Finite }
 // blocks, and `longest_gaps` has the longest of each block, in microseconds.
 pub type Timeline { pub readonly samples: List<Sample>, longest_gaps: Maxima }
   claim is_in_order(@samples)
+  claim bound_gaps(@longest_gaps.numbers, @samples)
 
 const gaps_per_block = 64
 
 pub spec fn is_in_order(samples: [Sample]) -> Bool {
   every later in 0..samples.size {
     every earlier in 0..later { samples[earlier].time < samples[later].time }
+  }
+}
+
+spec fn bound_gaps(longest: [Int], samples: [Sample]) -> Bool {
+  longest.size == samples.size.ceil_div(gaps_per_block) and every at in 0..samples.size - 1 {
+    samples[at + 1].time.micros() - samples[at].time.micros() <= longest[at / gaps_per_block]
   }
 }
 
@@ -73,6 +80,8 @@ pub fn Timeline.span(self) -> (Moment, Moment)? {
 fn gap_at(samples: [Sample], at: Size) -> Duration { samples[at + 1].time - samples[at].time }
 
 fn longest_gaps(samples: [Sample]) -> List<Int> {
+  claim bound_gaps(result, samples)
+
   var longest = List.filled(samples.size.ceil_div(gaps_per_block), 0)
   for at in 0..samples.size - 1 {
     block = at / gaps_per_block
@@ -87,9 +96,18 @@ fn longest_gaps(samples: [Sample]) -> List<Int> {
 pub fn Timeline.has_gap_over(self, limit: Duration, first: Size, past_last: Size) -> Bool {
   require past_last <= @samples.size
 
+  claim result == any at in first..past_last - 1 {
+    @samples[at + 1].time.micros() - @samples[at].time.micros() > limit.micros()
+  }
+
   end_block = past_last.ceil_div(gaps_per_block)
   var next_block = first / gaps_per_block
   while @longest_gaps.first_above(limit.micros(), next_block, end_block) is some(block) {
+    invariant first / gaps_per_block <= next_block
+    invariant every at in first..min(past_last - 1, next_block * gaps_per_block) {
+      @samples[at + 1].time.micros() - @samples[at].time.micros() <= limit.micros()
+    }
+
     next_block = block + 1
     for at in max(first, block * gaps_per_block)..min(past_last - 1, next_block * gaps_per_block) {
       if gap_at(@samples, at) > limit { return true }

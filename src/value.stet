@@ -103,6 +103,44 @@ pub proof fn a_gap_is_not_zero(aggregate: Aggregate, before: [Value], gap: Value
   claim aggregate.over(before + [gap] + after).number() == aggregate.over(before + after).number()
 }
 
+// An aggregate may skip members that are missing, if it's then marked.
+pub proof fn skipping_only_marks(
+  aggregate: Aggregate,
+  members: [Size],
+  value_of: fn(Size) -> Value,
+  is_read: fn(Size) -> Bool,
+) {
+  require members.size <= 1 << 48,
+    every member in members { is_read(member) or value_of(member) is :missing }
+
+  spec all = members.map(value_of)
+  spec present = members.filter(is_read).map(value_of)
+  claim identical(aggregate.over(present).marked_if(present.size < all.size), aggregate.over(all))
+
+  skipping_keeps_numbers(members, value_of, is_read)
+  prove (every member in all { member is :missing })
+    == every member in present { member is :missing }
+  prove (every member in all { member.is_complete() })
+    == (present.size == all.size and every member in present { member.is_complete() })
+}
+
+proof fn skipping_keeps_numbers(
+  members: [Size],
+  value_of: fn(Size) -> Value,
+  is_read: fn(Size) -> Bool,
+) {
+  require every member in members { is_read(member) or value_of(member) is :missing }
+
+  claim identical(
+    members.filter(is_read).map(value_of).filter_map(member => member.number()),
+    members.map(value_of).filter_map(member => member.number()),
+  )
+
+  if members.size > 0 {
+    skipping_keeps_numbers(members[..members.size - 1], value_of, is_read)
+  }
+}
+
 // Sums are exact, so that a small member isn't lost beside large ones.
 fn Aggregate.of_numbers(self, numbers: [F64]) -> F64 {
   require not numbers.is_empty()

@@ -1,0 +1,51 @@
+// Terms and lemmas that only serve the proof that an aggregate may skip series with no data.
+part of plan
+
+spec fn is_rising(positions: [Size]) -> Bool { positions.strictly_sorted((a, b) => a < b) }
+
+// Whether each of `count` series is in just one group, and each group is in order.
+spec fn are_a_partition(groups: [Group], count: Int) -> Bool {
+  (every group in groups {
+    is_rising(group.members) and every member in group.members { member < count }
+  })
+    and (every later in 0..groups.size {
+      every earlier in 0..later {
+        every member in groups[earlier].members { not groups[later].members.has(member) }
+      }
+    })
+    and every position in 0..count {
+      any group in groups {
+        any member in group.members { member == position }
+      }
+    }
+}
+
+spec fn are_placed_by(groups: [Group], group_of: [Size]) -> Bool {
+  every at, group in groups {
+    is_rising(group.members) and every position: Size {
+      group.members.has(position) == (position < group_of.size and group_of[position] == at)
+    }
+  }
+}
+
+spec fn has_all_with_data(positions: [Size], values: [Value]) -> Bool {
+  is_rising(positions) and every position: Size {
+    positions.has(position) or value_in(values, position) is :missing
+  }
+}
+
+proof fn a_group_may_skip(aggregate: Aggregate, members: [Size], positions: [Size], all: [Value]) {
+  require is_rising(members),
+    has_all_with_data(positions, all),
+    members.size <= 1 << 48,
+    positions.size <= 1 << 48
+
+  spec found = positions.filter(other => members.has(other))
+  claim identical(
+    marked(aggregate.over(values_in(all, found)), found.size < members.size),
+    aggregate.over(values_in(all, members)),
+  )
+
+  same_members_sorted(found, members.filter(member => positions.has(member)), (a, b) => a < b)
+  value.skipping_only_marks(aggregate, members, at => value_in(all, at), at => positions.has(at))
+}
