@@ -188,13 +188,16 @@ src/episode_rules.stet define the proofs' terms. "Missing" below is what prints 
   - an aggregate inside which an operator left out a series that may belong to the group, by the rule
     under "Missing data".
 - **Matching.** An operator combines each two series that agree on the compared labels, once, and no
-  others. A filter never changes the names of the labels that are compared. A result has the labels of one
-  of its two series, plus the partner's for any that its side doesn't have. No two series of an answer
-  have the same labels. Leaving out a series with no partner adds a warning, unless the other side has no
-  series at all.
+  others. A filter never changes the names of the labels that are compared. A result has the labels of the
+  side with several series, or else of the left, plus the partner's for any that this side doesn't have. No
+  two series of an answer have the same labels. Leaving out a series with no partner adds a warning, unless
+  the other side has no series at all.
+- **Labels in doubt.** An operator puts just the labels in doubt that are described above. No query that
+  gets an answer compares one, or keeps one in an aggregate. Taking other series away from an operator
+  leaves each of its results with the labels that it had, apart from those in doubt.
 - **Clashes.** A query in which several series match several gets no numbers. Matching only fails for
-  that or for an unknown label. A clash's error has the position of the operator that was being matched,
-  and is made from all the series of one clash, and no others.
+  that, for an unknown label or for comparing one that's in doubt. A clash's error has the position of the
+  operator that was being matched, and is made from all the series of one clash, and no others.
 - **Periods.** A period has as many steps as fit. In a query without `when`, each is handed to the table
   or the CSV once and in order, at the start plus a whole number of steps, with the answer for that moment
   alone.
@@ -214,23 +217,23 @@ src/episode_rules.stet define the proofs' terms. "Missing" below is what prints 
 
 **Only tested**
 - Reading files, queries, options and commands. That includes putting each sample in the right series,
-  the warning for a file that's cut off, precedence, recording each operator's position, and that the
-  order of files makes no difference.
+  the warning for a file that's cut off, refusing leap seconds, precedence, recording each operator's
+  position, and that the order of files makes no difference.
 - That a query is run with the moment, period and lookback that you set, or with their defaults, and
   the warning for a period that stops before the newest sample.
 - That a valid file or query is accepted, even with a metric called `slope`, and that an unknown metric or
   label is refused outside matching.
 - The average of numbers whose sum overflows.
+- How long a query takes.
 - That enough groups are marked when a series has no partner. On the generated queries, taking partners
   away changes no number that's still called complete.
-- Which labels are in doubt, and that a filter never makes a number match a different series or count in
-  a different group.
+- That across a whole query, a filter never makes a number match a different series or count in a
+  different group. Which operator and series the error for a label in doubt shows.
 - That a session passes each query on to be planned, and its plan on to be printed, and that an
   operator's error and warnings are passed on unchanged.
 - That a `when` query's `for` and its series' states are passed on to be listed, and the list on to be
   printed, with each episode's labels and times. The order of episodes that start together.
-- Which side's labels a result keeps, the order of series, which series a warning names, and the warning
-  for filters that leave no series.
+- The order of series, which series a warning names, and the warning for filters that leave no series.
 - Printing: the text of errors and warnings and that they're shown, rounding, `no data`, the `*` mark, its
   footnote and the CSV's status.
 

@@ -16,6 +16,8 @@ pub fn Doubts.empty() -> Doubts { Doubts { causes: Map() } }
 pub fn Doubts.has(self, name: Text) -> Bool { @causes.has(name) }
 
 pub fn Doubts.add(edit self, names: [Text], take cause: Cause) {
+  claim every name: Text { @has(name) == ((old self).has(name) or names.has(name)) }
+
   shared_cause = Frozen.of(cause)
   for name in names {
     if not @has(name) { @causes[name] = shared_cause }
@@ -23,6 +25,8 @@ pub fn Doubts.add(edit self, names: [Text], take cause: Cause) {
 }
 
 pub fn Doubts.add_all(edit self, later: Doubts) {
+  claim every name: Text { @has(name) == ((old self).has(name) or later.has(name)) }
+
   for name, cause in later.causes {
     if not @has(name) { @causes[name] = cause }
   }
@@ -30,6 +34,8 @@ pub fn Doubts.add_all(edit self, later: Doubts) {
 
 // Fails if any of the labels is in doubt. `use` says what needs them, as in "`sum` keeps".
 pub fn Doubts.check(self, names: [Text], use: Str) {
+  claim fails == any name in names { @has(name) }
+
   for name, cause in @causes {
     if names.has(name) { fail blame(cause, name, use) }
   }

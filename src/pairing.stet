@@ -60,6 +60,10 @@ pub fn pair_up(sides: Sides, edit warnings: List<Diagnostic>) -> (List<Pair>, Un
   proved require sides.are_distinct(), sides.are_named()
 
   claim if succeeds { sides.are_paired_by(result.0) and sides.leaves_out(result.1) }
+  claim if succeeds {
+    every name: Text { result.2.has(name) == sides.puts_in_doubt(name) }
+  }
+
   claim fails == (sides.has_unknown_name() or sides.is_ambiguous())
   claim if fails problem and not sides.has_unknown_name() { problem.span == sides.operation.span }
 
@@ -102,6 +106,42 @@ pub fn pair_up(sides: Sides, edit warnings: List<Diagnostic>) -> (List<Pair>, Un
     Unpaired { series: lone_left + lone_right, compared },
     doubts_in(sides, matches, compared),
   )
+}
+
+// Taking other series away leaves a pair with the labels that it had, apart from those in doubt.
+pub proof fn a_pair_keeps_its_labels(whole: Sides, before: Pair, fewer: Sides, after: Pair) {
+  require fewer.is_part_of(whole), fewer.are_named(), not whole.is_ambiguous()
+  require whole.is_pair(before), fewer.is_pair(after)
+  require whole.left[before.left] == fewer.left[after.left],
+    whole.right[before.right] == fewer.right[after.right]
+
+  claim every name: Text {
+    fewer.puts_in_doubt(name) or after.labels.value(name) == before.labels.value(name)
+  }
+
+  spec a = fewer.left[after.left]
+  spec b = fewer.right[after.right]
+  prove every name: Text { fewer.compares(name) == whole.compares(name) }
+  prove every other: Labels { fewer.matches(other, a) == whole.matches(other, a) }
+  prove if fewer.has_several_like(a, fewer.right) { whole.has_several_like(a, whole.right) }
+  prove if fewer.has_several_like(a, fewer.left) { whole.has_several_like(a, whole.left) }
+  prove if fewer.has_several_like(a, fewer.left) { not whole.has_several_like(a, whole.right) }
+  prove if not fewer.has_several_like(a, fewer.left)
+      and not fewer.has_several_like(a, fewer.right) {
+    every name: Text {
+      if fewer.left_names.has(name) and fewer.right_names.has(name) {
+        fewer.puts_in_doubt(name) or a.value(name) == b.value(name)
+      }
+    }
+  }
+
+  prove every name: Text {
+    if not fewer.left_names.has(name) { a.value(name) == "" }
+  }
+
+  prove every name: Text {
+    if not fewer.right_names.has(name) { b.value(name) == "" }
+  }
 }
 
 fn find_matches(sides: Sides, compared: [Text]) -> List<Match> {
@@ -157,6 +197,11 @@ fn pairs_in(sides: Sides, matches: [Match]) -> List<Pair> {
     }
 
     more = pairs_of(found, sides)
+    prove every pair in more {
+      sides.has_several_like(sides.left[pair.left], sides.right) == (found.right.size != 1)
+    } by {
+      a_group_decides_ambiguity(sides, found, sides.left[pair.left])
+    }
 
     // A pair's labels still match its own key, so no pair from another match can have them.
     prove every pair in more { sides.matches(pair.labels, found.key) }
@@ -171,9 +216,18 @@ fn pairs_in(sides: Sides, matches: [Match]) -> List<Pair> {
 }
 
 fn doubts_in(sides: Sides, matches: [Match], compared: [Text]) -> Doubts {
+  proved require sides.are_distinct(), sides.is_keyed_by(compared), sides.are_groups(matches)
+
+  claim every name: Text { result.has(name) == sides.puts_in_doubt(name) }
+
   ignored = sides.left_names.filter(name => sides.right_names.has(name) and not compared.has(name))
   var doubts = Doubts.empty()
-  for found in matches {
+  for at, found in matches {
+    invariant every name: Text {
+      doubts.has(name)
+        == (ignored.has(name) and any done in 0..at { sides.differs_in(matches[done], name) })
+    }
+
     if found.left.size > 1 or found.right.size > 1 { continue }
 
     (left, right) = (sides.left[found.left[0]], sides.right[found.right[0]])
@@ -181,6 +235,10 @@ fn doubts_in(sides: Sides, matches: [Match], compared: [Text]) -> Doubts {
     if not names.is_empty() {
       doubts.add(names, Cause { operation: sides.operation, left, right })
     }
+  }
+
+  prove every name: Text { doubts.has(name) == sides.puts_in_doubt(name) } by {
+    doubts_go_by_groups(sides, matches, name)
   }
 
   doubts
@@ -237,6 +295,12 @@ fn pairs_of(found: Match, sides: Sides) -> List<Pair> {
     found.left.has(pair.left)
       and found.right.has(pair.right)
       and sides.is_blend_of(pair.labels, sides.left[pair.left], sides.right[pair.right])
+      and sides.takes_side(
+        pair.labels,
+        sides.left[pair.left],
+        sides.right[pair.right],
+        found.right.size != 1,
+      )
   }
 
   claim has_pairs_of(result, found)

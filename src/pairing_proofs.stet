@@ -175,3 +175,32 @@ proof fn unpaired_are_lone(sides: Sides, pairs: [Pair], left: [Labels], right: [
       == any other in sides.left { sides.matches(labels, other) }
   }
 }
+
+spec fn Sides.differs_in(self, found: Match, name: Text) -> Bool {
+  found.left is [l]
+    and found.right is [r]
+    and @left.get(l) is some(a)
+    and @right.get(r) is some(b)
+    and a.value(name) != b.value(name)
+}
+
+proof fn doubts_go_by_groups(sides: Sides, matches: [Match], name: Text) {
+  require sides.are_distinct(), sides.are_groups(matches)
+
+  claim sides.puts_in_doubt(name)
+    == (sides.left_names.has(name)
+      and sides.right_names.has(name)
+      and not sides.compares(name)
+      and any found in matches { sides.differs_in(found, name) })
+
+  prove every found in matches {
+    every a in sides.left {
+      if sides.matches(a, found.key) {
+        sides.has_several_like(a, sides.left) == (found.left.size > 1)
+          and sides.has_several_like(a, sides.right) == (found.right.size > 1)
+      }
+    }
+  } by {
+    if sides.matches(a, found.key) { a_group_decides_ambiguity(sides, found, a) }
+  }
+}

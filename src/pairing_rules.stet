@@ -8,7 +8,7 @@ pub spec fn Sides.are_named(self) -> Bool {
   have_only(@left, @left_names) and have_only(@right, @right_names)
 }
 
-spec fn Sides.compares(self, name: Text) -> Bool {
+pub spec fn Sides.compares(self, name: Text) -> Bool {
   @left_names.has(name) and @right_names.has(name) and @operation.compared.chooses(name)
 }
 
@@ -30,6 +30,20 @@ spec fn Sides.has_several_like(self, labels: Labels, side: [Labels]) -> Bool {
 pub spec fn Sides.is_ambiguous(self) -> Bool {
   any labels in @left {
     @has_several_like(labels, @left) and @has_several_like(labels, @right)
+  }
+}
+
+// Whether one series matches just one, and they differ in this label, which both sides have.
+pub spec fn Sides.puts_in_doubt(self, name: Text) -> Bool {
+  opaque
+
+  @left_names.has(name) and @right_names.has(name) and any a in @left {
+    any b in @right {
+      @matches(a, b)
+        and not @has_several_like(a, @left)
+        and not @has_several_like(a, @right)
+        and a.value(name) != b.value(name)
+    }
   }
 }
 
@@ -68,7 +82,7 @@ spec fn Unpaired.agree(self, labels: Labels, group: Labels, kept: [Text]) -> Boo
   }
 }
 
-spec fn Sides.has_unknown_name(self) -> Bool {
+pub spec fn Sides.has_unknown_name(self) -> Bool {
   match @operation.compared {
     :only(names) => any name in names {
       not (@left_names.has(name.text) and @right_names.has(name.text))
@@ -88,11 +102,12 @@ spec fn Sides.are_all_like(self, labels: Labels, side: [Labels], series: [Labels
     and are_distinct(series)
 }
 
-spec fn Sides.is_pair(self, pair: Pair) -> Bool {
+pub spec fn Sides.is_pair(self, pair: Pair) -> Bool {
   @left.get(pair.left) is some(a)
     and @right.get(pair.right) is some(b)
     and @matches(a, b)
     and @is_blend_of(pair.labels, a, b)
+    and @takes_side(pair.labels, a, b, @has_several_like(a, @right))
 }
 
 spec fn are_all_different(pairs: [Pair]) -> Bool {
@@ -119,8 +134,24 @@ spec fn Sides.is_blend_of(self, labels: Labels, a: Labels, b: Labels) -> Bool {
   adds_to(labels, a, @left_names, b) or adds_to(labels, b, @right_names, a)
 }
 
+spec fn Sides.takes_side(self, labels: Labels, a: Labels, b: Labels, is_right: Bool) -> Bool {
+  opaque
+
+  if is_right { adds_to(labels, b, @right_names, a) } else { adds_to(labels, a, @left_names, b) }
+}
+
 spec fn adds_to(labels: Labels, own: Labels, names: [Text], partner: Labels) -> Bool {
   every name: Text {
     labels.value(name) == if names.has(name) { own.value(name) } else { partner.value(name) }
   }
+}
+
+// Whether it's the same operator on the same labels, but with only some of the series, as after a
+// filter or a lost partner.
+pub spec fn Sides.is_part_of(self, whole: Sides) -> Bool {
+  @operation == whole.operation
+    and @left_names == whole.left_names
+    and @right_names == whole.right_names
+    and (every labels in @left { whole.left.has(labels) })
+    and every labels in @right { whole.right.has(labels) }
 }

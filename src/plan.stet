@@ -32,6 +32,8 @@ pub type Plan {
 }
   claim are_distinct(@labels)
   claim have_only(@labels, @names)
+  claim every name: Text { @doubts.has(name) == @source.doubts(name) }
+  claim @source.heeds_doubts()
 
 type Source = number(Finite) | reading(Reading) | aggregate(Grouping) | chain(Operand, List<Link>)
 
@@ -147,6 +149,11 @@ fn plan_chain(
     invariant are_distinct(labels), labels == labels_after(head, links, done), links.size == done
     invariant have_only(labels, names), are_names_after(names, first, rest, done, measurements)
 
+    invariant every name: Text { doubts.has(name) == doubts_after(head, links, done, name) }
+    invariant every at, link in links {
+      link.operand.source.heeds_doubts() and heeds_doubts_at(head, links, at)
+    }
+
     // Each link joins the result of the links before it to its own operand.
     invariant every at, link in links {
       link.follows(labels_after(head, links, at), rest[at])
@@ -197,6 +204,16 @@ fn join(sides: Sides, edit doubts: Doubts, edit warnings: List<Diagnostic>) -> J
       }
   }
 
+  claim fails
+    == (sides.has_unknown_name()
+      or sides.is_ambiguous()
+      or any name: Text { sides.compares(name) and (old doubts).has(name) })
+  claim if succeeds {
+    every name: Text {
+      doubts.has(name) == ((old doubts).has(name) or sides.puts_in_doubt(name))
+    }
+  }
+
   (pairs, unpaired, raised) = pairing.pair_up(sides, edit warnings)
   doubts.check(unpaired.compared, "`{sides.operation.symbol}` compares")
   doubts.add_all(raised)
@@ -233,6 +250,12 @@ fn plan_aggregate(aggregate: Aggregate, choice: LabelChoice, take operand: Plan)
       result.names.has(name) == ((old operand.names).has(name) and choice.chooses(name))
     }
   }
+
+  claim fails
+    == ((any name in choice.names() { not (old operand.names).has(name.text) })
+      or any name in old operand.names {
+        choice.chooses(name) and (old operand.source).doubts(name)
+      })
 
   check_names(choice.names(), operand.names, "inside this `{aggregate.name}`")
 

@@ -3,6 +3,8 @@ part of plan
 
 // Like a Plan, but it gives each series a state in place of a value.
 pub type ConditionPlan { pub readonly labels: List<Labels>, first: Check, clauses: List<Clause> }
+  claim @first.heeds_doubts()
+    and every at in 0..@clauses.size { and_heeds_doubts(@first, @clauses, at) }
 
 // A comparison that has been planned.
 data Check { left: Operand, relation: Relation, right: Operand, pairing: Pairing }
@@ -26,6 +28,11 @@ pub fn ConditionPlan.of(
   for done, (operation, inequality) in condition.rest {
     invariant clauses.size == done, labels == labels_before(first, clauses, done)
     invariant are_names_before(names, condition, done, measurements)
+    invariant every name: Text {
+      doubts.has(name) == doubts_before(first, clauses, done, name)
+    }
+
+    invariant every at in 0..done { and_heeds_doubts(first, clauses, at) }
 
     // Each `and` joins the result of all that's before it to its own comparison.
     invariant every at, clause in clauses {
@@ -66,6 +73,11 @@ fn plan_check(
       and are_distinct(result.labels)
       and have_only(result.labels, result.names)
       and are_names_in(result.names, inequality, measurements)
+  }
+
+  claim if succeeds {
+    result.check.heeds_doubts()
+      and every name: Text { result.doubts.has(name) == result.check.doubts(name) }
   }
 
   left = Plan.of(inequality.left, measurements, edit warnings)

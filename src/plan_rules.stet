@@ -147,6 +147,39 @@ spec fn Link.may_lack(self, group: Labels, kept: [Text]) -> Bool {
   @pairing.unpaired.may_belong_to(group, kept) or @operand.source.may_lack(group, kept)
 }
 
+// Whether the label is in doubt. None is after an aggregate, which may only drop it.
+spec fn Source.doubts(self, name: Text) -> Bool {
+  self is :chain(first, links) and doubts_after(first, links, links.size, name)
+}
+
+// Whether it's in doubt after the first `count` links of a chain.
+spec fn doubts_after(head: Operand, links: [Link], count: Int, name: Text) -> Bool {
+  head.source.doubts(name) or any at in 0..links.size {
+    at < count
+      and (links[at].operand.source.doubts(name) or links[at].pairing.sides.puts_in_doubt(name))
+  }
+}
+
+// Whether, at any depth, no operator compares a label in doubt and no aggregate keeps one.
+spec fn Source.heeds_doubts(self) -> Bool {
+  match self {
+    :number(_) | :reading(_) => true
+    :aggregate(Grouping { kept, operand, .. }) => operand.source.heeds_doubts()
+      and every name in kept { not operand.source.doubts(name) }
+    :chain(first, links) => first.source.heeds_doubts() and every at, link in links {
+      link.operand.source.heeds_doubts() and heeds_doubts_at(first, links, at)
+    }
+  }
+}
+
+spec fn heeds_doubts_at(head: Operand, links: [Link], at: Int) -> Bool {
+  links.get(at) is some(link) and every name: Text {
+    if link.pairing.sides.compares(name) {
+      not doubts_after(head, links, at, name) and not link.operand.source.doubts(name)
+    }
+  }
+}
+
 spec fn follows(
   head: Operand,
   links: [Link],
@@ -343,6 +376,33 @@ spec fn are_names_before(
       == (has_label_in(condition.first, measurements, name) or any at in 0..condition.rest.size {
         at < count and has_label_in(condition.rest[at].1, measurements, name)
       })
+  }
+}
+
+spec fn Check.doubts(self, name: Text) -> Bool {
+  @left.source.doubts(name) or @right.source.doubts(name) or @pairing.sides.puts_in_doubt(name)
+}
+
+spec fn Check.heeds_doubts(self) -> Bool {
+  @left.source.heeds_doubts() and @right.source.heeds_doubts() and every name: Text {
+    if @pairing.sides.compares(name) {
+      not @left.source.doubts(name) and not @right.source.doubts(name)
+    }
+  }
+}
+
+// Whether the label is in doubt on the left of the `and` at that position.
+spec fn doubts_before(first: Check, clauses: [Clause], count: Int, name: Text) -> Bool {
+  first.doubts(name) or any at in 0..clauses.size {
+    at < count and (clauses[at].check.doubts(name) or clauses[at].pairing.sides.puts_in_doubt(name))
+  }
+}
+
+spec fn and_heeds_doubts(first: Check, clauses: [Clause], at: Int) -> Bool {
+  clauses.get(at) is some(clause) and clause.check.heeds_doubts() and every name: Text {
+    if clause.pairing.sides.compares(name) {
+      not doubts_before(first, clauses, at, name) and not clause.check.doubts(name)
+    }
   }
 }
 
