@@ -122,7 +122,6 @@ pub proof fn a_pair_keeps_its_labels(whole: Sides, before: Pair, fewer: Sides, a
   spec a = fewer.left[after.left]
   spec b = fewer.right[after.right]
   prove every name: Text { fewer.compares(name) == whole.compares(name) }
-  prove every other: Labels { fewer.matches(other, a) == whole.matches(other, a) }
   prove if fewer.has_several_like(a, fewer.right) { whole.has_several_like(a, whole.right) }
   prove if fewer.has_several_like(a, fewer.left) { whole.has_several_like(a, whole.left) }
   prove if fewer.has_several_like(a, fewer.left) { not whole.has_several_like(a, whole.right) }

@@ -280,17 +280,11 @@ fn group_of_each(groups: [Group], series_count: Size) -> List<Size> {
 
   var group_of = List.filled(series_count, Size(0))
   for at, group in groups {
-    invariant group_of.size == series_count
     invariant every done in 0..at {
       every member in groups[done].members { group_of[member] == done }
     }
 
     for index, member in group.members {
-      invariant group_of.size == series_count
-      invariant every done in 0..at {
-        every other in groups[done].members { group_of[other] == done }
-      }
-
       invariant every other in group.members[..index] { group_of[other] == at }
 
       group_of[member] = at
@@ -438,7 +432,6 @@ fn Grouping.values_at(self, now: Moment, lookback: Lookback) -> List<Value> {
   spec all = @operand.source.values(now, lookback)
   var present = List.filled(@groups.size, List<Value>())
   for at, position in positions {
-    invariant present.size == @groups.size
     invariant every index, group in @groups {
       identical(
         present[index],

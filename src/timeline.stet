@@ -103,7 +103,6 @@ pub fn Timeline.has_gap_over(self, limit: Duration, first: Size, past_last: Size
   end_block = past_last.ceil_div(gaps_per_block)
   var next_block = first / gaps_per_block
   while @longest_gaps.first_above(limit.micros(), next_block, end_block) is some(block) {
-    invariant first / gaps_per_block <= next_block
     invariant every at in first..min(past_last - 1, next_block * gaps_per_block) {
       @samples[at + 1].time.micros() - @samples[at].time.micros() <= limit.micros()
     }
