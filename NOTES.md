@@ -1,7 +1,9 @@
 # Notes
 
 ## Open questions about the spec
-None.
+- Should each CSV answer still start with its own header? The fourth case of the ticket on labels in doubt
+  has two answers under one header. The ticket's words don't ask for that, and five earlier cases have a
+  header for each answer, so I took it for a slip. lmq prints that case's rows and errors, with both headers.
 
 ## Rules that must always hold
 1. A restart never gives me a negative rate or slope: a counter that drops has started again from zero.
