@@ -268,6 +268,7 @@ fn plan_aggregate(aggregate: Aggregate, choice: LabelChoice, take operand: Plan)
   labels = members.keys().sorted()
   lacking = operand.source.lacking_groups(labels, names)
   groups = labels.map(key => Group { members: members[key], may_lack_series: lacking.has(key) })
+  proof keys_make_a_partition(keys, labels, groups)
   group_of = group_of_each(groups, keys.size)
   grouping = Grouping { aggregate, kept: names, groups, group_of, operand: Operand.of(operand) }
   Plan { labels, names, source: :aggregate(grouping) }

@@ -5,6 +5,8 @@ spec fn is_rising(positions: [Size]) -> Bool { positions.strictly_sorted((a, b) 
 
 // Whether each of `count` series is in just one group, and each group is in order.
 spec fn are_a_partition(groups: [Group], count: Int) -> Bool {
+  opaque
+
   (every group in groups {
     is_rising(group.members) and every member in group.members { member < count }
   })
@@ -18,6 +20,15 @@ spec fn are_a_partition(groups: [Group], count: Int) -> Bool {
         any member in group.members { member == position }
       }
     }
+}
+
+proof fn keys_make_a_partition(keys: [Labels], labels: [Labels], groups: [Group]) {
+  require are_distinct(labels), groups.size == labels.size, every key in keys { labels.has(key) }
+  require every at, group in groups {
+    is_rising(group.members) and matching.are_positions_of(labels[at], keys, group.members)
+  }
+
+  claim are_a_partition(groups, keys.size)
 }
 
 spec fn are_placed_by(groups: [Group], group_of: [Size]) -> Bool {
