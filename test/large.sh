@@ -65,5 +65,18 @@ code=0
 expect_equal "$code" 1
 expect_equal "$(grep -c 'and 99992 more' err)" 2
 
+# Each host matches just its own copy, which puts `side` in doubt.
+awk 'BEGIN {
+  for (host = 0; host < 100000; host++) {
+    for (side = 1; side <= 2; side++) printf "gauge load{host=\"h%d\", side=\"%d\"}\n0 %d\n", host, side, side
+  }
+}' > twins
+gap='load{side="2"} - ignoring (side) load{side="1"}'
+code=0
+"$PROGRAM" twins --format csv -q "sum by (side) ($gap)" -q "sum($gap)" > out 2> err || code=$?
+expect_equal "$code" 1
+expect_equal "$(grep -c 'leaves the label side in doubt' err)" 1
+expect_equal "$(tail -n +2 out)" '1970-01-01T00:00:00Z,{},100000,complete'
+
 # A period is printed as it's worked out, so even one of 86 billion steps starts at once.
 expect_equal "$("$PROGRAM" day --step 1us -q 1 | head -n 1)" '1970-01-01T00:00:00Z         1'
