@@ -247,9 +247,9 @@ preconditions are checked at run time.
 The samples are held in memory. Eleven million of them load in about 1.3 s and take 200 MB. A period
 takes time in proportion to its steps and to the samples in each window. On that data, 1,440 steps take
 3 s with a window of 5m, and 24 s with one of 6h. A counter's slope takes a little longer than its rate, and
-a gauge's hardly depends on the window's length, or on any silences. A `when` query takes about as long as its sides do, and
-holds its episodes in memory until the period ends. 1.4 million of them take 200 MB more as CSV, and 600 MB
-more as a table.
+a gauge's hardly depends on the window's length, or on any silences. A `when` query takes about as long as
+its sides do, and holds its episodes in memory until the period ends. 1.4 million of them take 200 MB more as
+CSV, and 600 MB more as a table.
 
 **Series that come and go.** At each step, an aggregate of a selector, or of a function of one, skips the
 series whose samples all lie before its window or all after it. On a week of 500 pods that are renamed
