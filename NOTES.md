@@ -1,34 +1,29 @@
 # Notes
 
-## Open questions about the spec
-- Should each CSV answer still start with its own header? The fourth case of the ticket on labels in doubt
-  has two answers under one header. The ticket's words don't ask for that, and five earlier cases have a
-  header for each answer, so I took it for a slip. lmq prints that case's rows and errors, with both headers.
-
 ## Rules that must always hold
 1. A restart never gives me a negative rate or slope: a counter that drops has started again from zero.
-2. Missing data is never shown or counted as zero, and I'm told when an answer leaves some out.
-3. Arithmetic only combines series whose labels match, and misses no such pair. A filter never changes
-   which series match.
+2. Missing data is never shown or counted as zero, and I'm told when an answer leaves some out. A number is
+   marked partial just when one of these is behind it:
+   - a window that held a silence longer than the lookback
+   - an aggregate that left out a series with no number
+   - a group that may have lost a series for want of a partner.
+
+   Behind a peak is every side of every comparison, at every step of its episode. A mark never changes a
+   number, or which series an answer has. In a `when` query alone it can add a row, since a comparison that
+   fails with a partial side is unknown.
+3. Arithmetic only combines series whose labels match, and misses no such pair. A filter or a lost partner
+   never makes a number match a different series, or count in a different group. At worst the query is
+   refused.
 4. If several series on the left match several on the right, I get no numbers. I'm shown the operator
    that's responsible, and the labels that clash.
 5. An answer uses the samples in its window, and none from before or after it.
 6. Each step of a period has the answer that I'd get by asking about that moment alone. In a `when`
    query, that's its state: met, clear or unknown.
 7. The order of my files, and of the samples in them, makes no difference to an answer.
-8. A number is never called complete if a window behind it held a silence longer than the lookback, or
-   if a group behind it may have lost a series for want of a partner.
-9. A number is marked only for those two reasons, or because an aggregate behind it left out a series
-   with no number. Behind a peak is every side of every comparison, at every step of its episode.
-10. A mark never changes a number, or which series an answer has. In a `when` query alone, it can add a
-    row, since a comparison that fails with a partial side is unknown.
-11. Without `for`, each step of each series is in no row if it's clear, and otherwise in exactly one.
-    Missing data never passes for all clear.
-12. `for` removes only whole stretches that are too short, and never changes a row.
-13. A gauge that ends a window where it began has a slope of 0, whatever it did in between.
-14. A metric may be called `slope`, or have any other function's name, and I can still ask about it.
-15. A filter or a lost partner never makes a number match a different series, or count in a different
-    group. At worst the query is refused.
+8. Missing data never passes for all clear. Each step of each series is in no row of a `when` query if it's
+   clear, and otherwise in exactly one. `for` then removes only whole stretches that are too short, and never
+   changes a row.
+9. A gauge that ends a window where it began has a slope of 0, whatever it did in between.
 
 ## Other rules
 - A table shows six significant digits, or all of the whole part below 10^15.
@@ -47,14 +42,16 @@
 - A slope is `undefined` if the change itself overflows, even if the change per second would fit.
 - Naming a label that the metrics in question don't have, or that an aggregate has dropped, is an error.
   Filters that leave no series only give a warning.
-- The lookback includes both of its edges. A period's end is only included if a step lands on it.
+- The lookback includes both of its edges.
 - `count` of a group with no data is `no data`, and not 0.
 - A series with no data keeps its row or column. Series are sorted by their labels.
 - An ambiguous match reports the first set of series that clash, with up to 8 from each side.
 - A label is in doubt for a whole result, even once the series that raised the doubt has been left out. The
   error is about the earliest doubt that's in the way. If the operator that compares the label also has a
   clash, the error is about the clash.
-- A query may be nested 200 deep, so that it can't overflow the stack.
+- A query may be nested 200 levels deep, so that it can't overflow the stack. The innermost number, selector
+  or function of a window is one level. Each pair of parentheses, aggregate or leading `-` around it adds
+  another, and other operators add none. So 199 pairs of parentheses are the most that work.
 - After an operator, a comparison's symbol or `and`, `on` and `ignoring` are keywords. A metric with such
   a name needs parentheses there.
 - A line that reads as an ordinary query is one. So `when - 5` subtracts from a metric called `when`, but

@@ -311,7 +311,6 @@ test "a lost partner can't move a number to another group" with scenarios {
   })
 }
 
-// The ticket's case lacks the second header, which is an open question in NOTES.md.
 test "a label stays in doubt until an aggregate drops it" with scenarios {
   ratio = `replies{code="500"} / ignoring (code) replies{code="200"}`
   with_tool(() => {
