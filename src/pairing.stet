@@ -54,14 +54,19 @@ pub fn Sides.names(self) -> List<Text> {
   Set.of(@left_names + @right_names).keys().sorted()
 }
 
-// Returns the pairs in the order of their labels, which are all different, and the labels that this
-// operator puts in doubt.
-pub fn pair_up(sides: Sides, edit warnings: List<Diagnostic>) -> (List<Pair>, Unpaired, Doubts) {
+// The pairs are in the order of their labels, which are all different. `raised` has the labels that
+// this operator puts in doubt.
+pub data PairedUp { pairs: List<Pair>, unpaired: Unpaired, raised: Doubts }
+
+pub fn pair_up(sides: Sides, edit warnings: List<Diagnostic>) -> PairedUp {
   proved require sides.are_distinct(), sides.are_named()
 
-  claim if succeeds { sides.are_paired_by(result.0) and sides.leaves_out(result.1) }
   claim if succeeds {
-    every name: Text { result.2.has(name) == sides.puts_in_doubt(name) }
+    sides.are_paired_by(result.pairs) and sides.leaves_out(result.unpaired)
+  }
+
+  claim if succeeds {
+    every name: Text { result.raised.has(name) == sides.puts_in_doubt(name) }
   }
 
   claim fails == (sides.has_unknown_name() or sides.is_ambiguous())
@@ -81,7 +86,8 @@ pub fn pair_up(sides: Sides, edit warnings: List<Diagnostic>) -> (List<Pair>, Un
 
   // Whatever left an operand empty has already been warned of.
   if left.is_empty() or right.is_empty() {
-    return ([], Unpaired { series: left + right, compared }, Doubts.empty())
+    unpaired = Unpaired { series: left + right, compared }
+    return PairedUp { pairs: [], unpaired, raised: Doubts.empty() }
   }
 
   matches = find_matches(sides, compared)
@@ -101,11 +107,11 @@ pub fn pair_up(sides: Sides, edit warnings: List<Diagnostic>) -> (List<Pair>, Un
     warnings.push(left_out(operation, "right", lone_right, compared))
   }
 
-  (
+  PairedUp {
     pairs,
-    Unpaired { series: lone_left + lone_right, compared },
-    doubts_in(sides, matches, compared),
-  )
+    unpaired: Unpaired { series: lone_left + lone_right, compared },
+    raised: doubts_in(sides, matches, compared),
+  }
 }
 
 // Taking other series away leaves a pair with the labels that it had, apart from those in doubt.

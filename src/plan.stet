@@ -7,32 +7,22 @@ import glob
 import ./command { Lookback }
 import ./dataset { Dataset, Kind, Metric }
 import ./diagnostic { Diagnostic }
-import ./doubt { Doubts }
 import ./labels { Labels, are_distinct, have_only, names_in }
 import ./matching
 import ./measure { Measure }
-import ./pairing { Pair, Sides, Unpaired }
 import ./query {
   Condition, Expression, Filter, Inequality, LabelChoice, Name, Operation, Selector, Term, Window,
   check_names, listed,
 }
 import ./roster { Roster }
+import ./shape { Pairing, Shape, join }
 import ./state { Relation, State }
 import ./timeline { Finite, Sample, Timeline, has_no_negatives }
 import ./value { Aggregate, Operator, Value }
 
 // A plan borrows the measurements that it was made for, so it can't be run on any others.
-// `names` has the labels that it would have with no series filtered out or left unpaired, so that
-// removing one series can't change how another is matched.
-pub type Plan {
-  pub readonly labels: List<Labels>,
-  names: List<Text>,
-  doubts: Doubts = Doubts.empty(),
-  source: Source,
-}
-  claim are_distinct(@labels)
-  claim have_only(@labels, @names)
-  claim every name: Text { @doubts.has(name) == @source.doubts(name) }
+pub type Plan { pub readonly shape: Shape, source: Source }
+  claim every name: Text { @shape.doubts.has(name) == @source.doubts(name) }
   claim @source.heeds_doubts()
 
 type Source = number(Finite) | reading(Reading) | aggregate(Grouping) | chain(Operand, List<Link>)
@@ -56,19 +46,11 @@ data Operand { source: Source, labels: ProofOnly<List<Labels>> }
 fn Operand.of(take plan: Plan) -> Operand {
   from plan
 
-  Operand { labels: proof_only(plan.labels), source: take plan.source }
+  Operand { labels: proof_only(plan.shape.labels), source: take plan.source }
 }
 
 // The pairing's left side is the chain's result so far, and its right side is the operand.
 data Link { operator: Operator, pairing: Pairing, operand: Operand }
-
-// Each pair is a position on the left of an operator, and one on its right.
-data Pairing {
-  pairs: List<(Size, Size)>,
-  unpaired: Unpaired,
-  sides: ProofOnly<Sides>,
-  paired: ProofOnly<List<Pair>>,
-}
 
 // Positions in a metric's list of series, and a roster of those series.
 type Selection { metric: read Metric, positions: List<Size>, roster: Roster }
@@ -89,18 +71,21 @@ pub fn Plan.of(
   from measurements
 
   claim if succeeds {
-    result.source.answers(expression, measurements, result.labels)
-      and are_names_of(result.names, expression, measurements)
+    result.source.answers(expression, measurements, result.shape.labels)
+      and are_names_of(result.shape.names, expression, measurements)
   }
 
   match expression {
     // A number is one series with no labels, so it matches every series.
-    :number(number) => Plan { labels: [Labels.empty()], names: [], source: :number(number) }
+    :number(number) => Plan { shape: Shape.of([Labels.empty()], []), source: :number(number) }
     :select(selector) => {
       metric = find_metric(selector.metric, measurements)
       names = metric.label_names()
       (labels, selection) = select(selector, metric, names, edit warnings)
-      Plan { labels, names, source: :reading(Reading { selection, measured: none }) }
+      Plan {
+        shape: Shape.of(labels, names),
+        source: :reading(Reading { selection, measured: none }),
+      }
     }
     :measure(measure, selector, window) => {
       metric = find_metric(selector.metric, measurements)
@@ -117,7 +102,10 @@ pub fn Plan.of(
 
       names = metric.label_names()
       (labels, selection) = select(selector, metric, names, edit warnings)
-      Plan { labels, names, source: :reading(Reading { selection, measured: (measure, window) }) }
+      Plan {
+        shape: Shape.of(labels, names),
+        source: :reading(Reading { selection, measured: (measure, window) }),
+      }
     }
     :aggregate(aggregate, choice, operand) =>
       plan_aggregate(aggregate, choice, Plan.of(operand, measurements, edit warnings))
@@ -137,19 +125,20 @@ fn plan_chain(
     result.source is :chain(head, links)
       and head.answers(first, measurements)
       and follows(head, links, first, rest, measurements)
-      and result.labels == labels_after(head, links, links.size)
-      and are_names_after(result.names, first, rest, rest.size, measurements)
+      and result.shape.labels == labels_after(head, links, links.size)
+      and are_names_after(result.shape.names, first, rest, rest.size, measurements)
   }
 
   start = Plan.of(first, measurements, edit warnings)
-  var labels = take start.labels, names = take start.names, doubts = take start.doubts
-  var links = List<Link>()
-  head = Operand { source: take start.source, labels: proof_only(labels) }
+  var shape = take start.shape, links = List<Link>()
+  head = Operand { source: take start.source, labels: proof_only(shape.labels) }
   for done, term in rest {
-    invariant are_distinct(labels), labels == labels_after(head, links, done), links.size == done
-    invariant have_only(labels, names), are_names_after(names, first, rest, done, measurements)
+    invariant links.size == done, shape.labels == labels_after(head, links, done)
+    invariant are_names_after(shape.names, first, rest, done, measurements)
+    invariant every name: Text {
+      shape.doubts.has(name) == doubts_after(head, links, done, name)
+    }
 
-    invariant every name: Text { doubts.has(name) == doubts_after(head, links, done, name) }
     invariant every at, link in links {
       link.operand.source.heeds_doubts() and heeds_doubts_at(head, links, at)
     }
@@ -163,73 +152,17 @@ fn plan_chain(
     }
 
     operand = Plan.of(term.operand, measurements, edit warnings)
-    sides = Sides {
-      operation: term.operation,
-      left: labels,
-      right: operand.labels,
-      left_names: names,
-      right_names: operand.names,
-    }
-
-    doubts.add_all(operand.doubts)
-    joined = join(sides, edit doubts, edit warnings)
+    joined = join(shape, term.operation, operand.shape, edit warnings)
     links.push(Link {
       operator: term.operator,
       pairing: joined.pairing,
       operand: Operand.of(operand),
     })
 
-    labels = joined.labels
-    names = joined.names
+    shape = joined.shape
   }
 
-  Plan { labels, names, doubts, source: :chain(head, links) }
-}
-
-// The series that an operator makes from its two sides.
-data Joined { pairing: Pairing, labels: List<Labels>, names: List<Text> }
-
-// Takes the doubts of both sides, and adds the operator's own.
-fn join(sides: Sides, edit doubts: Doubts, edit warnings: List<Diagnostic>) -> Joined {
-  proved require sides.are_distinct(), sides.are_named()
-
-  claim if succeeds {
-    identical(result.pairing.sides, sides)
-      and result.pairing.joins(sides.left, sides.operation, sides.right)
-      and result.labels == result.pairing.labels()
-      and are_distinct(result.labels)
-      and have_only(result.labels, result.names)
-      and every name: Text {
-        result.names.has(name) == (sides.left_names.has(name) or sides.right_names.has(name))
-      }
-  }
-
-  claim fails
-    == (sides.has_unknown_name()
-      or sides.is_ambiguous()
-      or any name: Text { sides.compares(name) and (old doubts).has(name) })
-  claim if succeeds {
-    every name: Text {
-      doubts.has(name) == ((old doubts).has(name) or sides.puts_in_doubt(name))
-    }
-  }
-
-  (pairs, unpaired, raised) = pairing.pair_up(sides, edit warnings)
-  doubts.check(unpaired.compared, "`{sides.operation.symbol}` compares")
-  doubts.add_all(raised)
-
-  names = sides.names()
-  proof pairing.pairs_are_named(sides, pairs, names)
-  Joined {
-    pairing: Pairing {
-      pairs: pairs.map(pair => (pair.left, pair.right)),
-      unpaired,
-      sides: proof_only(sides),
-      paired: proof_only(pairs),
-    },
-    labels: pairs.map(pair => pair.labels),
-    names,
-  }
+  Plan { shape, source: :chain(head, links) }
 }
 
 fn plan_aggregate(aggregate: Aggregate, choice: LabelChoice, take operand: Plan) -> Plan {
@@ -238,32 +171,32 @@ fn plan_aggregate(aggregate: Aggregate, choice: LabelChoice, take operand: Plan)
   claim if succeeds {
     result.source is :aggregate(Grouping { aggregate: planned, kept, groups, operand: inner, .. })
       and planned == aggregate
-      and kept == result.names
+      and kept == result.shape.names
       and identical(inner.source, old operand.source)
-      and inner.labels == old operand.labels
-      and are_groups_of(choice, inner.labels, result.labels, groups)
-      and inner.source.marks(groups, result.labels, kept)
+      and inner.labels == old operand.shape.labels
+      and are_groups_of(choice, inner.labels, result.shape.labels, groups)
+      and inner.source.marks(groups, result.shape.labels, kept)
   }
 
   claim if succeeds {
     every name: Text {
-      result.names.has(name) == ((old operand.names).has(name) and choice.chooses(name))
+      result.shape.names.has(name) == ((old operand.shape.names).has(name) and choice.chooses(name))
     }
   }
 
   claim fails
-    == ((any name in choice.names() { not (old operand.names).has(name.text) })
-      or any name in old operand.names {
+    == ((any name in choice.names() { not (old operand.shape.names).has(name.text) })
+      or any name in old operand.shape.names {
         choice.chooses(name) and (old operand.source).doubts(name)
       })
 
-  check_names(choice.names(), operand.names, "inside this `{aggregate.name}`")
+  check_names(choice.names(), operand.shape.names, "inside this `{aggregate.name}`")
 
-  names = choice.among(operand.names)
-  operand.doubts.check(names, "`{aggregate.name}` keeps")
+  names = choice.among(operand.shape.names)
+  operand.shape.doubts.check(names, "`{aggregate.name}` keeps")
 
-  keys = operand.labels.map(labels => labels.only(names))
-  prove every at, key in keys { is_chosen_part(choice, key, operand.labels[at]) }
+  keys = operand.shape.labels.map(labels => labels.only(names))
+  prove every at, key in keys { is_chosen_part(choice, key, operand.shape.labels[at]) }
   members = matching.positions_by_key(keys)
   labels = members.keys().sorted()
   lacking = operand.source.lacking_groups(labels, names)
@@ -271,7 +204,7 @@ fn plan_aggregate(aggregate: Aggregate, choice: LabelChoice, take operand: Plan)
   proof keys_make_a_partition(keys, labels, groups)
   group_of = group_of_each(groups, keys.size)
   grouping = Grouping { aggregate, kept: names, groups, group_of, operand: Operand.of(operand) }
-  Plan { labels, names, source: :aggregate(grouping) }
+  Plan { shape: Shape.of(labels, names), source: :aggregate(grouping) }
 }
 
 fn group_of_each(groups: [Group], series_count: Size) -> List<Size> {
@@ -390,8 +323,8 @@ fn passes(labels: Labels, filter: Filter) -> Bool {
   }
 }
 
-// Returns a value for each of `labels`. A sample stands for its series until it's older than
-// `lookback`.
+// Returns a value for each series of the shape. A sample stands for its series until it's older
+// than `lookback`.
 pub fn Plan.values_at(self, now: Moment, lookback: Lookback) -> List<Value> {
   claim @has_values(now, lookback, result)
 

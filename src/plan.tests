@@ -45,7 +45,7 @@ fn ask(text: Str, second: Int = 20, saved: Str = file, lookback: Lookback = 15s)
   values = plan.values_at(Moment.from_seconds(second), lookback)
 
   var parts = warnings.map(warning => "warning at {warning.span.start}: {warning.message}")
-  for at, labels in plan.labels {
+  for at, labels in plan.shape.labels {
     name = names_in([labels]).map(label => labels.value(label)).join("/")
     parts.push("{name}={shown(values[at])}")
   }
@@ -230,7 +230,7 @@ fn outcome(edit rng: Rng, all: [model.Series], text: Str) -> List<Text> {
 
   values = plan.values_at(Moment.from_seconds(6), 1s)
   series = List.filled_by(values.size, at => {
-    labels = plan.labels[at]
+    labels = plan.shape.labels[at]
     filled = names_in([labels]).filter(name => labels.value(name) == "{model.filler}")
     "{labels.without(filled).written()}={shown(values[at])}"
   })
@@ -256,7 +256,7 @@ fn values_of(text: Str, measurements: Dataset) -> Map<Labels, Value>? {
   var warnings = List<Diagnostic>()
   plan = Plan.of(expression_of(text), measurements, edit warnings) catch _ { return none }
   values = plan.values_at(Moment.from_seconds(6), 6s)
-  Map.of_pairs(List.filled_by(values.size, at => (plan.labels[at], values[at])))
+  Map.of_pairs(List.filled_by(values.size, at => (plan.shape.labels[at], values[at])))
 }
 
 // This also asks twice, and knows nothing of the rule for which groups a series may belong to.

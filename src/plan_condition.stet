@@ -2,7 +2,7 @@
 part of plan
 
 // Like a Plan, but it gives each series a state in place of a value.
-pub type ConditionPlan { pub readonly labels: List<Labels>, first: Check, clauses: List<Clause> }
+pub type ConditionPlan { pub readonly shape: Shape, first: Check, clauses: List<Clause> }
   claim @first.heeds_doubts()
     and every at in 0..@clauses.size { and_heeds_doubts(@first, @clauses, at) }
 
@@ -23,13 +23,12 @@ pub fn ConditionPlan.of(
 
   start = plan_check(condition.first, measurements, edit warnings)
   first = take start.check
-  var labels = take start.labels, names = take start.names, doubts = take start.doubts
-  var clauses = List<Clause>()
+  var shape = take start.shape, clauses = List<Clause>()
   for done, (operation, inequality) in condition.rest {
-    invariant clauses.size == done, labels == labels_before(first, clauses, done)
-    invariant are_names_before(names, condition, done, measurements)
+    invariant clauses.size == done, shape.labels == labels_before(first, clauses, done)
+    invariant are_names_before(shape.names, condition, done, measurements)
     invariant every name: Text {
-      doubts.has(name) == doubts_before(first, clauses, done, name)
+      shape.doubts.has(name) == doubts_before(first, clauses, done, name)
     }
 
     invariant every at in 0..done { and_heeds_doubts(first, clauses, at) }
@@ -40,25 +39,15 @@ pub fn ConditionPlan.of(
     }
 
     next = plan_check(inequality, measurements, edit warnings)
-    sides = Sides {
-      operation,
-      left: labels,
-      right: next.labels,
-      left_names: names,
-      right_names: next.names,
-    }
-
-    doubts.add_all(next.doubts)
-    joined = join(sides, edit doubts, edit warnings)
+    joined = join(shape, operation, next.shape, edit warnings)
     clauses.push(Clause { pairing: joined.pairing, check: next.check })
-    labels = joined.labels
-    names = joined.names
+    shape = joined.shape
   }
 
-  ConditionPlan { labels, first, clauses }
+  ConditionPlan { shape, first, clauses }
 }
 
-data CheckPlan { check: Check, labels: List<Labels>, names: List<Text>, doubts: Doubts }
+data CheckPlan { shape: Shape, check: Check }
 
 fn plan_check(
   inequality: Inequality,
@@ -69,30 +58,18 @@ fn plan_check(
 
   claim if succeeds {
     result.check.answers(inequality, measurements)
-      and result.labels == result.check.pairing.labels()
-      and are_distinct(result.labels)
-      and have_only(result.labels, result.names)
-      and are_names_in(result.names, inequality, measurements)
+      and result.shape.labels == result.check.pairing.labels()
+      and are_names_in(result.shape.names, inequality, measurements)
   }
 
   claim if succeeds {
     result.check.heeds_doubts()
-      and every name: Text { result.doubts.has(name) == result.check.doubts(name) }
+      and every name: Text { result.shape.doubts.has(name) == result.check.doubts(name) }
   }
 
   left = Plan.of(inequality.left, measurements, edit warnings)
   right = Plan.of(inequality.right, measurements, edit warnings)
-  sides = Sides {
-    operation: inequality.operation,
-    left: left.labels,
-    right: right.labels,
-    left_names: left.names,
-    right_names: right.names,
-  }
-
-  var doubts = left.doubts
-  doubts.add_all(right.doubts)
-  joined = join(sides, edit doubts, edit warnings)
+  joined = join(left.shape, inequality.operation, right.shape, edit warnings)
   check = Check {
     left: Operand.of(left),
     relation: inequality.relation,
@@ -100,10 +77,10 @@ fn plan_check(
     pairing: joined.pairing,
   }
 
-  CheckPlan { check, labels: joined.labels, names: joined.names, doubts }
+  CheckPlan { shape: joined.shape, check }
 }
 
-// Returns a state for each of `labels`.
+// Returns a state for each series of the shape.
 pub fn ConditionPlan.states_at(self, now: Moment, lookback: Lookback) -> List<State> {
   claim identical(result, @states(now, lookback))
 

@@ -199,18 +199,6 @@ spec fn Link.follows(self, left: [Labels], term: Term) -> Bool {
   @operator == term.operator and @pairing.joins(left, term.operation, @operand.labels)
 }
 
-spec fn Pairing.labels(self) -> [Labels] { @paired.map(pair => pair.labels) }
-
-spec fn Pairing.joins(self, left: [Labels], operation: Operation, right: [Labels]) -> Bool {
-  @sides.operation == operation
-    and @sides.left == left
-    and @sides.right == right
-    and not @sides.is_ambiguous()
-    and @sides.are_paired_by(@paired)
-    and @sides.leaves_out(@unpaired)
-    and @pairs == @paired.map(pair => (pair.left, pair.right))
-}
-
 // The labels after the first `count` links of a chain.
 spec fn labels_after(head: Operand, links: [Link], count: Int) -> [Labels] {
   if links.get(count - 1) is some(link) { link.pairing.labels() } else { head.labels }
@@ -319,7 +307,7 @@ spec fn chained(
 // Whether each comparison and each `and` is planned as the condition asks.
 spec fn ConditionPlan.answers(self, condition: Condition, measurements: Dataset) -> Bool {
   @first.answers(condition.first, measurements)
-    and @labels == labels_before(@first, @clauses, @clauses.size)
+    and @shape.labels == labels_before(@first, @clauses, @clauses.size)
     and @clauses.size == condition.rest.size
     and every at, clause in @clauses {
       clause.follows(labels_before(@first, @clauses, at), condition, at, measurements)

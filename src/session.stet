@@ -91,7 +91,7 @@ fn Session.show_values(self, expression: Expression, text: Str) {
   plan = Plan.of(expression, @measurements, edit warnings)
   @print_warnings(warnings, text)
   if @format == :csv { return @print_csv(plan) }
-  if plan.labels.is_empty() { return print("no series") }
+  if plan.shape.labels.is_empty() { return print("no series") }
 
   match @when {
     :moment(now) => @print_moment(plan, now)
@@ -117,11 +117,11 @@ fn Session.row_at(self, plan: Plan, now: Moment) -> Row {
 fn Session.print_moment(self, plan: Plan, now: Moment) {
   claim report.moment_table.calls.size == 1
   claim before report.moment_table(labels, shown, values) {
-    labels == plan.labels and shown == now and plan.has_values(now, @lookback, values)
+    labels == plan.shape.labels and shown == now and plan.has_values(now, @lookback, values)
   }
 
   row = @row_at(plan, now)
-  print(report.moment_table(plan.labels, now, row.values))
+  print(report.moment_table(plan.shape.labels, now, row.values))
   if report.has_partial(row.values) { print(report.partial_footnote) }
 }
 
@@ -133,7 +133,7 @@ fn Session.print_period(self, plan: Plan, period: Period) {
   claim report.period_table.calls.size == period.step_count().ceil_div(steps_per_table)
   claim before report.period_table(labels, rows) {
     spec done = report.period_table.calls.size * steps_per_table
-    labels == plan.labels
+    labels == plan.shape.labels
       and rows.size == min(steps_per_table, period.step_count() - done)
       and every at, row in rows { @is_step(row, plan, period, done + at) }
   }
@@ -146,7 +146,7 @@ fn Session.print_period(self, plan: Plan, period: Period) {
     size = min(steps_per_table, count - first)
     rows = List.filled_by(size, index => @row_at(plan, period.moment(first + index)))
     if first > 0 { print("") }
-    print(report.period_table(plan.labels, rows))
+    print(report.period_table(plan.shape.labels, rows))
     if rows.any(row => report.has_partial(row.values)) { has_partial = true }
   }
 
@@ -154,24 +154,24 @@ fn Session.print_period(self, plan: Plan, period: Period) {
 }
 
 fn Session.print_csv(self, plan: Plan) {
-  claim if not plan.labels.is_empty() {
+  claim if not plan.shape.labels.is_empty() {
     report.csv_lines.calls.size == if @when is :period(period) { period.step_count() } else { 1 }
   }
 
   claim before report.csv_lines(labels, row) {
-    labels == plan.labels and match @when {
+    labels == plan.shape.labels and match @when {
       :moment(now) => @is_row_at(row, plan, now.micros())
       :period(period) => @is_step(row, plan, period, report.csv_lines.calls.size)
     }
   }
 
   print(report.csv_header)
-  if plan.labels.is_empty() { return }
+  if plan.shape.labels.is_empty() { return }
 
   match @when {
-    :moment(now) => print(report.csv_lines(plan.labels, @row_at(plan, now)))
+    :moment(now) => print(report.csv_lines(plan.shape.labels, @row_at(plan, now)))
     :period(period) => for index in 0..period.step_count() {
-      print(report.csv_lines(plan.labels, @row_at(plan, period.moment(index))))
+      print(report.csv_lines(plan.shape.labels, @row_at(plan, period.moment(index))))
     }
   }
 }
@@ -191,12 +191,12 @@ fn Session.list_episodes(self, condition: Condition, text: Str) {
   if @format == :csv {
     print(report.episodes_csv_header)
     for finding in findings {
-      print(report.episode_csv_line(plan.labels[finding.series], finding.episode, period))
+      print(report.episode_csv_line(plan.shape.labels[finding.series], finding.episode, period))
     }
   } else if findings.is_empty() {
-    print(if plan.labels.is_empty() { "no series" } else { "no episodes" })
+    print(if plan.shape.labels.is_empty() { "no series" } else { "no episodes" })
   } else {
-    print(report.episodes_table(plan.labels, findings, period))
+    print(report.episodes_table(plan.shape.labels, findings, period))
     if findings.any(finding => finding.episode.peak?.coverage == :partial) {
       print(report.partial_footnote)
     }
@@ -245,14 +245,14 @@ fn Session.histories(
   relation: Relation,
   period: Period,
 ) -> List<History> {
-  claim result.size == plan.labels.size
+  claim result.size == plan.shape.labels.size
   claim every series, history in result {
     history.relation == relation and @has_states(history, plan, series, period, period.step_count())
   }
 
-  if plan.labels.is_empty() { return [] }
+  if plan.shape.labels.is_empty() { return [] }
 
-  var histories = List.filled(plan.labels.size, History.new(relation))
+  var histories = List.filled(plan.shape.labels.size, History.new(relation))
   for step in 0..period.step_count() {
     states = plan.states_at(period.moment(step), @lookback)
     for series in 0..histories.size {
