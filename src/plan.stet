@@ -11,8 +11,8 @@ import ./labels { Labels, are_distinct, have_only, names_in }
 import ./matching
 import ./measure { Measure }
 import ./query {
-  Condition, Expression, Filter, Inequality, LabelChoice, Name, Operation, Selector, Term, Window,
-  check_names, listed,
+  Condition, Expression, Filter, Inequality, LabelChoice, Name, Operation, Quantity, Selector, Term,
+  Window, check_names, listed,
 }
 import ./roster { Roster }
 import ./shape { Pairing, Shape, join }
@@ -58,9 +58,8 @@ type Selection { metric: read Metric, positions: List<Size>, roster: Roster }
     position < @metric.series.size and @roster.spans[at] == @metric.series[position].timeline.span()
   }
 
-// Reads a measure of each series' window, or with none, its newest sample.
-type Reading { selection: Selection, measured: (Measure, Window)? }
-  claim if @measured is some((measure, _)) { measure.takes(@selection.metric.kind) }
+type Reading { selection: Selection, quantity: Quantity }
+  claim if @quantity is :measure(measure, _) { measure.takes(@selection.metric.kind) }
 
 // Adds to `warnings` whatever may make the result smaller than its author expects.
 pub fn Plan.of(
@@ -78,18 +77,9 @@ pub fn Plan.of(
   match expression {
     // A number is one series with no labels, so it matches every series.
     :number(number) => Plan { shape: Shape.of([Labels.empty()], []), source: :number(number) }
-    :select(selector) => {
+    :select(selector, quantity) => {
       metric = find_metric(selector.metric, measurements)
-      names = metric.label_names()
-      (labels, selection) = select(selector, metric, names, edit warnings)
-      Plan {
-        shape: Shape.of(labels, names),
-        source: :reading(Reading { selection, measured: none }),
-      }
-    }
-    :measure(measure, selector, window) => {
-      metric = find_metric(selector.metric, measurements)
-      if not measure.takes(metric.kind) {
+      if quantity is :measure(measure, _) and not measure.takes(metric.kind) {
         fail Diagnostic {
           span: selector.metric.span,
           message: "`{measure.name}` needs a counter, but {selector.metric.text} is a gauge",
@@ -102,10 +92,7 @@ pub fn Plan.of(
 
       names = metric.label_names()
       (labels, selection) = select(selector, metric, names, edit warnings)
-      Plan {
-        shape: Shape.of(labels, names),
-        source: :reading(Reading { selection, measured: (measure, window) }),
-      }
+      Plan { shape: Shape.of(labels, names), source: :reading(Reading { selection, quantity }) }
     }
     :aggregate(aggregate, choice, operand) =>
       plan_aggregate(aggregate, choice, Plan.of(operand, measurements, edit warnings))
@@ -407,7 +394,7 @@ fn Reading.present_values(self, now: Moment, lookback: Lookback) -> (List<Size>,
   claim has_all_with_data(result.0, @values(now, lookback))
   claim identical(result.1, values_in(@values(now, lookback), result.0))
 
-  reach: Duration = if @measured is some((_, window)) { window } else { lookback }
+  reach: Duration = if @quantity is :measure(_, window) { window } else { lookback }
   positions = @selection.roster.present(now - reach, now)
   prove every at in positions { at < @selection.positions.size }
   prove every at in 0..@selection.positions.size {
@@ -426,8 +413,11 @@ fn Reading.value_at(self, at: Size, now: Moment, lookback: Lookback) -> Value {
   claim identical(result, @value_of(@selection.timeline(at), now, lookback))
 
   timeline = @selection.timeline(at)
-  (measure, window) = @measured else return newest_value(timeline, now, lookback)
-  measured_value(measure, @selection.metric.kind, timeline, now, window, lookback)
+  match @quantity {
+    :newest_sample => newest_value(timeline, now, lookback)
+    :measure(measure, window) =>
+      measured_value(measure, @selection.metric.kind, timeline, now, window, lookback)
+  }
 }
 
 fn newest_value(timeline: Timeline, now: Moment, lookback: Lookback) -> Value {

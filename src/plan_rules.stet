@@ -11,11 +11,8 @@ spec fn Source.answers(
   match expression {
     :number(asked) =>
       self is :number(number) and identical(number, asked) and labels == [Labels.empty()]
-    :select(selector) => self is :reading(Reading { selection, measured: none })
-      and measurements.metrics.get(selector.metric.text) is some(metric)
-      and selection.is_of(selector, metric, labels)
-    :measure(measure, selector, window) => self is :reading(Reading { selection, measured })
-      and measured == (measure, window)
+    :select(selector, asked) => self is :reading(Reading { selection, quantity })
+      and quantity == asked
       and measurements.metrics.get(selector.metric.text) is some(metric)
       and selection.is_of(selector, metric, labels)
     :aggregate(asked, choice, inner) => self
@@ -40,7 +37,7 @@ spec fn Operand.answers(self, expression: Expression, measurements: Dataset) -> 
 spec fn has_label(expression: Expression, measurements: Dataset, name: Text) -> Bool {
   match expression {
     :number(_) => false
-    :select(selector) | :measure(_, selector, _) =>
+    :select(selector, _) =>
       measurements.metrics.get(selector.metric.text) is some(metric) and metric.has_label(name)
     :aggregate(_, choice, inner) => has_label(inner, measurements, name) and choice.chooses(name)
     :chain(first, rest) => has_label(first, measurements, name)
@@ -245,8 +242,17 @@ spec fn measure_of(
 }
 
 spec fn Reading.value_of(self, timeline: Timeline, now: Moment, lookback: Duration) -> Value {
-  (measure, window) = @measured else return newest_of(seen(timeline, now, lookback))
-  measure_of(measure, @selection.metric.kind, seen(timeline, now, window), now, window, lookback)
+  match @quantity {
+    :newest_sample => newest_of(seen(timeline, now, lookback))
+    :measure(measure, window) => measure_of(
+      measure,
+      @selection.metric.kind,
+      seen(timeline, now, window),
+      now,
+      window,
+      lookback,
+    )
+  }
 }
 
 spec fn Selection.timelines(self) -> [Timeline] {

@@ -25,8 +25,7 @@ pub data Inequality {
 
 pub type Expression =
   | number(Finite)
-  | select(Selector)
-  | measure(Measure, Selector, Window)
+  | select(Selector, Quantity)
   | aggregate(Aggregate, LabelChoice, Expression)
   | chain(Expression, List<Term>)  // applied from left to right
 
@@ -35,6 +34,9 @@ pub data Term { operator: Operator, operation: Operation, operand: Expression }
 // One use of an operator, with all that's needed to match its sides. The span is that of its
 // symbol.
 pub data Operation { symbol: Text, span: Span, compared: LabelChoice }
+
+// What's read from each series that a selector picks.
+pub type Quantity = newest_sample | measure(Measure, Window)
 
 pub type Window = Duration where it > 0s
 
@@ -254,7 +256,7 @@ fn read_operand(edit input: Scanner) -> Expression {
     fail input.error("a window can only go inside `rate`, `increase`, `resets` or `slope`")
   }
 
-  :select(selector)
+  :select(selector, :newest_sample)
 }
 
 // The labels may come before the operand or after it.
@@ -320,7 +322,7 @@ fn read_measure(edit input: Scanner, measure: Measure) -> Expression {
   )
   input.expect_token("]")
   expect_close(edit input)
-  :measure(measure, selector, window)
+  :select(selector, :measure(measure, window))
 }
 
 fn parse_window(text: Str) -> Window? { Window.of(try time.parse_duration(text)) }
