@@ -3,7 +3,6 @@
 // any moment.
 part plan_condition, plan_rules, plan_proofs
 
-import glob
 import ./command { Lookback }
 import ./dataset { Dataset, Kind, Metric }
 import ./diagnostic { Diagnostic }
@@ -14,7 +13,7 @@ import ./query {
   Condition, Expression, Filter, Inequality, LabelChoice, Name, Operation, Quantity, Selector, Term,
   Window, check_names, listed,
 }
-import ./roster { Roster }
+import ./selection { Selected, Selection, find_metric, select }
 import ./shape { Pairing, Shape, join }
 import ./state { Relation, State }
 import ./timeline { Finite, Sample, Timeline, has_no_negatives }
@@ -52,12 +51,6 @@ fn Operand.of(take plan: Plan) -> Operand {
 // The pairing's left side is the chain's result so far, and its right side is the operand.
 data Link { operator: Operator, pairing: Pairing, operand: Operand }
 
-// Positions in a metric's list of series, and a roster of those series.
-type Selection { metric: read Metric, positions: List<Size>, roster: Roster }
-  claim @roster.spans.size == @positions.size and every at, position in @positions {
-    position < @metric.series.size and @roster.spans[at] == @metric.series[position].timeline.span()
-  }
-
 type Reading { selection: Selection, quantity: Quantity }
   claim if @quantity is :measure(measure, _) { measure.takes(@selection.metric.kind) }
 
@@ -90,9 +83,8 @@ pub fn Plan.of(
         }
       }
 
-      names = metric.label_names()
-      (labels, selection) = select(selector, metric, names, edit warnings)
-      Plan { shape: Shape.of(labels, names), source: :reading(Reading { selection, quantity }) }
+      Selected { shape, selection } = select(selector, metric, edit warnings)
+      Plan { shape, source: :reading(Reading { selection, quantity }) }
     }
     :aggregate(aggregate, choice, operand) =>
       plan_aggregate(aggregate, choice, Plan.of(operand, measurements, edit warnings))
@@ -242,74 +234,6 @@ fn Source.lacking_groups(self, groups: [Labels], kept: [Text]) -> Set<Labels> {
   }
 }
 
-fn find_metric(name: Name, measurements: Dataset) -> read Metric {
-  from measurements
-
-  claim if succeeds {
-    measurements.metrics.get(name.text) is some(metric) and identical(result, metric)
-  }
-
-  measurements.metrics.get(name.text) else fail Diagnostic {
-    span: name.span,
-    message: "there's no metric called {name.text}",
-    details: ["the metrics are: {listed(measurements.metrics.keys().sorted())}"],
-  }
-}
-
-fn select(
-  selector: Selector,
-  metric: Metric,
-  names: [Text],
-  edit warnings: List<Diagnostic>,
-) -> (List<Labels>, Selection) {
-  from metric
-
-  claim if succeeds {
-    are_distinct(result.0) and result.1.is_of(selector, metric, result.0)
-  }
-
-  check_names(selector.filters.map(filter => filter.label), names, "of {selector.metric.text}")
-
-  var labels = List<Labels>(), positions = List<Size>()
-  for position, series in metric.series {
-    invariant are_distinct(labels), labels.size == positions.size
-    invariant every at, chosen in positions {
-      chosen < position and metric.series[chosen].labels == labels[at]
-    }
-
-    invariant every earlier in 0..position {
-      positions.has(earlier) == is_selected(selector, metric.series[earlier].labels)
-    }
-
-    if selector.filters.all(filter => passes(series.labels, filter)) {
-      labels.push(series.labels)
-      positions.push(position)
-    }
-  }
-
-  if positions.is_empty() {
-    warnings.push(Diagnostic {
-      span: selector.metric.span,
-      message: "no series of {selector.metric.text} has these labels",
-    })
-  }
-
-  roster = Roster.of(positions.map(position => metric.series[position].timeline.span()))
-  (labels, Selection { metric, positions, roster })
-}
-
-fn passes(labels: Labels, filter: Filter) -> Bool {
-  claim result == meets(labels, filter)
-
-  actual = labels.value(filter.label.text)
-  match filter.comparison {
-    :equal => actual == filter.operand
-    :not_equal => actual != filter.operand
-    :like => glob.matches_wildcard(filter.operand, actual)
-    :not_like => not glob.matches_wildcard(filter.operand, actual)
-  }
-}
-
 // Returns a value for each series of the shape. A sample stands for its series until it's older
 // than `lookback`.
 pub fn Plan.values_at(self, now: Moment, lookback: Lookback) -> List<Value> {
@@ -406,8 +330,6 @@ fn Reading.present_values(self, now: Moment, lookback: Lookback) -> (List<Size>,
 
   (positions, positions.map(at => @value_at(at, now, lookback)))
 }
-
-fn Selection.timeline(self, at: Size) -> read Timeline { @metric.series[@positions[at]].timeline }
 
 fn Reading.value_at(self, at: Size, now: Moment, lookback: Lookback) -> Value {
   claim identical(result, @value_of(@selection.timeline(at), now, lookback))

@@ -65,35 +65,6 @@ spec fn are_names_after(
   }
 }
 
-spec fn is_selected(selector: Selector, labels: Labels) -> Bool {
-  every filter in selector.filters { meets(labels, filter) }
-}
-
-spec fn meets(labels: Labels, filter: Filter) -> Bool {
-  opaque
-
-  actual = labels.value(filter.label.text)
-  is_alike = if filter.comparison is :like | :not_like {
-    glob.matches_wildcard(filter.operand, actual)
-  } else {
-    actual == filter.operand
-  }
-
-  is_alike == (filter.comparison is :equal | :like)
-}
-
-// Whether it has just the series that pass every filter, and `labels` are theirs.
-spec fn Selection.is_of(self, selector: Selector, metric: Metric, labels: [Labels]) -> Bool {
-  opaque
-
-  identical(@metric, metric)
-    and labels.size == @positions.size
-    and (every at, position in @positions { metric.series.get(position)?.labels == labels[at] })
-    and every position, series in metric.series {
-      @positions.has(position) == is_selected(selector, series.labels)
-    }
-}
-
 spec fn is_chosen_part(choice: LabelChoice, kept: Labels, labels: Labels) -> Bool {
   every name: Text {
     kept.value(name) == if choice.chooses(name) { labels.value(name) } else { "" }
@@ -253,10 +224,6 @@ spec fn Reading.value_of(self, timeline: Timeline, now: Moment, lookback: Durati
       lookback,
     )
   }
-}
-
-spec fn Selection.timelines(self) -> [Timeline] {
-  @positions.map(at => @metric.series[at].timeline)
 }
 
 // The code never reads past the end, but a spec needs a value for every position.
