@@ -4,20 +4,17 @@
 part plan_condition, plan_rules, plan_proofs
 
 import ./command { Lookback }
-import ./dataset { Dataset, Kind, Metric }
+import ./dataset { Dataset }
 import ./diagnostic { Diagnostic }
-import ./labels { Labels, are_distinct, have_only, names_in }
+import ./labels { Labels, are_distinct }
 import ./matching
-import ./measure { Measure }
-import ./query {
-  Condition, Expression, Filter, Inequality, LabelChoice, Name, Operation, Quantity, Selector, Term,
-  Window, check_names, listed,
-}
-import ./selection { Selected, Selection, find_metric, select }
+import ./query { Condition, Expression, Inequality, LabelChoice, Term, check_names }
+import ./reading { Reading, check_kind, has_all_with_data, is_rising }
+import ./selection { Selected, find_metric, select }
 import ./shape { Pairing, Shape, join }
 import ./state { Relation, State }
-import ./timeline { Finite, Sample, Timeline, has_no_negatives }
-import ./value { Aggregate, Operator, Value }
+import ./timeline { Finite }
+import ./value { Aggregate, Operator, Value, marked, value_in, values_in }
 
 // A plan borrows the measurements that it was made for, so it can't be run on any others.
 pub type Plan { pub readonly shape: Shape, source: Source }
@@ -51,9 +48,6 @@ fn Operand.of(take plan: Plan) -> Operand {
 // The pairing's left side is the chain's result so far, and its right side is the operand.
 data Link { operator: Operator, pairing: Pairing, operand: Operand }
 
-type Reading { selection: Selection, quantity: Quantity }
-  claim if @quantity is :measure(measure, _) { measure.takes(@selection.metric.kind) }
-
 // Adds to `warnings` whatever may make the result smaller than its author expects.
 pub fn Plan.of(
   expression: Expression,
@@ -72,19 +66,9 @@ pub fn Plan.of(
     :number(number) => Plan { shape: Shape.of([Labels.empty()], []), source: :number(number) }
     :select(selector, quantity) => {
       metric = find_metric(selector.metric, measurements)
-      if quantity is :measure(measure, _) and not measure.takes(metric.kind) {
-        fail Diagnostic {
-          span: selector.metric.span,
-          message: "`{measure.name}` needs a counter, but {selector.metric.text} is a gauge",
-          details: [
-            "a gauge may fall at any time, and each fall would be read as a reset",
-            "to see how fast it rose or fell, use `slope`",
-          ],
-        }
-      }
-
+      check_kind(quantity, selector.metric, metric.kind)
       Selected { shape, selection } = select(selector, metric, edit warnings)
-      Plan { shape, source: :reading(Reading { selection, quantity }) }
+      Plan { shape, source: :reading(Reading.of(selection, quantity)) }
     }
     :aggregate(aggregate, choice, operand) =>
       plan_aggregate(aggregate, choice, Plan.of(operand, measurements, edit warnings))
@@ -247,8 +231,7 @@ fn Source.values_at(self, now: Moment, lookback: Lookback) -> List<Value> {
 
   match self {
     :number(number) => [Value.of(number)]
-    :reading(reading) =>
-      List.filled_by(reading.selection.positions.size, at => reading.value_at(at, now, lookback))
+    :reading(reading) => reading.values_at(now, lookback)
     :aggregate(grouping) => grouping.values_at(now, lookback)
     :chain(first, links) => {
       var values = first.source.values_at(now, lookback)
@@ -312,82 +295,4 @@ fn Source.present_values(self, now: Moment, lookback: Lookback) -> (List<Size>, 
 
   values = @values_at(now, lookback)
   (List.filled_by(values.size, at => Size(at)), values)
-}
-
-fn Reading.present_values(self, now: Moment, lookback: Lookback) -> (List<Size>, List<Value>) {
-  claim has_all_with_data(result.0, @values(now, lookback))
-  claim identical(result.1, values_in(@values(now, lookback), result.0))
-
-  reach: Duration = if @quantity is :measure(_, window) { window } else { lookback }
-  positions = @selection.roster.present(now - reach, now)
-  prove every at in positions { at < @selection.positions.size }
-  prove every at in 0..@selection.positions.size {
-    identical(
-      value_in(@values(now, lookback), at),
-      @value_of(@selection.timeline(at), now, lookback),
-    )
-  }
-
-  (positions, positions.map(at => @value_at(at, now, lookback)))
-}
-
-fn Reading.value_at(self, at: Size, now: Moment, lookback: Lookback) -> Value {
-  claim identical(result, @value_of(@selection.timeline(at), now, lookback))
-
-  timeline = @selection.timeline(at)
-  match @quantity {
-    :newest_sample => newest_value(timeline, now, lookback)
-    :measure(measure, window) =>
-      measured_value(measure, @selection.metric.kind, timeline, now, window, lookback)
-  }
-}
-
-fn newest_value(timeline: Timeline, now: Moment, lookback: Lookback) -> Value {
-  claim identical(result, newest_of(seen(timeline, now, lookback)))
-
-  sample = timeline.newest_between(now - lookback, now) else return :missing
-  Value.of(sample.value)
-}
-
-fn measured_value(
-  measure: Measure,
-  kind: Kind,
-  timeline: Timeline,
-  now: Moment,
-  window: Window,
-  lookback: Lookback,
-) -> Value {
-  proved require measure.takes(kind), kind == :gauge or has_no_negatives(timeline.samples)
-
-  claim identical(
-    result,
-    measure_of(measure, kind, seen(timeline, now, window), now, window, lookback),
-  )
-
-  (first, past_last) = timeline.positions_between(now - window, now)
-  measure.over(kind, timeline.samples[first..past_last])
-    .marked_if(is_interrupted(timeline, first, past_last, now, window, lookback))
-}
-
-// Whether the window that ends `now`, which holds the samples at `first..past_last`, goes for
-// longer than `lookback` without one.
-fn is_interrupted(
-  timeline: Timeline,
-  first: Size,
-  past_last: Size,
-  now: Moment,
-  window: Window,
-  lookback: Lookback,
-) -> Bool {
-  proved require first <= past_last <= timeline.samples.size,
-    every sample in timeline.samples[first..past_last] { sample.time <= now }
-
-  claim result == has_long_silence(timeline.samples[first..past_last], now, window, lookback)
-
-  if first == past_last { return window > lookback }
-
-  // `now - window` would be cut short at the earliest Moment.
-  window - (now - timeline.samples[first].time) > lookback
-    or now - timeline.samples[past_last - 1].time > lookback
-    or timeline.has_gap_over(lookback, first, past_last)
 }

@@ -1,5 +1,6 @@
 import random { Rng }
 import ./dataset { Loader }
+import ./labels { names_in }
 import ./model
 import ./query
 

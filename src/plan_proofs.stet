@@ -1,8 +1,6 @@
 // Terms and lemmas that only serve the proof that an aggregate may skip series with no data.
 part of plan
 
-spec fn is_rising(positions: [Size]) -> Bool { positions.strictly_sorted((a, b) => a < b) }
-
 // Whether each of `count` series is in just one group, and each group is in order.
 spec fn are_a_partition(groups: [Group], count: Int) -> Bool {
   opaque
@@ -36,12 +34,6 @@ spec fn are_placed_by(groups: [Group], group_of: [Size]) -> Bool {
     is_rising(group.members) and every position: Size {
       group.members.has(position) == (position < group_of.size and group_of[position] == at)
     }
-  }
-}
-
-spec fn has_all_with_data(positions: [Size], values: [Value]) -> Bool {
-  is_rising(positions) and every position: Size {
-    positions.has(position) or value_in(values, position) is :missing
   }
 }
 

@@ -172,67 +172,6 @@ spec fn labels_after(head: Operand, links: [Link], count: Int) -> [Labels] {
   if links.get(count - 1) is some(link) { link.pairing.labels() } else { head.labels }
 }
 
-// The samples that are no newer than `now`, and no older than `reach`. This counts in exact
-// microseconds, where the code subtracts times.
-spec fn seen(timeline: Timeline, now: Moment, reach: Duration) -> [Sample] {
-  timeline.samples.filter(sample => 0 <= now.micros() - sample.time.micros() <= reach.micros())
-}
-
-spec fn newest_of(samples: [Sample]) -> Value {
-  if samples.last() is some(sample) { :known(sample.value, :complete) } else { :missing }
-}
-
-// A silence runs between two neighbors among the window's start, its samples and its end.
-spec fn has_long_silence(
-  samples: [Sample],
-  now: Moment,
-  window: Duration,
-  lookback: Duration,
-) -> Bool {
-  any at in 0..=samples.size {
-    start = if at == 0 { now.micros() - window.micros() } else { samples[at - 1].time.micros() }
-    end = if at == samples.size { now.micros() } else { samples[at].time.micros() }
-    end - start > lookback.micros()
-  }
-}
-
-// A mark leaves the number alone, and there's none without a number.
-spec fn marked(value: Value, is_partial: Bool) -> Value {
-  if is_partial and value is :known(number, _) { :known(number, :partial) } else { value }
-}
-
-spec fn measure_of(
-  measure: Measure,
-  kind: Kind,
-  samples: [Sample],
-  now: Moment,
-  window: Duration,
-  lookback: Duration,
-) -> Value {
-  marked(measure.over(kind, samples), has_long_silence(samples, now, window, lookback))
-}
-
-spec fn Reading.value_of(self, timeline: Timeline, now: Moment, lookback: Duration) -> Value {
-  match @quantity {
-    :newest_sample => newest_of(seen(timeline, now, lookback))
-    :measure(measure, window) => measure_of(
-      measure,
-      @selection.metric.kind,
-      seen(timeline, now, window),
-      now,
-      window,
-      lookback,
-    )
-  }
-}
-
-// The code never reads past the end, but a spec needs a value for every position.
-spec fn value_in(values: [Value], at: Size) -> Value { values.get(at) else Value.missing }
-
-spec fn values_in(values: [Value], positions: [Size]) -> [Value] {
-  positions.map(at => value_in(values, at))
-}
-
 pub spec fn Plan.has_values(self, now: Moment, lookback: Duration, values: [Value]) -> Bool {
   identical(values, @source.values(now, lookback))
 }
@@ -246,10 +185,6 @@ spec fn Source.values(self, now: Moment, lookback: Duration) -> [Value] {
     :chain(first, links) =>
       chained(first.source.values(now, lookback), links, links.size, now, lookback)
   }
-}
-
-spec fn Reading.values(self, now: Moment, lookback: Duration) -> [Value] {
-  @selection.timelines().map(timeline => @value_of(timeline, now, lookback))
 }
 
 spec fn Grouping.values(self, now: Moment, lookback: Duration) -> [Value] {

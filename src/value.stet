@@ -1,4 +1,6 @@
 // What a series of a result holds at one moment, and how values combine when some are missing.
+part value_rules
+
 import math
 import ./timeline { Finite }
 
