@@ -79,26 +79,3 @@ fn plan_check(
 
   CheckPlan { shape: joined.shape, check }
 }
-
-// Returns a state for each series of the shape.
-pub fn ConditionPlan.states_at(self, now: Moment, lookback: Lookback) -> List<State> {
-  claim identical(result, @states(now, lookback))
-
-  var states = @first.states_at(now, lookback)
-  for done, clause in @clauses {
-    invariant identical(states, @states_after(done, now, lookback))
-
-    next = clause.check.states_at(now, lookback)
-    states = clause.pairing.pairs.map(pair => state.both(states[pair.0], next[pair.1]))
-  }
-
-  states
-}
-
-fn Check.states_at(self, now: Moment, lookback: Lookback) -> List<State> {
-  claim identical(result, @states(now, lookback))
-
-  left = @left.source.values_at(now, lookback)
-  right = @right.source.values_at(now, lookback)
-  @pairing.pairs.map(pair => @relation.compare(left[pair.0], right[pair.1]))
-}

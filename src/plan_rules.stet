@@ -1,4 +1,5 @@
-// What a plan means, in the terms that plan.stet's claims use. None of this is run.
+// What a plan means, in the terms that the claims of plan.stet and its parts use. None of this is
+// run.
 part of plan
 
 // Whether the source and its series' labels are what the expression asks for.
