@@ -3,10 +3,10 @@ import ./syntax { format_time }
 
 pub type Step = Duration where it > 0s, "must be above zero"
 pub data Period { start: Moment, end: Moment, step: Step } where start <= end
-pub type When = moment(Moment) | period(Period)
+pub type Timeframe = moment(Moment) | period(Period)
 
 // One moment counts as a period of one step, whose length makes no difference.
-pub fn When.as_period(self) -> Period {
+pub fn Timeframe.as_period(self) -> Period {
   claim match self {
     :moment(now) => result.start == now and result.step_count() == 1
     :period(period) => result == period

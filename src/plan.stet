@@ -8,7 +8,7 @@ import ./dataset { Dataset }
 import ./diagnostic { Diagnostic }
 import ./labels { Labels, are_distinct }
 import ./matching
-import ./query { Condition, Expression, Inequality, LabelChoice, Term, check_names }
+import ./query { Condition, Expression, Comparison, LabelChoice, Term, check_names }
 import ./reading { Reading, check_kind, has_all_with_data, is_rising }
 import ./selection { Selected, find_metric, select }
 import ./shape { Pairing, Shape, join }
@@ -75,29 +75,29 @@ fn plan_chain(
     result.source is :chain(head, links)
       and head.answers(first, measurements)
       and follows(head, links, first, rest, measurements)
-      and result.shape.labels == labels_after(head, links, links.size)
-      and are_names_after(result.shape.names, first, rest, rest.size, measurements)
+      and result.shape.labels == labels_after_links(head, links, links.size)
+      and are_names_after_links(result.shape.names, first, rest, rest.size, measurements)
   }
 
   start = Plan.of(first, measurements, edit warnings)
   var shape = take start.shape, links = List<Link>()
   head = Operand { source: take start.source, labels: proof_only(shape.labels) }
   for done, term in rest {
-    invariant links.size == done, shape.labels == labels_after(head, links, done)
-    invariant are_names_after(shape.names, first, rest, done, measurements)
+    invariant links.size == done, shape.labels == labels_after_links(head, links, done)
+    invariant are_names_after_links(shape.names, first, rest, done, measurements)
     invariant every name: Text {
-      shape.doubts.has(name) == doubts_after(head, links, done, name)
+      shape.doubts.has(name) == doubts_after_links(head, links, done, name)
     }
 
     invariant every at, link in links {
-      link.operand.source.heeds_doubts() and heeds_doubts_at(head, links, at)
+      link.operand.source.heeds_doubts() and link_heeds_doubts(head, links, at)
     }
 
     // Each link joins the result of the links before it to its own operand.
     invariant every at, link in links {
-      link.follows(labels_after(head, links, at), rest[at])
+      link.follows(labels_after_links(head, links, at), rest[at])
         and link.operand.answers(rest[at].operand, measurements)
-        and are_names_after(link.pairing.sides.left_names, first, rest, at, measurements)
+        and are_names_after_links(link.pairing.sides.left_names, first, rest, at, measurements)
         and are_names_of(link.pairing.sides.right_names, rest[at].operand, measurements)
     }
 

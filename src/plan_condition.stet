@@ -2,15 +2,17 @@
 part of plan
 
 // Like a Plan, but it gives each series a state in place of a value.
-pub type ConditionPlan { pub readonly shape: Shape, first: Check, clauses: List<Clause> }
-  claim @first.heeds_doubts()
-    and every at in 0..@clauses.size { and_heeds_doubts(@first, @clauses, at) }
+pub type ConditionPlan {
+  pub readonly shape: Shape,
+  first: PlannedComparison,
+  ands: List<PlannedAnd>,
+}
+  claim @first.heeds_doubts() and every at in 0..@ands.size { and_heeds_doubts(@first, @ands, at) }
 
-// A comparison that has been planned.
-data Check { left: Operand, relation: Relation, right: Operand, pairing: Pairing }
+data PlannedComparison { left: Operand, relation: Relation, right: Operand, pairing: Pairing }
 
-// An `and`. The pairing's left side is all that comes before it, and its right side is the check.
-data Clause { pairing: Pairing, check: Check }
+// The pairing's left side is all that comes before the `and`, and its right side is the comparison.
+data PlannedAnd { pairing: Pairing, comparison: PlannedComparison }
 
 pub fn ConditionPlan.of(
   condition: Condition,
@@ -21,61 +23,62 @@ pub fn ConditionPlan.of(
 
   claim if succeeds { result.answers(condition, measurements) }
 
-  start = plan_check(condition.first, measurements, edit warnings)
-  first = take start.check
-  var shape = take start.shape, clauses = List<Clause>()
-  for done, (operation, inequality) in condition.rest {
-    invariant clauses.size == done, shape.labels == labels_before(first, clauses, done)
-    invariant are_names_before(shape.names, condition, done, measurements)
+  start = plan_comparison(condition.first, measurements, edit warnings)
+  first = take start.comparison
+  var shape = take start.shape, ands = List<PlannedAnd>()
+  for done, (operation, asked) in condition.rest {
+    invariant ands.size == done, shape.labels == labels_after_ands(first, ands, done)
+    invariant are_names_after_ands(shape.names, condition, done, measurements)
     invariant every name: Text {
-      shape.doubts.has(name) == doubts_before(first, clauses, done, name)
+      shape.doubts.has(name) == doubts_after_ands(first, ands, done, name)
     }
 
-    invariant every at in 0..done { and_heeds_doubts(first, clauses, at) }
+    invariant every at in 0..done { and_heeds_doubts(first, ands, at) }
 
     // Each `and` joins the result of all that's before it to its own comparison.
-    invariant every at, clause in clauses {
-      clause.follows(labels_before(first, clauses, at), condition, at, measurements)
+    invariant every at, planned in ands {
+      planned.follows(labels_after_ands(first, ands, at), condition, at, measurements)
     }
 
-    next = plan_check(inequality, measurements, edit warnings)
+    next = plan_comparison(asked, measurements, edit warnings)
     joined = join(shape, operation, next.shape, edit warnings)
-    clauses.push(Clause { pairing: joined.pairing, check: next.check })
+    ands.push(PlannedAnd { pairing: joined.pairing, comparison: next.comparison })
     shape = joined.shape
   }
 
-  ConditionPlan { shape, first, clauses }
+  ConditionPlan { shape, first, ands }
 }
 
-data CheckPlan { shape: Shape, check: Check }
+data ComparisonPlan { shape: Shape, comparison: PlannedComparison }
 
-fn plan_check(
-  inequality: Inequality,
+fn plan_comparison(
+  asked: Comparison,
   measurements: Dataset,
   edit warnings: List<Diagnostic>,
-) -> CheckPlan {
+) -> ComparisonPlan {
   from measurements
 
   claim if succeeds {
-    result.check.answers(inequality, measurements)
-      and result.shape.labels == result.check.pairing.labels()
-      and are_names_in(result.shape.names, inequality, measurements)
+    result.comparison.answers(asked, measurements)
+      and result.shape.labels == result.comparison.pairing.labels()
+      and are_names_in(result.shape.names, asked, measurements)
   }
 
   claim if succeeds {
-    result.check.heeds_doubts()
-      and every name: Text { result.shape.doubts.has(name) == result.check.doubts(name) }
+    result.comparison.heeds_doubts() and every name: Text {
+      result.shape.doubts.has(name) == result.comparison.doubts(name)
+    }
   }
 
-  left = Plan.of(inequality.left, measurements, edit warnings)
-  right = Plan.of(inequality.right, measurements, edit warnings)
-  joined = join(left.shape, inequality.operation, right.shape, edit warnings)
-  check = Check {
+  left = Plan.of(asked.left, measurements, edit warnings)
+  right = Plan.of(asked.right, measurements, edit warnings)
+  joined = join(left.shape, asked.operation, right.shape, edit warnings)
+  comparison = PlannedComparison {
     left: Operand.of(left),
-    relation: inequality.relation,
+    relation: asked.relation,
     right: Operand.of(right),
     pairing: joined.pairing,
   }
 
-  CheckPlan { shape: joined.shape, check }
+  ComparisonPlan { shape: joined.shape, comparison }
 }

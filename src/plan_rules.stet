@@ -26,7 +26,7 @@ spec fn Source.answers(
     :chain(first, rest) => self is :chain(head, links)
       and head.answers(first, measurements)
       and follows(head, links, first, rest, measurements)
-      and labels == labels_after(head, links, links.size)
+      and labels == labels_after_links(head, links, links.size)
   }
 }
 
@@ -51,7 +51,7 @@ spec fn are_names_of(names: [Text], expression: Expression, measurements: Datase
 }
 
 // Whether they're the names after the first `count` links of a chain.
-spec fn are_names_after(
+spec fn are_names_after_links(
   names: [Text],
   first: Expression,
   rest: [Term],
@@ -118,11 +118,11 @@ spec fn Link.may_lack(self, group: Labels, kept: [Text]) -> Bool {
 
 // Whether the label is in doubt. None is after an aggregate, which may only drop it.
 spec fn Source.doubts(self, name: Text) -> Bool {
-  self is :chain(first, links) and doubts_after(first, links, links.size, name)
+  self is :chain(first, links) and doubts_after_links(first, links, links.size, name)
 }
 
 // Whether it's in doubt after the first `count` links of a chain.
-spec fn doubts_after(head: Operand, links: [Link], count: Int, name: Text) -> Bool {
+spec fn doubts_after_links(head: Operand, links: [Link], count: Int, name: Text) -> Bool {
   head.source.doubts(name) or any at in 0..links.size {
     at < count
       and (links[at].operand.source.doubts(name) or links[at].pairing.sides.puts_in_doubt(name))
@@ -136,15 +136,15 @@ spec fn Source.heeds_doubts(self) -> Bool {
     :aggregate(Grouping { kept, operand, .. }) => operand.source.heeds_doubts()
       and every name in kept { not operand.source.doubts(name) }
     :chain(first, links) => first.source.heeds_doubts() and every at, link in links {
-      link.operand.source.heeds_doubts() and heeds_doubts_at(first, links, at)
+      link.operand.source.heeds_doubts() and link_heeds_doubts(first, links, at)
     }
   }
 }
 
-spec fn heeds_doubts_at(head: Operand, links: [Link], at: Int) -> Bool {
+spec fn link_heeds_doubts(head: Operand, links: [Link], at: Int) -> Bool {
   links.get(at) is some(link) and every name: Text {
     if link.pairing.sides.compares(name) {
-      not doubts_after(head, links, at, name) and not link.operand.source.doubts(name)
+      not doubts_after_links(head, links, at, name) and not link.operand.source.doubts(name)
     }
   }
 }
@@ -157,9 +157,9 @@ spec fn follows(
   measurements: Dataset,
 ) -> Bool {
   links.size == rest.size and every at, link in links {
-    link.follows(labels_after(head, links, at), rest[at])
+    link.follows(labels_after_links(head, links, at), rest[at])
       and link.operand.answers(rest[at].operand, measurements)
-      and are_names_after(link.pairing.sides.left_names, first, rest, at, measurements)
+      and are_names_after_links(link.pairing.sides.left_names, first, rest, at, measurements)
       and are_names_of(link.pairing.sides.right_names, rest[at].operand, measurements)
   }
 }
@@ -169,7 +169,7 @@ spec fn Link.follows(self, left: [Labels], term: Term) -> Bool {
 }
 
 // The labels after the first `count` links of a chain.
-spec fn labels_after(head: Operand, links: [Link], count: Int) -> [Labels] {
+spec fn labels_after_links(head: Operand, links: [Link], count: Int) -> [Labels] {
   if links.get(count - 1) is some(link) { link.pairing.labels() } else { head.labels }
 }
 
@@ -208,7 +208,7 @@ spec fn chained(
   link = links[count - 1]
   left = chained(start, links, count - 1, now, lookback)
   right = link.operand.source.values(now, lookback)
-  link.pairing.pairs.map(
+  link.pairing.positions.map(
     pair => link.operator.apply(value_in(left, pair.0), value_in(right, pair.1))
   )
 }
@@ -216,53 +216,55 @@ spec fn chained(
 // Whether each comparison and each `and` is planned as the condition asks.
 spec fn ConditionPlan.answers(self, condition: Condition, measurements: Dataset) -> Bool {
   @first.answers(condition.first, measurements)
-    and @shape.labels == labels_before(@first, @clauses, @clauses.size)
-    and @clauses.size == condition.rest.size
-    and every at, clause in @clauses {
-      clause.follows(labels_before(@first, @clauses, at), condition, at, measurements)
+    and @shape.labels == labels_after_ands(@first, @ands, @ands.size)
+    and @ands.size == condition.rest.size
+    and every at, planned in @ands {
+      planned.follows(labels_after_ands(@first, @ands, at), condition, at, measurements)
     }
 }
 
-spec fn Check.answers(self, inequality: Inequality, measurements: Dataset) -> Bool {
-  @relation == inequality.relation
-    and @left.answers(inequality.left, measurements)
-    and @right.answers(inequality.right, measurements)
-    and @pairing.joins(@left.labels, inequality.operation, @right.labels)
-    and are_names_of(@pairing.sides.left_names, inequality.left, measurements)
-    and are_names_of(@pairing.sides.right_names, inequality.right, measurements)
+spec fn PlannedComparison.answers(self, asked: Comparison, measurements: Dataset) -> Bool {
+  @relation == asked.relation
+    and @left.answers(asked.left, measurements)
+    and @right.answers(asked.right, measurements)
+    and @pairing.joins(@left.labels, asked.operation, @right.labels)
+    and are_names_of(@pairing.sides.left_names, asked.left, measurements)
+    and are_names_of(@pairing.sides.right_names, asked.right, measurements)
 }
 
 // Whether it's the `and` at that position in the condition.
-spec fn Clause.follows(
+spec fn PlannedAnd.follows(
   self,
   left: [Labels],
   condition: Condition,
   at: Int,
   measurements: Dataset,
 ) -> Bool {
-  condition.rest.get(at) is some((operation, inequality))
-    and @check.answers(inequality, measurements)
-    and @pairing.joins(left, operation, @check.pairing.labels())
-    and are_names_before(@pairing.sides.left_names, condition, at, measurements)
-    and are_names_in(@pairing.sides.right_names, inequality, measurements)
+  condition.rest.get(at) is some((operation, asked))
+    and @comparison.answers(asked, measurements)
+    and @pairing.joins(left, operation, @comparison.pairing.labels())
+    and are_names_after_ands(@pairing.sides.left_names, condition, at, measurements)
+    and are_names_in(@pairing.sides.right_names, asked, measurements)
 }
 
-// The labels on the left of the `and` at that position, or past the last one, of the result.
-spec fn labels_before(first: Check, clauses: [Clause], at: Int) -> [Labels] {
-  if clauses.get(at - 1) is some(clause) { clause.pairing.labels() } else { first.pairing.labels() }
-}
-
-spec fn has_label_in(inequality: Inequality, measurements: Dataset, name: Text) -> Bool {
-  has_label(inequality.left, measurements, name) or has_label(inequality.right, measurements, name)
-}
-
-spec fn are_names_in(names: [Text], inequality: Inequality, measurements: Dataset) -> Bool {
-  every name: Text {
-    names.has(name) == has_label_in(inequality, measurements, name)
+// The labels after the first `count` of a condition's `and`s.
+spec fn labels_after_ands(first: PlannedComparison, ands: [PlannedAnd], count: Int) -> [Labels] {
+  if ands.get(count - 1) is some(planned) {
+    planned.pairing.labels()
+  } else {
+    first.pairing.labels()
   }
 }
 
-spec fn are_names_before(
+spec fn has_label_in(asked: Comparison, measurements: Dataset, name: Text) -> Bool {
+  has_label(asked.left, measurements, name) or has_label(asked.right, measurements, name)
+}
+
+spec fn are_names_in(names: [Text], asked: Comparison, measurements: Dataset) -> Bool {
+  every name: Text { names.has(name) == has_label_in(asked, measurements, name) }
+}
+
+spec fn are_names_after_ands(
   names: [Text],
   condition: Condition,
   count: Int,
@@ -276,11 +278,11 @@ spec fn are_names_before(
   }
 }
 
-spec fn Check.doubts(self, name: Text) -> Bool {
+spec fn PlannedComparison.doubts(self, name: Text) -> Bool {
   @left.source.doubts(name) or @right.source.doubts(name) or @pairing.sides.puts_in_doubt(name)
 }
 
-spec fn Check.heeds_doubts(self) -> Bool {
+spec fn PlannedComparison.heeds_doubts(self) -> Bool {
   @left.source.heeds_doubts() and @right.source.heeds_doubts() and every name: Text {
     if @pairing.sides.compares(name) {
       not @left.source.doubts(name) and not @right.source.doubts(name)
@@ -288,17 +290,22 @@ spec fn Check.heeds_doubts(self) -> Bool {
   }
 }
 
-// Whether the label is in doubt on the left of the `and` at that position.
-spec fn doubts_before(first: Check, clauses: [Clause], count: Int, name: Text) -> Bool {
-  first.doubts(name) or any at in 0..clauses.size {
-    at < count and (clauses[at].check.doubts(name) or clauses[at].pairing.sides.puts_in_doubt(name))
+// Whether the label is in doubt after the first `count` of a condition's `and`s.
+spec fn doubts_after_ands(
+  first: PlannedComparison,
+  ands: [PlannedAnd],
+  count: Int,
+  name: Text,
+) -> Bool {
+  first.doubts(name) or any at in 0..ands.size {
+    at < count and (ands[at].comparison.doubts(name) or ands[at].pairing.sides.puts_in_doubt(name))
   }
 }
 
-spec fn and_heeds_doubts(first: Check, clauses: [Clause], at: Int) -> Bool {
-  clauses.get(at) is some(clause) and clause.check.heeds_doubts() and every name: Text {
-    if clause.pairing.sides.compares(name) {
-      not doubts_before(first, clauses, at, name) and not clause.check.doubts(name)
+spec fn and_heeds_doubts(first: PlannedComparison, ands: [PlannedAnd], at: Int) -> Bool {
+  ands.get(at) is some(planned) and planned.comparison.heeds_doubts() and every name: Text {
+    if planned.pairing.sides.compares(name) {
+      not doubts_after_ands(first, ands, at, name) and not planned.comparison.doubts(name)
     }
   }
 }
@@ -307,20 +314,20 @@ spec fn state_in(states: [State], at: Int) -> State { states.get(at) else State.
 
 // `relation.compare` and `state.both` have claims of their own.
 pub spec fn ConditionPlan.states(self, now: Moment, lookback: Duration) -> [State] {
-  @states_after(@clauses.size, now, lookback)
+  @states_after(@ands.size, now, lookback)
 }
 
 spec fn ConditionPlan.states_after(self, count: Int, now: Moment, lookback: Duration) -> [State] {
-  if not (0 < count <= @clauses.size) { return @first.states(now, lookback) }
+  if not (0 < count <= @ands.size) { return @first.states(now, lookback) }
 
-  clause = @clauses[count - 1]
+  planned = @ands[count - 1]
   left = @states_after(count - 1, now, lookback)
-  right = clause.check.states(now, lookback)
-  clause.pairing.pairs.map(pair => state.both(state_in(left, pair.0), state_in(right, pair.1)))
+  right = planned.comparison.states(now, lookback)
+  planned.pairing.positions.map(pair => state.both(state_in(left, pair.0), state_in(right, pair.1)))
 }
 
-spec fn Check.states(self, now: Moment, lookback: Duration) -> [State] {
+spec fn PlannedComparison.states(self, now: Moment, lookback: Duration) -> [State] {
   left = @left.source.values(now, lookback)
   right = @right.source.values(now, lookback)
-  @pairing.pairs.map(pair => @relation.compare(value_in(left, pair.0), value_in(right, pair.1)))
+  @pairing.positions.map(pair => @relation.compare(value_in(left, pair.0), value_in(right, pair.1)))
 }

@@ -25,7 +25,7 @@ fn Source.values_at(self, now: Moment, lookback: Lookback) -> List<Value> {
         )
 
         operand = link.operand.source.values_at(now, lookback)
-        values = link.pairing.pairs.map(
+        values = link.pairing.positions.map(
           ((left, right)) => link.operator.apply(values[left], operand[right])
         )
       }
@@ -40,20 +40,20 @@ pub fn ConditionPlan.states_at(self, now: Moment, lookback: Lookback) -> List<St
   claim identical(result, @states(now, lookback))
 
   var states = @first.states_at(now, lookback)
-  for done, clause in @clauses {
+  for done, planned in @ands {
     invariant identical(states, @states_after(done, now, lookback))
 
-    next = clause.check.states_at(now, lookback)
-    states = clause.pairing.pairs.map(pair => state.both(states[pair.0], next[pair.1]))
+    next = planned.comparison.states_at(now, lookback)
+    states = planned.pairing.positions.map(pair => state.both(states[pair.0], next[pair.1]))
   }
 
   states
 }
 
-fn Check.states_at(self, now: Moment, lookback: Lookback) -> List<State> {
+fn PlannedComparison.states_at(self, now: Moment, lookback: Lookback) -> List<State> {
   claim identical(result, @states(now, lookback))
 
   left = @left.source.values_at(now, lookback)
   right = @right.source.values_at(now, lookback)
-  @pairing.pairs.map(pair => @relation.compare(left[pair.0], right[pair.1]))
+  @pairing.positions.map(pair => @relation.compare(left[pair.0], right[pair.1]))
 }

@@ -11,12 +11,12 @@ import ./value { Aggregate, Operator }
 pub type Query = values(Expression) | episodes(Condition)
 
 // What follows `when`. Each operation is an `and`, and they're applied from left to right.
-pub data Condition { first: Inequality, rest: List<(Operation, Inequality)>, minimum: Minimum? }
+pub data Condition { first: Comparison, rest: List<(Operation, Comparison)>, minimum: Minimum? }
 
 // The duration after `for`.
 pub data Minimum { length: Duration, span: Span } where length >= 0s
 
-pub data Inequality {
+pub data Comparison {
   left: Expression,
   relation: Relation,
   operation: Operation,
@@ -85,9 +85,9 @@ pub fn listed(names: [Text]) -> Text {
 }
 
 pub data Selector { metric: Name, filters: List<Filter> }
-pub data Filter { label: Name, comparison: Comparison, operand: Text }
+pub data Filter { label: Name, test: FilterTest, operand: Text }
 
-pub table Comparison | symbol: Str {
+pub table FilterTest | symbol: Str {
   equal              | "="
   not_equal          | "!="
   like               | "~"
@@ -123,11 +123,11 @@ fn read_values(edit input: Scanner) -> Expression {
 }
 
 fn read_condition(edit input: Scanner) -> Condition {
-  first = read_inequality(edit input)
-  var rest = List<(Operation, Inequality)>()
+  first = read_comparison(edit input)
+  var rest = List<(Operation, Comparison)>()
   while input.eat_keyword("and", syntax.name_bytes) {
     operation = read_operation(edit input, "and")
-    rest.push((operation, read_inequality(edit input)))
+    rest.push((operation, read_comparison(edit input)))
   }
 
   if not input.eat_keyword("for", syntax.name_bytes) {
@@ -150,12 +150,12 @@ fn read_minimum(edit input: Scanner) -> Minimum {
   Minimum { length, span }
 }
 
-fn read_inequality(edit input: Scanner) -> Inequality {
+fn read_comparison(edit input: Scanner) -> Comparison {
   left = read_outermost(edit input)
   relation = Relation.all.first_where(relation => input.eat_token(relation.symbol))
     else fail input.error("expected `>`, `>=`, `<` or `<=`")
   operation = read_operation(edit input, relation.symbol)
-  Inequality { left, relation, operation, right: read_outermost(edit input) }
+  Comparison { left, relation, operation, right: read_outermost(edit input) }
 }
 
 fn expect_end(edit input: Scanner, expected: Str) {
@@ -195,13 +195,13 @@ fn read_chain(
   read_part: fn(edit Scanner) -> Expression fails scan.ParseError | TooDeep,
 ) -> Expression {
   first = read_part(edit input)
-  var links = List<Term>()
+  var terms = List<Term>()
   while operators.first_where(operator => input.eat_token(operator.symbol)) is some(operator) {
     operation = read_operation(edit input, operator.symbol)
-    links.push(Term { operator, operation, operand: read_part(edit input) })
+    terms.push(Term { operator, operation, operand: read_part(edit input) })
   }
 
-  if links.is_empty() { first } else { :chain(first, links) }
+  if terms.is_empty() { first } else { :chain(first, terms) }
 }
 
 // Reads the rest of an operation whose symbol has just been read.
@@ -355,11 +355,7 @@ fn read_filter(edit input: Scanner) -> Filter {
     )
   }
 
-  for comparison in Comparison.all {
-    if input.eat_token(comparison.symbol) {
-      return Filter { label, comparison, operand: syntax.read_string(edit input) }
-    }
-  }
-
-  fail input.error("expected `=`, `!=`, `~` or `!~`")
+  test = FilterTest.all.first_where(test => input.eat_token(test.symbol))
+    else fail input.error("expected `=`, `!=`, `~` or `!~`")
+  Filter { label, test, operand: syntax.read_string(edit input) }
 }

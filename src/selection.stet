@@ -84,7 +84,7 @@ fn passes(labels: Labels, filter: Filter) -> Bool {
   claim result == meets(labels, filter)
 
   actual = labels.value(filter.label.text)
-  match filter.comparison {
+  match filter.test {
     :equal => actual == filter.operand
     :not_equal => actual != filter.operand
     :like => glob.matches_wildcard(filter.operand, actual)

@@ -9,13 +9,13 @@ spec fn meets(labels: Labels, filter: Filter) -> Bool {
   opaque
 
   actual = labels.value(filter.label.text)
-  is_alike = if filter.comparison is :like | :not_like {
+  is_alike = if filter.test is :like | :not_like {
     glob.matches_wildcard(filter.operand, actual)
   } else {
     actual == filter.operand
   }
 
-  is_alike == (filter.comparison is :equal | :like)
+  is_alike == (filter.test is :equal | :like)
 }
 
 // Whether it has just the series that pass every filter, and `labels` are theirs.

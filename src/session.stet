@@ -4,7 +4,7 @@ import ./command { BadCommand, Lookback }
 import ./dataset { Dataset }
 import ./diagnostic { Diagnostic }
 import ./episode { History }
-import ./period { EndsBeforeStart, Period, Step, When }
+import ./period { EndsBeforeStart, Period, Step, Timeframe }
 import ./plan { ConditionPlan, Plan }
 import ./query { Condition, Expression, Minimum }
 import ./report { Format, Row }
@@ -15,7 +15,7 @@ pub type Session {
   measurements: Dataset,
   first: Moment,  // the time of the earliest sample
   last: Moment,   // the time of the latest sample
-  when: When,
+  timeframe: Timeframe,
   is_end_given: Bool = false,  // whether the latest period was given an end
   lookback: Lookback,
   format: Format,
@@ -26,13 +26,13 @@ pub type Outcome = done | failed | quit
 // Starts at the last sample's moment. Returns none if there are no samples.
 pub fn Session.of(take measurements: Dataset, lookback: Lookback, format: Format) -> Session? {
   (first, last) = try measurements.span()
-  Session { measurements, first, last, when: :moment(last), lookback, format }
+  Session { measurements, first, last, timeframe: :moment(last), lookback, format }
 }
 
-pub fn Session.set_moment(edit self, now: Moment?) { @when = :moment(now else @last) }
+pub fn Session.set_moment(edit self, now: Moment?) { @timeframe = :moment(now else @last) }
 
 pub fn Session.set_period(edit self, step: Step, start: Moment?, end: Moment?) {
-  @when = :period(Period.between(start else @first, end else @last, step))
+  @timeframe = :period(Period.between(start else @first, end else @last, step))
   @is_end_given = end is not none
 }
 
@@ -75,7 +75,7 @@ fn Session.answer(self, text: Str) {
 fn Session.print_warnings(self, warnings: [Diagnostic], text: Str) {
   for warning in warnings { io.print_error(warning.render("warning", text)) }
 
-  if @when is :period(period) and not @is_end_given and period.last_step() < @last {
+  if @timeframe is :period(period) and not @is_end_given and period.last_step() < @last {
     io.print_error(
       "warning: the period's last step is at {format_time(period.last_step())}, "
         + "but the newest sample is at {format_time(@last)}"
@@ -84,8 +84,8 @@ fn Session.print_warnings(self, warnings: [Diagnostic], text: Str) {
 }
 
 fn Session.show_values(self, expression: Expression, text: Str) {
-  claim before Session.print_moment(_, _, now) { @when == :moment(now) }
-  claim before Session.print_period(_, _, period) { @when == :period(period) }
+  claim before Session.print_moment(_, _, now) { @timeframe == :moment(now) }
+  claim before Session.print_period(_, _, period) { @timeframe == :period(period) }
 
   var warnings = List<Diagnostic>()
   plan = Plan.of(expression, @measurements, edit warnings)
@@ -93,7 +93,7 @@ fn Session.show_values(self, expression: Expression, text: Str) {
   if @format == :csv { return @print_csv(plan) }
   if plan.shape.labels.is_empty() { return print("no series") }
 
-  match @when {
+  match @timeframe {
     :moment(now) => @print_moment(plan, now)
     :period(period) => @print_period(plan, period)
   }
@@ -155,11 +155,12 @@ fn Session.print_period(self, plan: Plan, period: Period) {
 
 fn Session.print_csv(self, plan: Plan) {
   claim if not plan.shape.labels.is_empty() {
-    report.csv_lines.calls.size == if @when is :period(period) { period.step_count() } else { 1 }
+    report.csv_lines.calls.size
+      == if @timeframe is :period(period) { period.step_count() } else { 1 }
   }
 
   claim before report.csv_lines(labels, row) {
-    labels == plan.shape.labels and match @when {
+    labels == plan.shape.labels and match @timeframe {
       :moment(now) => @is_row_at(row, plan, now.micros())
       :period(period) => @is_step(row, plan, period, report.csv_lines.calls.size)
     }
@@ -168,7 +169,7 @@ fn Session.print_csv(self, plan: Plan) {
   print(report.csv_header)
   if plan.shape.labels.is_empty() { return }
 
-  match @when {
+  match @timeframe {
     :moment(now) => print(report.csv_lines(plan.shape.labels, @row_at(plan, now)))
     :period(period) => for index in 0..period.step_count() {
       print(report.csv_lines(plan.shape.labels, @row_at(plan, period.moment(index))))
@@ -178,12 +179,12 @@ fn Session.print_csv(self, plan: Plan) {
 
 fn Session.list_episodes(self, condition: Condition, text: Str) {
   claim before Session.histories(_, _, relation, period) {
-    relation == condition.first.relation and period == @when.as_period()
+    relation == condition.first.relation and period == @timeframe.as_period()
   }
 
   var warnings = List<Diagnostic>()
   plan = ConditionPlan.of(condition, @measurements, edit warnings)
-  period = @when.as_period()
+  period = @timeframe.as_period()
   least = least_steps(condition.minimum, period)
   @print_warnings(warnings, text)
 

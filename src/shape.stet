@@ -23,24 +23,25 @@ pub fn Shape.of(take labels: List<Labels>, take names: List<Text>) -> Shape {
   Shape { labels, names, doubts: Doubts.empty() }
 }
 
-// Each pair is a position on the left of an operator, and one on its right.
+// `positions` has the place of each pair's two series, on the left of an operator and on its right.
+// Only proofs need the whole pairs.
 pub data Pairing {
-  pairs: List<(Size, Size)>,
+  positions: List<(Size, Size)>,
   unpaired: Unpaired,
   sides: ProofOnly<Sides>,
-  paired: ProofOnly<List<Pair>>,
+  pairs: ProofOnly<List<Pair>>,
 }
 
-pub spec fn Pairing.labels(self) -> [Labels] { @paired.map(pair => pair.labels) }
+pub spec fn Pairing.labels(self) -> [Labels] { @pairs.map(pair => pair.labels) }
 
 pub spec fn Pairing.joins(self, left: [Labels], operation: Operation, right: [Labels]) -> Bool {
   @sides.operation == operation
     and @sides.left == left
     and @sides.right == right
     and not @sides.is_ambiguous()
-    and @sides.are_paired_by(@paired)
+    and @sides.are_paired_by(@pairs)
     and @sides.leaves_out(@unpaired)
-    and @pairs == @paired.map(pair => (pair.left, pair.right))
+    and @positions == @pairs.map(pair => (pair.left, pair.right))
 }
 
 // An operator's result, and which series each of its own comes from.
@@ -89,10 +90,10 @@ pub fn join(
   Joined {
     shape: Shape { labels: pairs.map(pair => pair.labels), names, doubts },
     pairing: Pairing {
-      pairs: pairs.map(pair => (pair.left, pair.right)),
+      positions: pairs.map(pair => (pair.left, pair.right)),
       unpaired,
       sides: proof_only(sides),
-      paired: proof_only(pairs),
+      pairs: proof_only(pairs),
     },
   }
 }
