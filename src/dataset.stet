@@ -6,7 +6,7 @@
 import scan
 import ./labels { Labels, names_in }
 import ./syntax
-import ./timeline { Finite, Sample, Timeline, has_no_negatives }
+import ./timeline { Finite, Sample, TimeRange, Timeline, has_no_negatives }
 
 pub type Kind = counter | gauge
 pub data Series { labels: Labels, timeline: Timeline }
@@ -40,16 +40,20 @@ pub fn Metric.label_names(self) -> List<Text> {
 
 pub data Dataset { metrics: Map<Text, Metric> }
 
-// Returns the times of the first and last samples, or none if there are no samples.
-pub fn Metric.span(self) -> (Moment, Moment)? {
-  firsts = @series.filter_map(series => series.timeline.samples.first()?.time)
-  lasts = @series.filter_map(series => series.timeline.samples.last()?.time)
-  (try firsts.min(), try lasts.max())
+// Returns none if there are no samples.
+pub fn Metric.time_range(self) -> TimeRange? {
+  covering(@series.filter_map(series => series.timeline.time_range()))
 }
 
-pub fn Dataset.span(self) -> (Moment, Moment)? {
-  spans = @metrics.filter_map((_, metric) => metric.span())
-  (try spans.map(span => span.0).min(), try spans.map(span => span.1).max())
+pub fn Dataset.time_range(self) -> TimeRange? {
+  covering(@metrics.filter_map((_, metric) => metric.time_range()))
+}
+
+fn covering(ranges: [TimeRange]) -> TimeRange? {
+  TimeRange {
+    first: try ranges.map(range => range.first).min(),
+    last: try ranges.map(range => range.last).max(),
+  }
 }
 
 pub data BadData { message: Text }

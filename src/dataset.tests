@@ -18,7 +18,8 @@ test "a series is put together from its pieces, in any order" {
   second = "counter up \{ a = \"1\", b = \"2\", }\n1970-01-01T00:00:10Z 1\n20 2.5\ncounter up"
   measurements = load([first, second])
   expect measurements == load([second, first])
-  expect measurements.span() == (Moment.from_seconds(10), Moment.from_seconds(30))
+  expect measurements.time_range()
+    == TimeRange { first: Moment.from_seconds(10), last: Moment.from_seconds(30) }
 
   up = measurements.metrics["up"]
   expect up.series.map(series => series.labels.written()) == ["\{}", `{a="1", b="2"}`]
@@ -33,7 +34,7 @@ test "a counter is refused if it's negative in any of its pieces" {
   expect refusal(["counter a\n1 -0"]) == "accepted"
 }
 
-test "a series needn't have samples" { expect load(["gauge up"]).span() is none }
+test "a series needn't have samples" { expect load(["gauge up"]).time_range() is none }
 
 test "damaged files are refused" {
   expect refusal(["gauge a", "1 1"]) == "this sample comes before any `counter` or `gauge` line"

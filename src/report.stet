@@ -47,8 +47,8 @@ pub fn period_table(labels: [Labels], steps: [Row]) -> Text {
 pub fn metrics_table(measurements: Dataset) -> Text {
   var rows: List<List<Text>> = [["metric", "kind", "series", "from", "to", "labels"]]
   for name, metric in measurements.metrics {
-    (from_text, to_text) = if metric.span() is some((first, last)) {
-      (syntax.format_time(first), syntax.format_time(last))
+    (from_text, to_text) = if metric.time_range() is some(range) {
+      (syntax.format_time(range.first), syntax.format_time(range.last))
     } else {
       (cell(:missing), cell(:missing))
     }

@@ -1,5 +1,6 @@
 // Finds which of many series were around at a time, without looking at most of the others.
 import ./maxima { Maxima }
+import ./timeline { TimeRange }
 
 // The times of a series' first and last samples, and its position in the list that it came from.
 data Stay { first: Moment, last: Moment, position: Size }
@@ -8,44 +9,45 @@ data Stay { first: Moment, last: Moment, position: Size }
 pub type Roster {
   stays: List<Stay>,
   lasts: Maxima,
-  pub readonly spans: ProofOnly<List<(Moment, Moment)?>>,
+  pub readonly ranges: ProofOnly<List<TimeRange?>>,
 }
-  claim are_stays_of(@stays, @spans)
+  claim are_stays_of(@stays, @ranges)
   claim every later in 0..@stays.size {
     every earlier in 0..later { @stays[earlier].first <= @stays[later].first }
   }
   claim @lasts.numbers == @stays.map(stay => stay.last.micros())
 
-spec fn are_stays_of(stays: [Stay], spans: [(Moment, Moment)?]) -> Bool {
+spec fn are_stays_of(stays: [Stay], ranges: [TimeRange?]) -> Bool {
   stays.all_distinct(stay => stay.position)
     and (every stay in stays {
-      stay.position < spans.size and spans[stay.position] == (stay.first, stay.last)
+      stay.position < ranges.size
+        and ranges[stay.position] == TimeRange { first: stay.first, last: stay.last }
     })
-    and every position, span in spans {
-      span is none or any stay in stays { stay.position == position }
+    and every position, range in ranges {
+      range is none or any stay in stays { stay.position == position }
     }
 }
 
-pub spec fn touches(span: (Moment, Moment)?, start: Moment, end: Moment) -> Bool {
-  span is some((first, last)) and first <= end and start <= last
+pub spec fn touches(range: TimeRange?, start: Moment, end: Moment) -> Bool {
+  range is some(TimeRange { first, last }) and first <= end and start <= last
 }
 
-// Takes each series' first and last times, or none if it has no samples.
-pub fn Roster.of(spans: [(Moment, Moment)?]) -> Roster {
-  claim result.spans == spans
+// Takes each series' time range, or none if it has no samples.
+pub fn Roster.of(ranges: [TimeRange?]) -> Roster {
+  claim result.ranges == ranges
 
   var stays = List<Stay>()
-  for position, span in spans {
-    invariant are_stays_of(stays, spans[..position])
+  for position, range in ranges {
+    invariant are_stays_of(stays, ranges[..position])
 
-    if span is some((first, last)) { stays.push(Stay { first, last, position }) }
+    if range is some(TimeRange { first, last }) { stays.push(Stay { first, last, position }) }
   }
 
   stays.sort_by(stay => stay.first)
   Roster {
     lasts: Maxima.of(stays.map(stay => stay.last.micros())),
     stays,
-    spans: proof_only(spans),
+    ranges: proof_only(ranges),
   }
 }
 
@@ -54,7 +56,7 @@ pub fn Roster.of(spans: [(Moment, Moment)?]) -> Roster {
 pub fn Roster.present(self, start: Moment, end: Moment) -> List<Size> {
   claim result.strictly_sorted((a, b) => a < b)
   claim every position: Size {
-    result.has(position) == (position < @spans.size and touches(@spans[position], start, end))
+    result.has(position) == (position < @ranges.size and touches(@ranges[position], start, end))
   }
 
   begun = @stays.partition_point(stay => stay.first <= end)
@@ -79,22 +81,21 @@ pub fn Roster.present(self, start: Moment, end: Moment) -> List<Size> {
   positions
 }
 
-test "a roster finds just the spans that touch the time asked about" (drawn: List<(u8, u8)?>) {
-  spans = drawn.map(
-    span => span.map(
-      ((first, length)) => (
-        Moment.from_seconds(first % 8),
-        Moment.from_seconds(first % 8 + length % 4),
-      )
-    )
-  )
-  roster = Roster.of(spans)
+test "a roster finds just the ranges that touch the time asked about" (drawn: List<(u8, u8)?>) {
+  ranges = drawn.map(range => range.map(((first, length)) => TimeRange {
+    first: Moment.from_seconds(first % 8),
+    last: Moment.from_seconds(first % 8 + length % 4),
+  }))
+
+  roster = Roster.of(ranges)
   (offset, reach) = (each(0us, 1us), each(0s, 2s - 1us))
   for second in 0..12 {
     start = Moment.from_seconds(second) + offset
     end = start + reach
     expect roster.present(start, end) == List
-      .filled_by(spans.size, at => at)
-      .filter(at => spans[at] is some((first, last)) and first <= end and start <= last)
+      .filled_by(ranges.size, at => at)
+      .filter(
+        at => ranges[at] is some(TimeRange { first, last }) and first <= end and start <= last
+      )
   }
 }

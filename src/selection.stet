@@ -16,8 +16,9 @@ pub type Selection {
   pub readonly positions: List<Size>,
   pub readonly roster: Roster,
 }
-  claim @roster.spans.size == @positions.size and every at, position in @positions {
-    position < @metric.series.size and @roster.spans[at] == @metric.series[position].timeline.span()
+  claim @roster.ranges.size == @positions.size and every at, position in @positions {
+    position < @metric.series.size
+      and @roster.ranges[at] == @metric.series[position].timeline.time_range()
   }
 
 pub fn Selection.timeline(self, at: Size) -> read Timeline {
@@ -76,7 +77,7 @@ pub fn select(selector: Selector, metric: Metric, edit warnings: List<Diagnostic
     })
   }
 
-  roster = Roster.of(positions.map(position => metric.series[position].timeline.span()))
+  roster = Roster.of(positions.map(position => metric.series[position].timeline.time_range()))
   Selected { shape: Shape.of(labels, names), selection: Selection { metric, positions, roster } }
 }
 

@@ -10,11 +10,11 @@ import ./query { Condition, Expression, Minimum }
 import ./report { Format, Row }
 import ./state { Relation }
 import ./syntax { format_time }
+import ./timeline { TimeRange }
 
 pub type Session {
   measurements: Dataset,
-  first: Moment,  // the time of the earliest sample
-  last: Moment,   // the time of the latest sample
+  sampled: TimeRange,  // from the earliest sample to the latest
   timeframe: Timeframe,
   is_end_given: Bool = false,  // whether the latest period was given an end
   lookback: Lookback,
@@ -25,14 +25,14 @@ pub type Outcome = done | failed | quit
 
 // Starts at the last sample's moment. Returns none if there are no samples.
 pub fn Session.of(take measurements: Dataset, lookback: Lookback, format: Format) -> Session? {
-  (first, last) = try measurements.span()
-  Session { measurements, first, last, timeframe: :moment(last), lookback, format }
+  sampled = try measurements.time_range()
+  Session { measurements, sampled, timeframe: :moment(sampled.last), lookback, format }
 }
 
-pub fn Session.set_moment(edit self, now: Moment?) { @timeframe = :moment(now else @last) }
+pub fn Session.set_moment(edit self, now: Moment?) { @timeframe = :moment(now else @sampled.last) }
 
 pub fn Session.set_period(edit self, step: Step, start: Moment?, end: Moment?) {
-  @timeframe = :period(Period.between(start else @first, end else @last, step))
+  @timeframe = :period(Period.between(start else @sampled.first, end else @sampled.last, step))
   @is_end_given = end is not none
 }
 
@@ -75,10 +75,10 @@ fn Session.answer(self, text: Str) {
 fn Session.print_warnings(self, warnings: [Diagnostic], text: Str) {
   for warning in warnings { io.print_error(warning.render("warning", text)) }
 
-  if @timeframe is :period(period) and not @is_end_given and period.last_step() < @last {
+  if @timeframe is :period(period) and not @is_end_given and period.last_step() < @sampled.last {
     io.print_error(
       "warning: the period's last step is at {format_time(period.last_step())}, "
-        + "but the newest sample is at {format_time(@last)}"
+        + "but the newest sample is at {format_time(@sampled.last)}"
     )
   }
 }

@@ -72,9 +72,12 @@ pub fn Timeline.of(take samples: List<Sample>) -> Timeline {
   Timeline { longest_gaps: Maxima.of(longest_gaps(ordered)), samples: ordered }
 }
 
-// Returns the times of the first and last samples, or none if there are no samples.
-pub fn Timeline.span(self) -> (Moment, Moment)? {
-  (try @samples.first()?.time, try @samples.last()?.time)
+// The times of the first and last of some samples.
+pub data TimeRange { first: Moment, last: Moment }
+
+// Returns none if there are no samples.
+pub fn Timeline.time_range(self) -> TimeRange? {
+  TimeRange { first: try @samples.first()?.time, last: try @samples.last()?.time }
 }
 
 fn gap_at(samples: [Sample], at: Size) -> Duration { samples[at + 1].time - samples[at].time }
