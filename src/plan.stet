@@ -8,7 +8,7 @@ import ./dataset { Dataset }
 import ./diagnostic { Diagnostic }
 import ./labels { Labels, are_distinct }
 import ./matching
-import ./query { Condition, Expression, Comparison, LabelChoice, Term, check_names }
+import ./query { Comparison, Condition, Expression, LabelChoice, Term, check_names }
 import ./reading { Reading, check_kind, has_all_with_data, is_rising }
 import ./selection { Selected, find_metric, select }
 import ./shape { Pairing, Shape, join }

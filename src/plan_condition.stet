@@ -49,13 +49,14 @@ pub fn ConditionPlan.of(
   ConditionPlan { shape, first, ands }
 }
 
-data ComparisonPlan { shape: Shape, comparison: PlannedComparison }
+// A comparison's result, and how its states are worked out.
+data Compared { shape: Shape, comparison: PlannedComparison }
 
 fn plan_comparison(
   asked: Comparison,
   measurements: Dataset,
   edit warnings: List<Diagnostic>,
-) -> ComparisonPlan {
+) -> Compared {
   from measurements
 
   claim if succeeds {
@@ -80,5 +81,5 @@ fn plan_comparison(
     pairing: joined.pairing,
   }
 
-  ComparisonPlan { shape: joined.shape, comparison }
+  Compared { shape: joined.shape, comparison }
 }
