@@ -16,7 +16,6 @@ pub type Session {
   measurements: Dataset,
   sampled: TimeRange,  // from the earliest sample to the latest
   timeframe: Timeframe,
-  is_end_given: Bool = false,  // whether the latest period was given an end
   lookback: Lookback,
   format: Format,
 }
@@ -32,8 +31,7 @@ pub fn Session.of(take measurements: Dataset, lookback: Lookback, format: Format
 pub fn Session.set_moment(edit self, now: Moment?) { @timeframe = :moment(now else @sampled.last) }
 
 pub fn Session.set_period(edit self, step: Step, start: Moment?, end: Moment?) {
-  @timeframe = :period(Period.between(start else @sampled.first, end else @sampled.last, step))
-  @is_end_given = end is not none
+  @timeframe = :period(Period.of(step, start, end, @sampled))
 }
 
 // Carries out a query or a command, and prints the answer or the error.
@@ -75,7 +73,7 @@ fn Session.answer(self, text: Str) {
 fn Session.print_warnings(self, warnings: [Diagnostic], text: Str) {
   for warning in warnings { io.print_error(warning.render("warning", text)) }
 
-  if @timeframe is :period(period) and not @is_end_given and period.last_step() < @sampled.last {
+  if @timeframe is :period(period) and period.misses_newest_sample() {
     io.print_error(
       "warning: the period's last step is at {format_time(period.last_step())}, "
         + "but the newest sample is at {format_time(@sampled.last)}"
