@@ -9,13 +9,11 @@ import ./period { Period }
 import ./query { listed }
 import ./syntax
 import ./timeline { Finite }
-import ./value { Value }
+import ./value { Coverage, Value }
 
 pub type Format = table | csv
 
 pub const partial_footnote = "* partial: worked out with some data missing"
-
-pub fn has_partial(values: [Value]) -> Bool { values.any(value => value is :known(_, :partial)) }
 
 // A row for each series, and a column for each label.
 pub fn moment_table(labels: [Labels], now: Moment, values: [Value]) -> Text {
@@ -29,6 +27,11 @@ pub fn moment_table(labels: [Labels], now: Moment, values: [Value]) -> Text {
 
 // The values of all the series at one step.
 pub data Row { now: Moment, values: List<Value> }
+
+// It's partial if any of its numbers is.
+pub fn Row.coverage(self) -> Coverage {
+  if @values.any(value => value is :known(_, :partial)) { :partial } else { :complete }
+}
 
 // A row for each step, and a column for each series, under a heading row for each label.
 pub fn period_table(labels: [Labels], steps: [Row]) -> Text {
