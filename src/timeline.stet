@@ -125,6 +125,7 @@ pub fn Timeline.positions_between(self, start: Moment, end: Moment) -> (Size, Si
   require start <= end
 
   claim result.0 <= result.1 <= @samples.size
+  claim is_in_order(@samples[result.0..result.1])
   claim identical(
     @samples[result.0..result.1],
     @samples.filter(sample => start <= sample.time <= end),
@@ -134,27 +135,6 @@ pub fn Timeline.positions_between(self, start: Moment, end: Moment) -> (Size, Si
     @samples.partition_point(sample => sample.time < start),
     @samples.partition_point(sample => sample.time <= end),
   )
-}
-
-// Returns the samples from `start` to `end`, including both edges.
-pub fn Timeline.between(self, start: Moment, end: Moment) -> [Sample] {
-  require start <= end
-
-  claim is_in_order(result)
-  claim identical(result, @samples.filter(sample => start <= sample.time <= end))
-  claim every sample in result { start <= sample.time <= end }
-  claim every sample in result {
-    any known in @samples { identical(known, sample) }
-  }
-
-  claim every sample in @samples {
-    if start <= sample.time <= end {
-      any found in result { identical(found, sample) }
-    }
-  }
-
-  (first, past_last) = @positions_between(start, end)
-  @samples[first..past_last]
 }
 
 // Returns the newest sample from `start` to `end`, including both edges.
@@ -168,5 +148,6 @@ pub fn Timeline.newest_between(self, start: Moment, end: Moment) -> Sample? {
       and every sample in @samples { not (newest.time < sample.time <= end) }
   }
 
-  @between(start, end).last()
+  (first, past_last) = @positions_between(start, end)
+  @samples[first..past_last].last()
 }

@@ -13,9 +13,9 @@ test "two values for one time are refused" {
 
 test "a window includes both of its edges" {
   timeline = Timeline.of([9, 10, 15, 20, 21].map(second => sample(second, 0.0)))
-  window = timeline.between(Moment.from_seconds(10), Moment.from_seconds(20))
-  expect window.map(found => found.time.seconds()) == [10, 15, 20]
-  expect timeline.between(Moment.from_seconds(11), Moment.from_seconds(14)).is_empty()
+  (first, past_last) = timeline.positions_between(Moment.from_seconds(10), Moment.from_seconds(20))
+  expect timeline.samples[first..past_last].map(found => found.time.seconds()) == [10, 15, 20]
+  expect timeline.positions_between(Moment.from_seconds(11), Moment.from_seconds(14)) == (2, 2)
 }
 
 test "a long gap is found in just the stretches that hold it, wherever it is in its block" {
