@@ -206,7 +206,7 @@ pub fn Operator.apply(self, left: Value, right: Value) -> Value {
   }
 
   if left is :missing or right is :missing { return :missing }
-  (:known(a, _), :known(b, _)) = (left, right) else return :undefined
+  (:known(a, left_coverage), :known(b, right_coverage)) = (left, right) else return :undefined
 
   number = match self {
     :plus => a + b
@@ -215,5 +215,5 @@ pub fn Operator.apply(self, left: Value, right: Value) -> Value {
     :divide => a / b
   }
 
-  Value.of(number, if left.is_complete() and right.is_complete() { :complete } else { :partial })
+  Value.of(number, left_coverage.along_with(right_coverage))
 }
