@@ -1,5 +1,41 @@
-// Terms and lemmas that only serve the proofs in pairing.stet.
+// Lemmas about matching. The first is a promise to users, and the rest of these lemmas and terms
+// only serve the proofs in pairing.stet.
 part of pairing
+
+// Taking other series away leaves a pair with the labels that it had, apart from those in doubt.
+pub proof fn a_pair_keeps_its_labels(whole: Sides, before: Pair, fewer: Sides, after: Pair) {
+  require fewer.is_part_of(whole), fewer.are_named(), not whole.is_ambiguous()
+  require whole.is_pair(before), fewer.is_pair(after)
+  require whole.left[before.left] == fewer.left[after.left],
+    whole.right[before.right] == fewer.right[after.right]
+
+  claim every name: Text {
+    fewer.puts_in_doubt(name) or after.labels.value(name) == before.labels.value(name)
+  }
+
+  spec a = fewer.left[after.left]
+  spec b = fewer.right[after.right]
+  prove every name: Text { fewer.compares(name) == whole.compares(name) }
+  prove if fewer.has_several_like(a, fewer.right) { whole.has_several_like(a, whole.right) }
+  prove if fewer.has_several_like(a, fewer.left) { whole.has_several_like(a, whole.left) }
+  prove if fewer.has_several_like(a, fewer.left) { not whole.has_several_like(a, whole.right) }
+  prove if not fewer.has_several_like(a, fewer.left)
+      and not fewer.has_several_like(a, fewer.right) {
+    every name: Text {
+      if fewer.left_names.has(name) and fewer.right_names.has(name) {
+        fewer.puts_in_doubt(name) or a.value(name) == b.value(name)
+      }
+    }
+  }
+
+  prove every name: Text {
+    if not fewer.left_names.has(name) { a.value(name) == "" }
+  }
+
+  prove every name: Text {
+    if not fewer.right_names.has(name) { b.value(name) == "" }
+  }
+}
 
 spec fn Sides.is_keyed_by(self, compared: [Text]) -> Bool {
   every name: Text { compared.has(name) == @compares(name) }

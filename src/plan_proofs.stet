@@ -40,8 +40,8 @@ spec fn are_placed_by(groups: [Group], group_of: [Size]) -> Bool {
 proof fn a_group_may_skip(aggregate: Aggregate, members: [Size], positions: [Size], all: [Value]) {
   require is_rising(members),
     has_all_with_data(positions, all),
-    members.size <= 1 << 48,
-    positions.size <= 1 << 48
+    members.size <= value.max_list_size,
+    positions.size <= value.max_list_size
 
   spec found = positions.filter(other => members.has(other))
   claim identical(

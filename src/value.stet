@@ -1,5 +1,5 @@
 // What a series of a result holds at one moment, and how values combine when some are missing.
-part value_rules
+part value_rules, value_proofs
 
 import math
 import ./timeline { Finite }
@@ -61,86 +61,6 @@ pub fn Aggregate.over(self, members: [Value]) -> Value {
   }
 
   Value.of(@of_numbers(numbers), coverage)
-}
-
-spec fn numbers_in(members: [Value]) -> [F64] {
-  members.filter_map(member => if member is :known(number, _) { some(F64(number)) } else { none })
-}
-
-spec fn is_within(numbers: [F64], number: F64) -> Bool {
-  (any lower in numbers { lower <= number }) and any higher in numbers { number <= higher }
-}
-
-spec fn is_aggregate_of(aggregate: Aggregate, numbers: [F64], number: F64) -> Bool {
-  match aggregate {
-    :sum => number == math.exact_sum(numbers)
-    :avg => {
-      total = math.exact_sum(numbers)
-      quotient = total / F64(numbers.size)
-      is_within(numbers, number)
-        and if total.is_finite() {
-          number == quotient
-            or (quotient < number and is_least(numbers, number))
-            or (quotient > number and is_greatest(numbers, number))
-        }
-    }
-    :min => is_least(numbers, number)
-    :max => is_greatest(numbers, number)
-    :count => number == F64(numbers.size)
-  }
-}
-
-spec fn is_least(numbers: [F64], number: F64) -> Bool {
-  (any other in numbers { number == other }) and every other in numbers { number <= other }
-}
-
-spec fn is_greatest(numbers: [F64], number: F64) -> Bool {
-  (any other in numbers { number == other }) and every other in numbers { number >= other }
-}
-
-// A series with no number never moves an aggregate's number, wherever it is in the group.
-pub proof fn a_gap_is_not_zero(aggregate: Aggregate, before: [Value], gap: Value, after: [Value]) {
-  require gap is not :known(_, _), before.size + after.size < 1 << 48
-
-  claim aggregate.over(before + [gap] + after).number() == aggregate.over(before + after).number()
-}
-
-// An aggregate may skip members that are missing, if it's then marked.
-pub proof fn skipping_only_marks(
-  aggregate: Aggregate,
-  members: [Size],
-  value_of: fn(Size) -> Value,
-  is_read: fn(Size) -> Bool,
-) {
-  require members.size <= 1 << 48,
-    every member in members { is_read(member) or value_of(member) is :missing }
-
-  spec all = members.map(value_of)
-  spec present = members.filter(is_read).map(value_of)
-  claim identical(aggregate.over(present).marked_if(present.size < all.size), aggregate.over(all))
-
-  skipping_keeps_numbers(members, value_of, is_read)
-  prove (every member in all { member is :missing })
-    == every member in present { member is :missing }
-  prove (every member in all { member.is_complete() })
-    == (present.size == all.size and every member in present { member.is_complete() })
-}
-
-proof fn skipping_keeps_numbers(
-  members: [Size],
-  value_of: fn(Size) -> Value,
-  is_read: fn(Size) -> Bool,
-) {
-  require every member in members { is_read(member) or value_of(member) is :missing }
-
-  claim identical(
-    members.filter(is_read).map(value_of).filter_map(member => member.number()),
-    members.map(value_of).filter_map(member => member.number()),
-  )
-
-  if members.size > 0 {
-    skipping_keeps_numbers(members[..members.size - 1], value_of, is_read)
-  }
 }
 
 // Sums are exact, so that a small member isn't lost beside large ones.
