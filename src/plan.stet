@@ -6,7 +6,7 @@ part plan_aggregate, plan_condition, plan_values, plan_skipping, plan_rules, pla
 import ./command { Lookback }
 import ./dataset { Dataset }
 import ./diagnostic { Diagnostic }
-import ./labels { Labels, are_distinct }
+import ./labels { Labels, are_distinct, have_only }
 import ./matching
 import ./query { Comparison, Condition, Expression, LabelChoice, Term, check_names }
 import ./reading { Reading, check_kind, has_all_with_data, is_rising }

@@ -48,6 +48,11 @@ fn plan_aggregate(aggregate: Aggregate, choice: LabelChoice, take operand: Plan)
   prove every at, key in keys { is_chosen_part(choice, key, operand.shape.labels[at]) }
   members = matching.positions_by_key(keys)
   labels = members.keys().sorted()
+
+  // Each group's labels are one of the keys, so they only have the names that are kept.
+  prove every key in labels { keys.has(key) }
+  prove have_only(keys, names)
+
   lacking = operand.source.lacking_groups(labels, names)
   groups = labels.map(key => Group { members: members[key], may_lack_series: lacking.has(key) })
   proof keys_make_a_partition(keys, labels, groups)

@@ -125,11 +125,11 @@ pub fn Timeline.positions_between(self, start: Moment, end: Moment) -> (Size, Si
   require start <= end
 
   claim result.0 <= result.1 <= @samples.size
-  claim is_in_order(@samples[result.0..result.1])
   claim identical(
     @samples[result.0..result.1],
     @samples.filter(sample => start <= sample.time <= end),
   )
+  claim is_in_order(@samples[result.0..result.1])
 
   (
     @samples.partition_point(sample => sample.time < start),
