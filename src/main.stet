@@ -139,7 +139,8 @@ fn run_prompt(edit session: Session) -> u8 {
   0
 }
 
-fn main() -> u8 {
+// This is public so that the tests in src/runs can start it.
+pub fn main() -> u8 {
   options = cli.read<Options>("lmq") catch e { return cli.report(e) }
   var session = start_session(options) catch e {
     return io.report(2, "lmq: {system.unquoted_line(e.message)}")

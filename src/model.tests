@@ -1,5 +1,5 @@
 // A slow and obvious version of the language, written from README.md. It shares no code with the
-// program. It also makes up the measurements and the queries that main.tests compares them on.
+// program. It also makes up the measurements and the queries that the two are compared on.
 import math
 import printf
 import random { Rng }

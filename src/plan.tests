@@ -349,7 +349,7 @@ fn planning_error(text: Str, measurements: Dataset) -> Text? {
   none
 }
 
-// Few made-up queries use a label in doubt, so this plans many more than main.tests runs. Returns
+// Few made-up queries use a label in doubt, so this plans many more than src/runs does. Returns
 // the first line of each error about one.
 fn compare_doubts_with_model(seed: u64) -> List<Text> {
   var rng = random.new(seed), errors = List<Text>()
