@@ -1,4 +1,5 @@
-fn load(files: [Str]) -> Dataset {
+// Takes the contents of each file. The planner's tests use this too.
+pub fn load(files: [Str]) -> Dataset {
   var loader = Loader.new()
   for file in files {
     loader.start_file()

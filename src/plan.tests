@@ -1,7 +1,5 @@
-import random { Rng }
-import ./dataset { Loader }
+import ./dataset { load }
 import ./labels { names_in }
-import ./model
 import ./query
 
 const file = """
@@ -24,37 +22,42 @@ const file = """
     20 -3
   """
 
-fn load(saved: Str) -> Dataset {
-  var loader = Loader.new()
-  for line in saved.lines() { loader.add_line(line) }
-  loader.finish()
-}
+pub data Answer { warnings: List<Diagnostic>, series: List<(Labels, Value)> }
 
-fn expression_of(text: Str) -> Expression {
-  :values(expression) = query.parse(text) else panic("this isn't a `when` query")
-  expression
+// Parses, plans and runs a query, or fails with its error. A `when` query has no values, so it's
+// only planned.
+pub fn answer_to(text: Str, measurements: Dataset, second: Int, lookback: Lookback) -> Answer {
+  var answer = Answer { warnings: [], series: [] }
+  match query.parse(text) {
+    :values(expression) => {
+      plan = Plan.of(expression, measurements, edit answer.warnings)
+      values = plan.values_at(Moment.from_seconds(second), lookback)
+      expect values.size == plan.shape.labels.size
+      for at, labels in plan.shape.labels { answer.series.push((labels, values[at])) }
+    }
+    :episodes(condition) => _ = ConditionPlan.of(condition, measurements, edit answer.warnings)
+  }
+
+  answer
 }
 
 // Returns the answer in one line: any warnings and then each series, or else the error.
-fn ask(text: Str, second: Int = 20, saved: Str = file, lookback: Lookback = 15s) -> Text {
-  var warnings = List<Diagnostic>()
-  measurements = load(saved)
-  plan = Plan.of(expression_of(text), measurements, edit warnings) catch e {
+pub fn ask(text: Str, second: Int = 20, saved: Str = file, lookback: Lookback = 15s) -> Text {
+  measurements = load([saved])
+  answer = answer_to(text, measurements, second, lookback) catch e {
     return "error at {e.span.start}: {e.message}"
   }
 
-  values = plan.values_at(Moment.from_seconds(second), lookback)
-
-  var parts = warnings.map(warning => "warning at {warning.span.start}: {warning.message}")
-  for at, labels in plan.shape.labels {
+  var parts = answer.warnings.map(warning => "warning at {warning.span.start}: {warning.message}")
+  for (labels, value) in answer.series {
     name = names_in([labels]).map(label => labels.value(label)).join("/")
-    parts.push("{name}={shown(values[at])}")
+    parts.push("{name}={shown(value)}")
   }
 
   parts.join(" ")
 }
 
-fn shown(value: Value) -> Text {
+pub fn shown(value: Value) -> Text {
   match value {
     :known(number, :complete) => "{number}"
     :known(number, :partial) => "*{number}"
@@ -219,180 +222,6 @@ test "an unknown label is refused even if filters leave no series" {
     == "error at 14: no series on either side of `+` has the label hots"
 }
 
-// Returns the warnings and series of an answer, or else where it failed, with no sign of the
-// filler.
-fn outcome(edit rng: Rng, all: [model.Series], text: Str) -> List<Text> {
-  var warnings = List<Diagnostic>()
-  (one, two) = model.make_files(edit rng, all)
-  measurements = load(one + two)
-  plan = Plan.of(expression_of(text), measurements, edit warnings) catch e {
-    return ["error at {e.span.start}"]
-  }
-
-  values = plan.values_at(Moment.from_seconds(6), 1s)
-  series = List.filled_by(values.size, at => {
-    labels = plan.shape.labels[at]
-    filled = names_in([labels]).filter(name => labels.value(name) == "{model.filler}")
-    "{labels.without(filled).written()}={shown(values[at])}"
-  })
-
-  warnings.map(warning => "{warning.span.start}: {warning.message}") + series.sorted()
-}
-
-// This asks the program twice, so it doesn't rest on the model's reading of the rules.
-test "lacking a label is the same as having some other value for it" (seed: u64) {
-  var rng = random.new(seed)
-  for _ in 0..20 {
-    all = model.make_series(edit rng)
-    text = model.make_tree(edit rng, 3).text()
-
-    // The spaces keep each operator at the same position in both queries.
-    expect outcome(edit rng, all, text.replace(`""`, `""   `))
-      == outcome(edit rng, model.filled_in(all), text.replace(`""`, "\"{model.filler}\""))
-  }
-}
-
-// Returns the value of each series, or none if the query is refused.
-fn values_of(text: Str, measurements: Dataset) -> Map<Labels, Value>? {
-  var warnings = List<Diagnostic>()
-  plan = Plan.of(expression_of(text), measurements, edit warnings) catch _ { return none }
-  values = plan.values_at(Moment.from_seconds(6), 6s)
-  Map.of_pairs(List.filled_by(values.size, at => (plan.shape.labels[at], values[at])))
-}
-
-// This also asks twice, and knows nothing of the rule for which groups a series may belong to.
-test "a complete number is the same as if no series had lost its partner" (seed: u64) {
-  var rng = random.new(seed)
-  (one, two) = model.make_files(edit rng, model.make_series(edit rng))
-  measurements = load(one + two)
-  for _ in 0..50 {
-    var text = "x + HOLE"
-    for _ in 0..=rng.below(3) { text = model.make_wrapper(edit rng, text) }
-    whole = values_of(text.replace("HOLE", "x"), measurements) else continue
-
-    for fewer in [`x{a!="2"}`, `x{b!="2"}`, `x{b!=""}`] {
-      answer = values_of(text.replace("HOLE", fewer), measurements) else continue
-      for labels, value in answer {
-        :known(number, :complete) = value else continue
-
-        // The other may be marked, if the series goes on to lack a partner further out.
-        expect whole.get(labels) is some(:known(expected, _)) and number == expected
-      }
-    }
-  }
-}
-
-const bit_metrics: List<Text> = ["p", "q", "r", "s"]
-
-// Gives each series a bit of its own, so that adding them up shows which ones were matched.
-fn make_bits(edit rng: Rng) -> Dataset {
-  var saved = "", bit = 1
-  for metric in bit_metrics {
-    all = List.filled_by(3, _ => ["a", "b"].map(name => "{name}=\"{"1".repeat(rng.below(3))}\""))
-    for labels in Set.of(all[rng.below(3)..]) {
-      saved.add("gauge {metric}\{{labels.join(", ")}}\n6 {bit}\n")
-      bit *= 2
-    }
-  }
-
-  load(saved)
-}
-
-// Returns a query that adds up the metrics, and the same one with some filters.
-fn make_addition(edit rng: Rng, metrics: [Text]) -> (Text, Text) {
-  if metrics is [metric] {
-    filters = ["", "", `{a!="1"}`, `{b!="1"}`, `{a="1"}`, `{b=""}`]
-    return (metric, metric + filters[rng.below(filters.size)])
-  }
-
-  cut = 1 + rng.below(metrics.size - 1)
-  left = make_addition(edit rng, metrics[..cut])
-  right = make_addition(edit rng, metrics[cut..])
-  clause = ["", "on ()", "on (a)", "ignoring (a)"][rng.below(4)]
-  ("({left.0} + {clause} {right.0})", "({left.1} + {clause} {right.1})")
-}
-
-// This asks twice too, and knows nothing of labels in doubt. A filter inside one operator makes
-// series lose their partners at the next.
-test "a filter never makes a number match another series or count in another group" (seed: u64) {
-  var rng = random.new(seed)
-  measurements = make_bits(edit rng)
-  for _ in 0..100 {
-    (whole, filtered) = make_addition(edit rng, bit_metrics[rng.below(3)..])
-    all = values_of(whole, measurements) else continue
-    fewer = values_of(filtered, measurements) else continue
-    expect fewer.all((_, value) => all.values().has(value))
-
-    for name in ["a", "b"] {
-      groups = values_of("max by ({name}) ({filtered})", measurements) else continue
-      for group, highest in groups {
-        expect all.any(
-          (labels, value) => labels.only([name]) == group
-            and value.marked_if(true) == highest.marked_if(true)
-        )
-      }
-    }
-  }
-}
-
-fn planning_error(text: Str, measurements: Dataset) -> Text? {
-  var warnings = List<Diagnostic>()
-  {
-    match query.parse(text) {
-      :values(expression) => _ = Plan.of(expression, measurements, edit warnings)
-      :episodes(condition) => _ = ConditionPlan.of(condition, measurements, edit warnings)
-    }
-  } catch e {
-    return e.render("error", text)
-  }
-
-  none
-}
-
-// Few made-up queries use a label in doubt, so this plans many more than src/runs does. Returns
-// the first line of each error about one.
-fn compare_doubts_with_model(seed: u64) -> List<Text> {
-  var rng = random.new(seed), errors = List<Text>()
-  all = model.make_series(edit rng)
-  (one, two) = model.make_files(edit rng, all)
-  measurements = load(one + two)
-  for _ in 0..50 {
-    (values, search) = (model.make_tree(edit rng, 3), model.make_search(edit rng))
-    for (start, tree) in [("", values), ("when ", search.tree)] {
-      text = start + tree.text()
-      error = planning_error(text, measurements)
-      _ = model.answer(tree, all, 6, 1, start.size + 1) catch refusal {
-        shown_error = error else ""
-        if refusal is :in_doubt(doubts) {
-          expect doubts.any(doubt => doubt.text("error", text) == shown_error + "\n")
-          errors.push(shown_error.cut('\n').0)
-        } else {
-          expect error is not none and not shown_error.contains("in doubt")
-        }
-
-        continue
-      }
-
-      expect error is none
-    }
-  }
-
-  errors
-}
-
-test "a label in doubt refuses just the queries that it does in the model" (seed: u64) {
-  _ = compare_doubts_with_model(seed)
-}
-
-test "the made-up queries reach each way to raise a doubt and to run into one" {
-  errors = List.filled_by(200, seed => compare_doubts_with_model(u64(seed))).join([])
-  for part in [
-    "`/` leaves", "`>` leaves", "`and` leaves", "`/` comp", "`>` comp", "`and` comp", "keeps",
-  ] {
-    expect errors.any(error => error.contains(part))
-  }
-}
-
 test "a series with no partner is left out, with a warning" {
   expect ask(`errors + requests{host!="a"}`)
     == "warning at 7: `+` leaves out 2 series on its left with no partner on (host) "
@@ -456,10 +285,9 @@ test "a label that an aggregate has dropped no longer keeps a left-out series fr
 }
 
 test "a long list of series is cut short" {
-  var loader = Loader.new(), warnings = List<Diagnostic>()
-  for host in 0..10 { loader.add_line("gauge up\{host=\"{host}\"}") }
-  _ = Plan.of(expression_of(`up / up{host="3"}`), loader.finish(), edit warnings)
-  expect warnings.map(warning => warning.details)
+  saved = List.filled_by(10, host => "gauge up\{host=\"{host}\"}").join("\n")
+  answer = answer_to(`up / up{host="3"}`, load([saved]), 0, 0s)
+  expect answer.warnings.map(warning => warning.details)
     == [[0, 1, 2, 4, 5, 6, 7, 8].map(host => "  \{host=\"{host}\"}") + ["  and 1 more"]]
 }
 
