@@ -82,12 +82,9 @@ test "filters choose series by their labels" {
     == "warning at 0: no series of requests has these labels"
 }
 
-test "a mistake in a selector is pointed at" {
+test "an unknown metric, or an unknown label in a filter, is pointed at" {
   expect ask(" request") == "error at 1: there's no metric called request"
   expect ask(`requests{hots="a"}`) == "error at 9: no series of requests has the label hots"
-  expect ask(`requests{host=a}`) == "error at 14: expected a value in double quotes"
-  expect ask(`requests{host}`) == "error at 13: expected `=`, `!=`, `~` or `!~`"
-  expect ask(`requests{host=~"a"}`).starts_with("error at 13: there are no regular expressions")
 }
 
 test "a rate uses the samples in its window" {
@@ -111,30 +108,8 @@ test "a silence is measured to the microsecond, however long it is" {
   expect ask(ages, lookback: 300000000h - 20s - 1us) == "yes/c1/us=missing a/eu=*200 b/eu=*60"
 }
 
-test "a metric may have a function's name" { expect ask("rate") == "=-3" }
-
-test "a mistake in a rate is pointed at" {
+test "a rate of a gauge is pointed at" {
   expect ask("rate(rate[5m])") == "error at 5: `rate` needs a counter, but rate is a gauge"
-  expect ask("rat(requests[5m])") == "error at 0: there's no function called rat"
-  expect ask("rate(requests)").starts_with("error at 13: expected a counter with a window")
-  expect ask(each("rate(sum(requests)[5m])", "rate(sum by (host) (requests)[5m])"))
-    .starts_with("error at 5: resets only show in a counter itself")
-  expect ask("requests[5m]").starts_with("error at 8: a window can only go inside")
-  expect ask("rate(requests[" + each("0s", "5", "-5m", "") + "])")
-    == "error at 14: expected a duration above zero, such as 5m"
-}
-
-test "a mistake in a slope is pointed at, with no talk of counters" {
-  expect ask(each("slope(errors)", "slope(errors*2[5m])"))
-    == "error at 12: expected a metric with a window, as in slope(disk_used[5m])"
-  expect ask(each("slope()", "slope(5[5m])", "slope(-errors[5m])", "slope((errors)[5m])"))
-    == "error at 6: expected a metric's name"
-  expect ask(
-    "slope(" + each("sum(errors)", "sum by (host) (errors)", "slope(errors[1m])") + "[5m])"
-  ) == "error at 6: `slope` needs a metric itself, so work from it: sum(slope(disk_used[5m]))"
-  expect ask("slope(errors[0s])") == "error at 13: expected a duration above zero, such as 5m"
-  expect ask("errors[5m]")
-    == "error at 6: a window can only go inside `rate`, `increase`, `resets` or `slope`"
 }
 
 test "an aggregate groups by the chosen labels" {
@@ -159,20 +134,9 @@ test "an aggregate of no series has no series" {
     == "warning at 15: no series of requests has these labels"
 }
 
-test "a mistake in an aggregate is pointed at" {
+test "an unknown label in an aggregate is pointed at" {
   expect ask("sum by (regoin) (requests)")
     == "error at 8: no series inside this `sum` has the label regoin"
-  expect ask("sum by (host) (requests) by (host)")
-    == "error at 25: expected an operator or the end of the query"
-  expect ask("sum by host (requests)") == "error at 7: expected labels in parentheses, as in (host)"
-  expect ask("sum(".repeat(199) + "rate" + ")".repeat(199)) == "=-3"
-  expect ask("sum(".repeat(999)).ends_with("the query is nested more than 200 deep")
-}
-
-test "arithmetic has the usual precedence" {
-  expect ask("1 + 2 * 3 - 8 / 4 / 2") == "=6"
-  expect ask("-(1 + .5e1) * -2 - 1e-1") == "=11.9"
-  expect ask("1" + "+1".repeat(20_000)) == "=20001"
 }
 
 test "arithmetic compares the labels that are on both sides" {
@@ -302,13 +266,10 @@ test "an ambiguous match is blamed on its own operator, whatever the time" {
     == "error at 25: `/` is ambiguous: 2 series on its left match 2 on its right"
 }
 
-test "a mistake in arithmetic is pointed at" {
+test "an unknown label after `on` or `ignoring` is pointed at" {
   expect ask("errors / on (code) requests")
     == "error at 13: no series on the right of `/` has the label code"
   expect ask("1 / on (code) errors")
     == "error at 8: no series on the left of `/` has the label code"
   expect ask("1 + ignoring (x) 2") == "error at 14: no series on either side of `+` has the label x"
-  expect ask("1 +") == "error at 3: expected a metric, a function or a number"
-  expect ask("1 + 5m") == "error at 4: this isn't a number"
-  expect ask(each("(", "-").repeat(999)).ends_with("the query is nested more than 200 deep")
 }

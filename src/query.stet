@@ -94,7 +94,8 @@ pub table FilterTest | symbol: Str {
   not_like           | "!~"
 }
 
-// Keeps a query from overflowing the stack, here or when it's run.
+// Keeps a query from overflowing the stack, here or when it's run. Each call of `read_operand` is a
+// level, so the innermost operand is one too.
 const max_nesting = 200
 
 pub fn parse(text: Str) -> Query {
