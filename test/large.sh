@@ -1,10 +1,7 @@
 #!/bin/sh
 # Runs the built program on a day of samples from 1,000 hosts, and on 100,000 series.
 set -eu
-
-expect_equal() {
-  [ "$1" = "$2" ] || { echo "expected '$2', but got '$1'"; exit 1; }
-}
+. "$(dirname "$0")/expect.sh"
 
 # Every host serves 2 requests a second, and restarts just after a sample every 100 minutes.
 awk 'BEGIN {
@@ -60,9 +57,7 @@ by_host='sum by (host) (load / load{host~"*0"})'
 expect_equal "$(grep -c ',1,complete$' out)" 10000
 expect_equal "$(tail -n 1 out)" '1970-01-01T00:00:00Z,{},10000,partial'
 
-code=0
-"$PROGRAM" wide -q 'load / on () load' 2> err || code=$?
-expect_equal "$code" 1
+expect_exit 1 "$PROGRAM" wide -q 'load / on () load'
 expect_equal "$(grep -c 'and 99992 more' err)" 2
 
 # Each host matches just its own copy, which puts `side` in doubt.
@@ -72,9 +67,7 @@ awk 'BEGIN {
   }
 }' > twins
 gap='load{side="2"} - ignoring (side) load{side="1"}'
-code=0
-"$PROGRAM" twins --format csv -q "sum by (side) ($gap)" -q "sum($gap)" > out 2> err || code=$?
-expect_equal "$code" 1
+expect_exit 1 "$PROGRAM" twins --format csv -q "sum by (side) ($gap)" -q "sum($gap)"
 expect_equal "$(grep -c 'leaves the label side in doubt' err)" 1
 expect_equal "$(tail -n +2 out)" '1970-01-01T00:00:00Z,{},100000,complete'
 

@@ -2,6 +2,7 @@
 # Checks that series which come and go don't slow down an aggregate, on a week of samples, one each
 # minute.
 set -eu
+. "$(dirname "$0")/expect.sh"
 . "$(dirname "$0")/timing.sh"
 
 # Takes the metric, the number of pods, and how many seconds pod p keeps a name.

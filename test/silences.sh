@@ -1,6 +1,7 @@
 #!/bin/sh
 # Checks that silences don't slow down a gauge's slope, on a week of samples, one each second.
 set -eu
+. "$(dirname "$0")/expect.sh"
 . "$(dirname "$0")/timing.sh"
 
 # Takes the number of hosts, and a condition on t for the seconds that have a sample.

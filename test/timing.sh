@@ -1,9 +1,5 @@
 # Helpers for the scripts that compare how long two runs of $PROGRAM take.
 
-expect_equal() {
-  [ "$1" = "$2" ] || { echo "expected '$2', but got '$1'"; exit 1; }
-}
-
 # Runs the program on an easy input, and sets a limit from that which allows for a busy machine.
 set_pace() {
   began=$(date +%s)
