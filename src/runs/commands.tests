@@ -29,6 +29,37 @@ test "a session keeps its settings, and goes on after a mistake" with scenarios 
   ]
 }
 
+test "a piped session answers each line until :quit" with scenarios {
+  saved = """
+    gauge size\{disk="a"}
+      0 3
+    gauge size\{disk="b"}
+      0 0
+    gauge size\{disk="c"}
+    gauge used\{disk="a"}
+      60 2
+    gauge used\{disk="b"}
+      60 1
+    gauge used\{disk="c"}
+      60 1
+
+    """
+  script = ":metrics\nused / size  # how full\n1 + 2 * 3 - 8 / 4 / 2\n1234567.8\n:quit\nnothing\n"
+  expect run_lmq([saved], "", input: script) == prints([
+    "metric  kind   series  from                  to                    labels",
+    "size    gauge       3  1970-01-01T00:00:00Z  1970-01-01T00:00:00Z  disk",
+    "used    gauge       3  1970-01-01T00:01:00Z  1970-01-01T00:01:00Z  disk",
+    "disk  1970-01-01T00:01:00Z",
+    "a                 0.666667",
+    "b                undefined",
+    "c                  no data",
+    "1970-01-01T00:01:00Z",
+    "                   6",
+    "1970-01-01T00:01:00Z",
+    "             1234568",
+  ])
+}
+
 test "commands can be given as arguments too" with scenarios {
   expect run_lmq([web], "", [":metrics", "-1"]) == prints([
     "metric    kind     series  from                  to                    labels",

@@ -16,6 +16,20 @@ test "a bad query exits with 1, and an empty answer with 0" with scenarios {
   expect nothing.stderr.starts_with("warning at 1:1: no series of errors has these labels\n")
 }
 
+test "199 pairs of parentheses work, and 200 exit with 1" with scenarios {
+  (deepest, too_deep) =
+    ("(".repeat(199) + "up" + ")".repeat(199), "(".repeat(200) + "up" + ")".repeat(200))
+  result = run_lmq(["gauge up\n0 1\n"], "", [deepest, too_deep])
+  expect result.exit_code == 1 and result.stdout == "1970-01-01T00:00:00Z\n                   1\n"
+  expect result.stderr.starts_with("error at 1:201: the query is nested more than 200 deep")
+}
+
+test "files that disagree about a sample exit with 2" with scenarios {
+  header = `gauge up{host="a"}`
+  expect run_lmq(["{header}\n60 1\n", "{header}\n1970-01-01T00:01:00Z 2\n"], "", ["up"])
+    == refuses(2, [`lmq: up{host="a"} has two values at 1970-01-01T00:01:00Z: 1 and 2`])
+}
+
 test "a bad file or option exits with 2" with scenarios {
   expect run_lmq([], "x", ["up"]) == refuses(2, ["lmq: x: no such file or folder"])
   expect run_lmq([web, "gauge up\n0 1\n60 up\n"], "", ["up"])

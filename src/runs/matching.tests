@@ -18,6 +18,30 @@ test "an ambiguous match shows its operator and the labels that clash" with scen
   ])
 }
 
+test "summing one side settles a clash" with scenarios {
+  saved = """
+    gauge errors\{host="a", code="500"}
+      0 3
+    gauge errors\{host="a", code="503"}
+      0 4
+    gauge requests\{host="a", method="GET"}
+      0 50
+    gauge requests\{host="a", method="PUT"}
+      0 20
+
+    """
+  result = run_lmq([saved], "", [
+    "100 * errors / requests",
+    "100 * sum without (code) (errors) / requests",
+  ])
+  expect result.exit_code == 1 and result.stderr.starts_with("error at 1:14: `/` is ambiguous")
+  expect result.stdout.lines() == [
+    "host  method  1970-01-01T00:00:00Z",
+    "a     GET                       14",
+    "a     PUT                       35",
+  ]
+}
+
 // Cluster a is written to on a1, and has the replicas a2 and a3.
 const replicas = """
   gauge written\{cluster="a", host="a1"}

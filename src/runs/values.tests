@@ -21,6 +21,52 @@ test "a query is about the last sample's moment, unless it's given another" with
     .ends_with("PUT                  no data\n")
 }
 
+test "filters choose the series, and a table has the labels of those" with scenarios {
+  saved = """
+    gauge load\{host="web1"}
+      0 1
+      301 2
+    gauge load\{host="web12"}
+      0 3
+    gauge load\{host="db1", canary="yes"}
+      1 5
+
+    """
+  expect run_lmq([saved], "", [
+    `load{host~"web?"}`,
+    `load{canary="", host!~"*1"}`,
+    `load{canary!=""}`,
+    `count(load{host!~"web1|db1"})`,
+  ])
+    == prints([
+      "host  1970-01-01T00:05:01Z",
+      "web1                     2",
+      "host   1970-01-01T00:05:01Z",
+      "web12               no data",
+      "canary  host  1970-01-01T00:05:01Z",
+      "yes     db1                      5",
+      "1970-01-01T00:05:01Z",
+      "                  *2",
+      "* partial: worked out with some data missing",
+    ])
+}
+
+test "a counter may restart between two files that overlap and are out of order" with scenarios {
+  early = "# before the restart\ncounter requests\n  60 160\n  0 100\n"
+  late = "counter requests\n  1970-01-01T01:03:00+01:00 90\n  120 30  # restarted\n  60 160\n"
+  expect run_lmq([late, early], "", [
+    "increase(requests[3m])", "rate(requests[3m])", "resets(requests[3m])",
+  ])
+    == prints([
+      "1970-01-01T00:03:00Z",
+      "                 150",
+      "1970-01-01T00:03:00Z",
+      "            0.833333",
+      "1970-01-01T00:03:00Z",
+      "                   1",
+    ])
+}
+
 test "a period has a row for each step, and runs from the first sample by default" with scenarios {
   expect run_lmq([web], "--step 1m", ["rate(requests[1m])"]) == prints([
     "host                        a        a",
@@ -59,6 +105,23 @@ test "a mark in any of a long period's tables gets the footnote, once" with scen
   lines = run_lmq([web], "--to 120 --step 1s", ["count(errors)"]).stdout.lines()
   expect lines.count(line => line.ends_with(" *1")) == 60 and lines[120].ends_with(" 2")
   expect lines.filter(line => line.starts_with("* partial")) == [lines[122]]
+}
+
+test "each of a long period's tables has the headings" with scenarios {
+  saved = "gauge up\{app=\"web\", host=\"a\"}\n0 1\ngauge up\{app=\"web\", host=\"b\"}\n1 1\n"
+  var lines: List<Text> = ["app                   web", "1970-01-01T00:00:00Z   *1"]
+  for second in 1..100 {
+    lines.push("{syntax.format_time(Moment.from_seconds(second))}    2")
+  }
+
+  lines += [
+    "",
+    "app                   web",
+    "1970-01-01T00:01:40Z    2",
+    "* partial: worked out with some data missing",
+  ]
+  expect run_lmq([saved], "--step 1s --to 100", ["sum by (app) (up)"])
+    == CommandResult { stdout: lines.join("\n") + "\n" }
 }
 
 const late_errors = "counter errors\n0 0\n3600 0\n4200 0\n5400 20000\n6600 40000\n"
