@@ -27,15 +27,10 @@
 
 ## Other rules
 - A table shows six significant digits, or all of the whole part below 10^15.
-- Two series that never overlap in time, such as two versions of a service, can still clash.
-- If no series of `errors` has a `canary` label, then `errors / requests` divides a host's errors by its
-  canary's requests too, with no warning.
 - Times are kept to the microsecond, in the years 0 to 9999, and are printed in UTC. Finer digits are
   dropped from RFC 3339 and refused in seconds since 1970.
 - A name starts with an ASCII letter or `_`, and may also have digits, `.` and `:`. A label's value may
   escape `\"` and `\\`. In a file, a query or a command, `#` starts a comment that ends with its line.
-- A control character in a label's value is printed as U+FFFD, even in CSV, and a tab in an error as a
-  space. So two series that differ only in those look alike.
 - In a wildcard, a backslash makes the next character literal, so `~"a\\*"` only matches `a*`.
 - A metric has one kind across all the files. Files with no samples at all are refused.
 - An unknown metric is an error, and so is a rate or a slope of anything but a selector with a window.
