@@ -60,6 +60,7 @@ pub fn select(selector: Selector, metric: Metric, edit warnings: List<Diagnostic
       chosen < position and metric.series[chosen].labels == labels[at]
     }
 
+    // Of the series so far, just those that pass have been chosen.
     invariant every earlier in 0..position {
       positions.has(earlier) == is_selected(selector, metric.series[earlier].labels)
     }
